@@ -1,0 +1,23 @@
+// A comment is a file of JSON, and the file's name is the comment's ID.
+import json { Json }
+
+// Linux's limit on the name of a file.
+const max_id_bytes = 255
+
+// A name that begins with a dot belongs to a file that's still being delivered.
+pub fn is_hidden(name: Str) -> Bool { name.starts_with(".") }
+
+pub fn is_id(name: Str) -> Bool {
+  1 <= name.size <= max_id_bytes and not is_hidden(name) and not name.has('/') and not name.has(0)
+}
+
+pub type Id = Text where is_id(it), "has to be a file's name that doesn't begin with a dot"
+pub type Article = Text where not it.is_empty(), "can't be empty"
+
+// A file may have other fields too, which are for the checker.
+pub data Comment { article: Article, parent: Id? = none, text: Text = "" }
+pub Comment is Json
+
+expect is_id("c-17") and is_id("--a b~") and is_id("x".repeat(255))
+expect not is_id(each("", ".", "..", ".new", "a/b", "a\0"))
+expect not is_id("x".repeat(256))

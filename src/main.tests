@@ -1,0 +1,67 @@
+// These tests run the real main on a simulated machine.
+import server/scenarios {
+  CommandResult, check_all_or_nothing, check_concurrent, read_file, run_command, write_file,
+}
+
+// Runs a scene on a machine that has a spool named s.
+fn with_spool(options: Str, scene: fn()) {
+  scenarios.run(main, autostart: false, () => {
+    expect run_command("init s {options}") == CommandResult {}
+    scene()
+  })
+}
+
+test "init saves the settings, and a second init keeps the comments" with scenarios {
+  with_spool("", () => {
+    expect read_file("s/settings.json")
+      == `{"target_ms":5000,"interval_ms":30000,"fresh_ms":30000,"share":20,"max_bytes":1048576}`
+        + "\n"
+    write_file("s/inbox/a", "kept")
+    expect run_command("init s --share 50").exit_code == 0
+    expect (read_file("s/settings.json") else "").contains(`"share":50`)
+    expect read_file("s/inbox/a") == "kept"
+  })
+}
+
+test "settings that make no sense are refused" with scenarios {
+  with_spool("", () => {
+    option = each("--share 0", "--share 100", "--interval 0s", "--target -1s", "--max-bytes 0")
+    expect run_command("init s {option}").exit_code == 2
+  })
+}
+
+test "submit puts a comment in the inbox" with scenarios {
+  with_spool("", () => {
+    expect run_command("submit s b --article vote --parent a", input: "No!") == CommandResult {}
+    expect read_file("s/inbox/b") == `{"article":"vote","parent":"a","text":"No!"}` + "\n"
+  })
+}
+
+test "submit refuses an ID that's taken, wherever that comment is" with scenarios {
+  with_spool("", () => {
+    file = "s/{each(spool.Place.all).file("a")}"
+    write_file(file, "first")
+    expect run_command("submit s a --article vote")
+      == CommandResult { exit_code: 3, stderr: "spool: there's already a comment a\n" }
+    expect read_file(file) == "first"
+  })
+}
+
+test "submit refuses a bad ID, bad text and a folder that isn't a spool" with scenarios {
+  with_spool("", () => {
+    expect run_command("submit s ../a --article vote").exit_code == 2
+    expect run_command("submit s a --article vote --parent .b").exit_code == 2
+    expect run_command("submit s a --article vote", input: [0xff]).exit_code == 1
+    expect run_command("submit s/inbox a --article vote").stderr.contains("isn't a spool")
+  })
+}
+
+test "whatever fails, a comment is submitted whole or not at all" with scenarios {
+  with_spool("", () => {
+    result = simulate(() => run_command("submit s a --article vote", input: "Yes"))
+    scenarios.power_loss()
+    whole = `{"article":"vote","text":"Yes"}` + "\n"
+    expect read_file("s/inbox/a") == whole
+      or (read_file("s/inbox/a") is none and result.exit_code != 0)
+  })
+}

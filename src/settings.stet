@@ -1,0 +1,30 @@
+// The choices that all of a spool's workers share. They're kept in its settings.json.
+import cli
+import json { Json }
+import time
+
+pub type Span = time.Milliseconds where it >= 1ms, "has to be at least 1ms"
+pub type Percent = Int where 1 <= it <= 99
+pub type ByteCount = Size where it >= 1
+
+pub data Settings {
+  target: Span = 5s,               // a comment that has waited longer than this is late
+  interval: Span = 30s,            // how long overload, or calm, has to last to change the mode
+  fresh: Span = 30s,               // under overload, an older comment moves to catch-up
+  share: Percent = 20,             // the least percentage of turns that catch-up work gets
+  max_bytes: ByteCount = 1 << 20,  // a larger comment is set aside unread
+}
+
+pub Settings is Json {
+  is_saved = true
+  target as "target_ms"
+  interval as "interval_ms"
+  fresh as "fresh_ms"
+}
+
+pub Settings is cli.Cli {
+  target as "--target DURATION"
+  interval as "--interval DURATION"
+  fresh as "--fresh DURATION"
+  share as "--share PERCENT"
+}
