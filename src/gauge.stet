@@ -1,0 +1,138 @@
+// Tells a brief burst from a standing backlog.
+//
+// At every turn, a worker reads the queue that it leaves behind. Waits only grow between turns, so
+// if each reading in a row finds a late comment, there was one for the whole time. CoDel tells a
+// standing queue of packets in the same way.
+import json { Json }
+import time
+import ./settings { Settings }
+
+pub type Mode = calm | swamped
+
+// When the first and the last of the comments that are ready to be checked arrived.
+pub data Arrivals { oldest: Moment, newest: Moment }
+
+pub data Reading {
+  now: Moment,
+  // The interval is timed by this, since setting the date mustn't make a burst look long.
+  uptime: Duration,
+  queue: Arrivals?,
+}
+
+// An unbroken run of readings that all speak against the mode.
+pub data Streak {
+  since: time.Milliseconds,  // the uptime at the first of them
+  first_arrival: Moment,     // when the oldest comment that it found had arrived
+}
+
+pub data Gauge { mode: Mode = :calm, streak: Streak? = none }
+pub Gauge is Json
+
+pub fn Reading.is_late(self, rules: Settings) -> Bool {
+  @queue is some(queue) and @now - queue.oldest > rules.target
+}
+
+fn Reading.first_arrival(self) -> Moment { @queue?.oldest else @now }
+
+pub fn Gauge.after(self, reading: Reading, rules: Settings) -> Gauge {
+  // Overload that lasts is recognized, and so is calm that lasts.
+  claim if @streak is some(streak) and reading.uptime - streak.since > rules.interval {
+    match reading.queue {
+      some(queue) if reading.now - queue.oldest > rules.target => if queue.newest
+            - streak.first_arrival
+          > rules.interval {
+        result.mode == :swamped
+      }
+      else => result.mode == :calm
+    }
+  }
+
+  wanted: Mode = if reading.is_late(rules) { :swamped } else { :calm }
+  if wanted == @mode { return Gauge { mode: @mode } }
+
+  // If the uptime has gone back, the machine has been restarted.
+  streak = if @streak is some(running) and running.since <= reading.uptime {
+    running
+  } else {
+    Streak { since: reading.uptime, first_arrival: reading.first_arrival() }
+  }
+
+  has_lasted = reading.uptime - streak.since > rules.interval
+
+  // The queue from one short spike can stand for long, but there's no fresh work to turn to.
+  is_spike = wanted == :swamped
+    and reading.queue is some(queue)
+    and queue.newest - streak.first_arrival <= rules.interval
+  if has_lasted and not is_spike { Gauge { mode: wanted } } else { Gauge { mode: @mode, streak } }
+}
+
+// The gauge after these readings, from one that has just entered the mode `first`.
+spec fn replay(first: Mode, readings: [Reading], rules: Settings) -> Gauge {
+  last = readings.last() else return Gauge { mode: first }
+  replay(first, readings[..readings.size - 1], rules).after(last, rules)
+}
+
+spec fn speaks_against(mode: Mode, reading: Reading, rules: Settings) -> Bool {
+  has_late_comment = reading.queue is some(queue) and reading.now - queue.oldest > rules.target
+  has_late_comment == (mode == :calm)
+}
+
+// Where the gauge's streak began, if it has one.
+spec fn streak_start(first: Mode, readings: [Reading], rules: Settings) -> Int {
+  last = readings.last() else return 0
+  earlier = readings[..readings.size - 1]
+  if replay(first, earlier, rules).streak is some(streak) and streak.since <= last.uptime {
+    streak_start(first, earlier, rules)
+  } else {
+    earlier.size
+  }
+}
+
+proof fn streak_is_unbroken(first: Mode, readings: [Reading], rules: Settings) {
+  spec gauge = replay(first, readings, rules)
+  spec start = streak_start(first, readings, rules)
+  claim if gauge.streak is some(streak) {
+    0 <= start < readings.size
+      and streak.since == readings[start].uptime
+      and streak.first_arrival == readings[start].first_arrival()
+      and every i in start..readings.size { speaks_against(gauge.mode, readings[i], rules) }
+  }
+
+  if readings.size > 0 {
+    streak_is_unbroken(first, readings[..readings.size - 1], rules)
+  }
+}
+
+// The mode only changes after every reading, for longer than the interval, has spoken against it.
+pub proof fn only_a_lasting_change_counts(
+  first: Mode,
+  readings: [Reading],
+  next: Reading,
+  rules: Settings,
+) {
+  spec gauge = replay(first, readings, rules)
+  claim if gauge.after(next, rules).mode != gauge.mode {
+    speaks_against(gauge.mode, next, rules) and any start in 0..readings.size {
+      next.uptime - readings[start].uptime > rules.interval
+        and every i in start..readings.size { speaks_against(gauge.mode, readings[i], rules) }
+    }
+  }
+
+  streak_is_unbroken(first, readings, rules)
+}
+
+// Comments that all arrive within one interval never swamp the spool, however long they wait.
+pub proof fn a_spike_changes_nothing(readings: [Reading], began: Moment, rules: Settings) {
+  require every reading in readings {
+    if reading.queue is some(queue) {
+      began <= queue.oldest and queue.newest - began <= rules.interval
+    }
+  }
+
+  claim replay(:calm, readings, rules).mode == :calm
+
+  if readings.size > 0 {
+    a_spike_changes_nothing(readings[..readings.size - 1], began, rules)
+    streak_is_unbroken(:calm, readings[..readings.size - 1], rules)
+  }
+}
