@@ -1,0 +1,129 @@
+// Which comment goes next. The workers share one Schedule, so they act as one queue.
+import json { Json }
+import time
+import ./backlog { Backlog, Lane, Ticket }
+import ./gauge { Gauge, Mode, Reading }
+import ./settings { Percent, Settings }
+
+// The part of a turn that catch-up has earned and not yet had, in hundredths.
+pub type Owed = Int where 0 <= it < 100
+
+const kept_waits = 10
+
+pub data Schedule {
+  gauge: Gauge = Gauge {},
+  owed: Owed = 0,
+  // The article that each lane served last.
+  inbox_article: Text = "",
+  catch_up_article: Text = "",
+  // How long the latest comments had waited when they were claimed, by any worker.
+  waits_ms: List<time.Milliseconds> = [],
+}
+
+pub Schedule is Json { is_saved = true }
+
+pub data Pick { ticket: Ticket, mode: Mode, waited: Duration }
+
+// What a worker has to do to bring the folders into line with the backlog.
+pub data Turn {
+  stale: List<Text>,  // the IDs of the comments that move to catch-up
+  pick: Pick?,
+}
+
+// What the choice of a lane depends on: the mode, and when each lane's oldest comment arrived.
+pub data Choice { mode: Mode, inbox: Moment?, catch_up: Moment? }
+
+fn choose_lane(choice: Choice, edit owed: Owed, share: Percent) -> Lane? {
+  // No worker is idle while a comment is ready, and none picks an empty lane.
+  claim match result {
+    none => choice.inbox is none and choice.catch_up is none
+    some(:inbox) => choice.inbox is not none
+    some(:catch_up) => choice.catch_up is not none
+  }
+
+  // Under overload, fresh work gets every turn that catch-up hasn't earned.
+  claim if choice.mode == :swamped and choice.inbox is not none and old owed + share < 100 {
+    result == :inbox
+  }
+
+  behind = choice.catch_up else return if choice.inbox is none { none } else { :inbox }
+  inbox_is_first = choice.inbox is some(arrived) and (choice.mode == :swamped or arrived < behind)
+  earned = owed + share
+  if inbox_is_first and earned < 100 {
+    owed = earned
+    return :inbox
+  }
+
+  // An extra turn isn't held against catch-up later.
+  owed = max(earned - 100, 0)
+  :catch_up
+}
+
+// Takes any run of turns, starting from any state. Of those at which catch-up had work, it gets its
+// share, rounded down.
+pub fn keeps_its_share(choices: [Choice], first_owed: Owed, share: Percent) -> Bool {
+  claim result
+
+  var owed: Owed = first_owed, had_work = 0, served = 0
+  for choice in choices {
+    invariant 100 * served + owed >= share * had_work and had_work >= 0
+
+    if choice.catch_up is not none { had_work += 1 }
+    if choose_lane(choice, edit owed, share) == :catch_up { served += 1 }
+  }
+
+  served >= had_work * share / 100
+}
+
+// Takes the next comment out of the backlog, and records what's left in the gauge.
+pub fn Schedule.take_turn(
+  edit self,
+  edit ready: Backlog,
+  now: Moment,
+  uptime: Duration,
+  rules: Settings,
+) -> Turn {
+  stale = if @gauge.mode == :swamped { demote_stale(edit ready, now - rules.fresh) } else { [] }
+  pick = @next_ticket(ready, rules.share)
+    .map(ticket => Pick { ticket, mode: @gauge.mode, waited: wait_since(ticket.arrived, now) })
+  if pick is some(picked) {
+    ready.remove(picked.ticket.id)
+    @waits_ms = @waits_ms.last_items(kept_waits - 1) + [picked.waited]
+  }
+
+  @gauge = @gauge.after(Reading { now, uptime, queue: ready.arrivals() }, rules)
+  Turn { stale, pick }
+}
+
+// A comment seems to come from the future if the date has been set back.
+pub fn wait_since(arrived: Moment, now: Moment) -> Duration { max(now - arrived, 0s) }
+
+fn demote_stale(edit ready: Backlog, cutoff: Moment) -> List<Text> {
+  var ids = List<Text>()
+  while ready.oldest(:inbox) is some(ticket) and ticket.arrived < cutoff {
+    ids.push(ticket.id)
+    ready.put(Ticket { ..ticket, lane: :catch_up })
+  }
+
+  ids
+}
+
+fn Schedule.next_ticket(edit self, ready: Backlog, share: Percent) -> Ticket? {
+  choice = Choice {
+    mode: @gauge.mode,
+    inbox: ready.oldest(:inbox)?.arrived,
+    catch_up: ready.oldest(:catch_up)?.arrived,
+  }
+
+  lane = try choose_lane(choice, edit @owed, share)
+  if choice.mode == :calm { return ready.oldest(lane) }
+
+  edit previous = match lane {
+    :inbox => @inbox_article
+    :catch_up => @catch_up_article
+  }
+
+  ticket = ready.next_in_rotation(lane, previous) else panic("the chosen lane has a comment")
+  previous = ticket.article
+  ticket
+}

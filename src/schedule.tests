@@ -1,0 +1,115 @@
+const rules = Settings { target: 2s, interval: 10s, fresh: 10s, share: 25 }
+
+// A spool with no files, whose clock only moves when a test says so.
+type Desk { schedule: Schedule = Schedule {}, ready: Backlog = Backlog.new(), second: Int = 1000 }
+
+fn Desk.in_mode(mode: Mode) -> Desk { Desk { schedule: Schedule { gauge: Gauge { mode } } } }
+
+// The ID's first letter is the article.
+fn Desk.add(edit self, id: Str, age: Int = 0, lane: Lane = :inbox) {
+  @ready.put(Ticket {
+    id,
+    article: id.first_bytes(1),
+    arrived: Moment.from_seconds(@second - age),
+    lane,
+  })
+}
+
+fn Desk.turn(edit self) -> Turn {
+  @schedule.take_turn(edit @ready, Moment.from_seconds(@second), 1s * @second, rules)
+}
+
+fn Desk.serve_all(edit self) -> Text {
+  var ids = List<Text>()
+  while @turn().pick is some(pick) { ids.push(pick.ticket.id) }
+  ids.join(" ")
+}
+
+test "in calm, comments go in arrival order, from both folders" {
+  var desk = Desk {}
+  desk.add("b1", 40)
+  desk.add("a1", 30, :catch_up)
+  desk.add("b3", 20)
+  desk.add("b2", 20)
+  desk.add("a2", -9000)
+  expect desk.serve_all() == "b1 a1 b2 b3 a2"
+  expect desk.schedule.waits_ms == [40s, 30s, 20s, 20s, 0s]
+}
+
+test "under overload, articles take turns with their newest comments" {
+  var desk = Desk.in_mode(:swamped)
+  for n in 1..=4 { desk.add("a{n}", 5 - n) }
+  desk.add("b1", 9)
+  desk.add("c1", 8)
+  desk.add("c2", 7)
+  expect desk.serve_all() == "a4 b1 c2 a3 c1 a2 a1"
+}
+
+test "under overload, stale comments move to catch-up, which gets every fourth turn" {
+  var desk = Desk.in_mode(:swamped)
+  for n in 1..=7 { desk.add("f{n}", 11 - n) }
+  desk.add("a1", 50)
+  desk.add("a2", 40)
+  desk.add("b1", 11)
+  expect desk.turn().stale == ["a1", "a2", "b1"]
+  expect desk.serve_all() == "f6 f5 a1 f4 f3 f2 b1 f1 a2"
+}
+
+test "a storm doesn't bury a quiet article, and calm comes back after it" {
+  var desk = Desk {}, modes: List<Mode> = [:calm], served = Set<Text>()
+  for second in 0..600 {
+    desk.second += 1
+    if second < 100 {
+      for n in 0..5 { desk.add("a{second}-{n}") }
+    }
+
+    if second % 5 == 0 { desk.add("q{second}") }
+    for _ in 0..2 {
+      pick = desk.turn().pick else continue
+      expect served.add(pick.ticket.id)
+
+      // q5 is 10s old when the mode changes, so it goes to catch-up. There it has the second turn,
+      // and a turn comes every 2s. The rest are served while they're fresh.
+      if pick.ticket.article == "q" {
+        expect pick.waited <= if second < 30 { 14s } else { 1s }
+      }
+    }
+
+    if modes.last() != desk.schedule.gauge.mode { modes.push(desk.schedule.gauge.mode) }
+  }
+
+  expect modes == [:calm, :swamped, :calm] and served.size == 500 + 120
+}
+
+type Event = arrives(article: Bool) | passes(seconds: u8) | turn
+
+test "every comment is picked once, and catch-up is never passed over four times running" (
+  first: Mode,
+  events: List<Event>,
+) {
+  var desk = Desk.in_mode(first), waiting = Set<Text>(), passed_over = 0
+  for n, event in events {
+    match event {
+      :arrives(article) => {
+        id = if article { "a{n}" } else { "b{n}" }
+        desk.add(id)
+        waiting.add(id)
+      }
+      :passes(seconds) => desk.second += seconds
+      :turn => if desk.turn().pick is some(pick) {
+        expect waiting.swap_remove(pick.ticket.id)
+        if pick.ticket.lane == :catch_up {
+          passed_over = 0
+        } else if desk.ready.oldest(:catch_up) is not none {
+          passed_over += 1
+        }
+
+        expect passed_over < 4
+      } else {
+        expect waiting.is_empty()
+      }
+    }
+  }
+
+  expect Set.of(desk.ready.tickets.keys()) == waiting
+}
