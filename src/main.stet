@@ -1,22 +1,45 @@
 // The command line, and the message and exit code for each failure.
 import cli
 import io
+import sockets
+import ./checker { Checker }
 import ./comment { Article, Comment, Id }
-import ./settings { Settings }
+import ./settings { Settings, Span }
 import ./spool { Spool }
+import ./worker
 
 // Checks a folder of comments, and turns to the fresh ones when it's swamped.
 type Command =
   | init(spool: cli.File, Settings)          // make a spool, or replace its settings
   | submit(spool: cli.File, id: Id, Submit)  // add a comment, whose text is on standard input
+  | work(spool: cli.File, Work)              // check comments, beside any other workers
 
 data Submit {
   article: Article,  // the article that it's about
   parent: Id?,       // the comment that it replies to
 }
 
+data Work {
+  check: cli.Setting,  // reads a comment, and exits with 0 to release it or 10 to reject it
+  timeout: Span = 1m,  // the time limit for each check
+  until_idle: Bool,    // exit once there's nothing to check
+}
+
 Command is cli.Cli
+Work is cli.Cli { check as "--check PROGRAM", timeout as "--timeout DURATION" }
 Submit is cli.Cli { article as "--article NAME", parent as "--parent ID" }
+
+// How long a worker has after a signal, to stop its checker and put the comment back.
+const grace = 10s
+
+fn work(folder: Path, options: Work) {
+  chosen = Checker { program: options.check, timeout: options.timeout }
+  _ = sockets.until_signal(
+    [:int, :term, :hup],
+    grace,
+    () => worker.run(folder, chosen, options.until_idle),
+  )
+}
 
 fn run(command: Command) {
   match command {
@@ -26,6 +49,7 @@ fn run(command: Command) {
       text = io.read_stdin().into_text() else fail io.error("standard input", :not_utf8)
       target.deliver(id, Comment { article, parent, text })
     }
+    :work(folder, options) => work(folder.path(), options)
   }
 }
 
@@ -36,6 +60,8 @@ fn main() -> u8 {
       io.Error(cause) => io.report(1, "spool: {cause}")
       spool.NotASpool(_) =>
         io.report(1, "spool: that folder isn't a spool, so run `spool init` first")
+      spool.BadSettings(bad) => io.report(1, "spool: settings.json: {bad.cause}")
+      checker.CannotRun(why) => io.report(1, "spool: can't run the checker: {why.cause}")
       spool.IdTaken(taken) => io.report(3, "spool: there's already a comment {taken.id}")
     }
   }

@@ -1,15 +1,6 @@
 // These tests run the real main on a simulated machine.
-import server/scenarios {
-  CommandResult, check_all_or_nothing, check_concurrent, read_file, run_command, write_file,
-}
-
-// Runs a scene on a machine that has a spool named s.
-fn with_spool(options: Str, scene: fn()) {
-  scenarios.run(main, autostart: false, () => {
-    expect run_command("init s {options}") == CommandResult {}
-    scene()
-  })
-}
+import server/scenarios { CommandResult, read_file, run_command, write_file }
+import ./newsroom { with_spool }
 
 test "init saves the settings, and a second init keeps the comments" with scenarios {
   with_spool("", () => {

@@ -1,8 +1,11 @@
 // The spool's folders. A comment is one file, and the folder that it's in says what has become of
 // it. A rename is atomic, so it's in exactly one of them whenever a worker is killed.
+import file_details
 import io
 import json
 import ./comment { Comment, Id }
+import ./history { Entry }
+import ./schedule { Schedule }
 import ./settings { Settings }
 
 // These are in the order that a comment goes through them.
@@ -18,6 +21,8 @@ pub table Place | folder: Str {
 pub fn Place.file(self, id: Str) -> Text { "{@folder}/{id}" }
 
 const settings_file = "settings.json"
+const state_file = "state"
+const history_file = "history.jsonl"
 
 // Other programs fill the inbox, so every file is reached through `top`, which follows no link.
 pub type Spool { top: io.Folder }
@@ -30,6 +35,7 @@ pub data IdTaken { id: Text }
 pub fn create(path: Path, chosen: Settings) {
   top = io.Folder.open_or_create(path)
   for place in Place.all { top.make_folders(place.folder) }
+  _ = top.open_to_write(state_file)
 
   // This comes last, since it's what marks the folder as a spool.
   top.save(settings_file, "{json.encode(chosen)}\n")
@@ -58,4 +64,110 @@ pub fn Spool.deliver(self, id: Id, new: Comment) {
   ) catch io.Error { reason: :exists, .. } {
     fail IdTaken { id }
   }
+}
+
+// The IDs in a folder, sorted.
+pub fn Spool.ids(self, place: Place) -> List<Text> {
+  @top.list_names(place.folder).filter(name => not comment.is_hidden(name))
+}
+
+pub data Found { bytes: List<u8>, comment: Comment, arrived: Moment }
+pub type Contents = found(Found) | missing | unreadable(reason: Text)
+
+// Only fails if something is wrong with the disk, and not with this one file.
+pub fn Spool.read(self, place: Place, id: Str, max_bytes: Size) -> Contents {
+  {
+    file = @top.open(place.file(id))
+    bytes = file.read_all(max_bytes)
+    details = file_details.metadata_of(file)
+
+    // A sender can set `modified` to any time, and the kernel sets `changed`.
+    arrived = min(details.modified.moment(), details.changed.moment())
+    Contents.found(Found { comment: json.decode<Comment>(bytes), bytes, arrived })
+  } catch e {
+    match e {
+      json.Error(cause) => :unreadable("it isn't a comment: {cause}")
+      io.Error(cause) => match cause.reason {
+        :missing => :missing
+        :too_large => :unreadable("it's larger than {max_bytes} bytes")
+        :link | :is_folder | :not_file => :unreadable("it isn't a regular file")
+        :denied => :unreadable("the worker may not read it")
+        :changed => :unreadable("it kept changing while it was read")
+        else => fail cause
+      }
+    }
+  }
+}
+
+// The entries are on the disk when this returns.
+pub fn Spool.record(self, entries: [Entry]) {
+  if entries.is_empty() { return }
+  @top.append_lines(history_file, entries.map(entry => "{json.encode(entry)}\n").join(""))
+}
+
+// The right to move comments and to change the schedule. It's an flock on the state file, so the
+// kernel releases it however its holder ends.
+pub type Lock { state: io.File }
+
+pub fn Spool.lock(self) -> Lock {
+  state = @top.open_to_write(state_file, durable: false)
+  state.lock()
+  Lock { state }
+}
+
+// The schedule is the file's first line. It's never synced, since starting again from calm loses
+// no comment.
+pub fn Lock.schedule(self) -> Schedule {
+  saved = @state.read_all()
+  if saved.is_empty() { return Schedule {} }
+  json.decode_saved<Schedule>(saved.cut('\n').0) catch e {
+    Log.line("the state file is damaged, so the mode starts again from calm: {e}")
+    Schedule {}
+  }
+}
+
+// This writes in place, since a new file would have a new lock.
+pub fn Lock.save(self, latest: Schedule) {
+  line = "{json.encode(latest)}\n"
+  @state.write_at(0, line)
+  @state.resize(line.size)
+}
+
+// Never replaces a file. Returns false if someone has taken the comment away. A power failure may
+// undo the move.
+pub fn Spool.move(self, _lock: Lock, id: Str, from: Place, to: Place) -> Bool {
+  @top.rename_new(from.file(id), to.file(id), durable: false) catch e {
+    if e.reason is :missing and not @has(from, id) { return false }
+    fail e
+  }
+
+  true
+}
+
+// An flock on a file in checking/. One that nobody holds was left by a worker that has died.
+pub type Claim { file: io.File }
+
+// Returns none if someone else holds it.
+pub fn Spool.claim(self, _lock: Lock, id: Str) -> Claim? {
+  file = @top.open(Place.checking.file(id))
+  file.lock(0s) catch io.Error { reason: :busy, .. } { return none }
+  Claim { file }
+}
+
+pub fn Spool.is_claimed(self, lock: Lock, id: Str) -> Bool {
+  // No worker can hold what none can open.
+  (@claim(lock, id) is none) catch io.Error {
+    reason: :link | :is_folder | :not_file | :denied,
+    ..,
+  } {
+    false
+  }
+}
+
+// Moves a claimed comment for good. The syncs are outside the lock, so that they hold nobody up.
+pub fn Spool.settle(self, held: Claim, id: Str, to: Place) {
+  held.file.sync()
+  if not @move(@lock(), id, :checking, to) { fail @top.error(Place.checking.file(id), :missing) }
+  @top.sync(to.folder)
+  @top.sync(Place.checking.folder)
 }

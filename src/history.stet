@@ -1,0 +1,41 @@
+// What the folders can't show: how long each comment waited, and why one was moved. An entry is
+// written before its move, so a crash can leave one for a move that didn't happen, and never the
+// reverse. The folders have the last word.
+import json { Json }
+import time
+import ./backlog { Lane }
+import ./gauge { Mode }
+
+// What a comment mainly waited for.
+pub table Cause | why: Str {
+  queue         | "earlier comments came first"
+  rotation      | "articles and newer comments took their turns"
+  catch_up      | "it was moved to catch-up under overload"
+}
+
+pub table cause_of_wait(lane: Lane, mode: Mode) -> Cause {
+  :catch_up | _        => :catch_up
+  :inbox    | :calm    => :queue
+  :inbox    | :swamped => :rotation
+}
+
+pub data Checked { at: Moment, id: Text, article: Text, waited_ms: time.Milliseconds, cause: Cause }
+pub data Moved { at: Moment, id: Text, reason: Text }
+pub data ModeChanged { at: Moment, mode: Mode }
+
+pub type Entry =
+  | checked(Checked)
+  | set_aside(Moved)
+  | put_back(Moved)  // into catch-up, to be checked again
+  | mode_changed(ModeChanged)
+
+pub Entry is Json {
+  is_saved = true
+  tag = :member("event")
+}
+
+pub fn set_aside(id: Str, reason: Str) -> Entry {
+  :set_aside(Moved { at: Clock.now(), id, reason })
+}
+
+pub fn put_back(id: Str, reason: Str) -> Entry { :put_back(Moved { at: Clock.now(), id, reason }) }

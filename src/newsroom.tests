@@ -1,0 +1,50 @@
+// A simulated machine with a spool named s, and a checker that does what a comment's text says.
+import io
+import json
+import tasks
+import server/scenarios {
+  CommandResult, HostProcess, main_host, read_file, run_command, start_command, wait, write_file,
+}
+import ./comment { Comment }
+import ./main
+import ./spool { Place }
+
+// Prints the comment's ID, and takes a second over it.
+fn checker() -> u8 {
+  given = json.decode<Comment>(io.read_stdin()) catch e { panic("the checker was given junk: {e}") }
+  io.write_stdout("{Env.get("COMMENT_ID") else "?"} ") catch _ { return 1 }
+  _ = tasks.sleep(if given.text == "hang" { 24h } else { 1s })
+  match given.text {
+    "spam" => 10
+    "crash" => 1
+    else => 0
+  }
+}
+
+pub fn with_spool(options: Str, scene: fn()) {
+  scenarios.run(main.main, autostart: false, other_programs: _ => checker(), () => {
+    expect run_command("init s {options}") == CommandResult {}
+    scene()
+  })
+}
+
+// The ID's first letter is the article.
+pub fn contents(id: Str, text: Str = "", parent: Str? = none) -> Text {
+  json.encode(Comment { article: id.first_bytes(1), parent: parent.map(name => copy name), text })
+}
+
+pub fn arrive(id: Str, text: Str = "", parent: Str? = none) {
+  write_file("s/inbox/{id}", contents(id, text, parent))
+  wait(10ms)
+}
+
+pub fn work_until_idle() -> CommandResult { run_command("work s --check checker --until-idle") }
+pub fn start_worker() -> HostProcess { start_command("work s --check checker") }
+
+pub fn ids_in(place: Place) -> Text {
+  prefix = "s/{place.folder}/"
+  paths = main_host().edit_disk(disk => disk.files.keys())
+  paths.filter_map(path => copy path.strip_prefix(prefix)).sorted().join(" ")
+}
+
+pub fn history_has(text: Str) -> Bool { (read_file("s/history.jsonl") else "").contains(text) }

@@ -1,0 +1,142 @@
+// A worker takes a short turn under the lock to claim a comment, and checks it with the lock
+// released.
+import io
+import tasks
+import unix { Process }
+import ./checker { Checker, Verdict }
+import ./history { Cause, Checked, ModeChanged }
+import ./schedule { Pick }
+import ./spool { Claim, Found, Lock, Spool }
+import ./survey { Survey }
+
+// An idle worker still takes turns, to see that calm has lasted and that nobody has died.
+const idle_turn = 1s
+
+type Worker { folders: Spool, waiting: Survey }
+
+data Job { id: Text, held: Claim, found: Found, waited: Duration, cause: Cause }
+
+type Next =
+  | check(Job)
+  | try_again  // The comment that was picked had changed.
+  | wait       // More may become ready with no new arrival.
+  | idle
+
+// Works until the task is canceled, or with `until_idle`, until there's nothing to do.
+pub fn run(path: Path, program: Checker, until_idle: Bool) {
+  var worker = Worker { folders: Spool.open(path), waiting: Survey.new() }
+  while not tasks.is_canceled() {
+    next = worker.wait_for_turn() else return
+    match take next {
+      :check(job) => worker.check(job, program)
+      :try_again => {}
+      :idle if until_idle => return
+      :idle | :wait => _ = tasks.sleep(idle_turn)
+    }
+  }
+}
+
+// Returns none if the task is canceled first. A turn that has begun is always finished.
+fn Worker.wait_for_turn(edit self) -> Next? {
+  lock = @folders.lock() catch io.Error { reason: :canceled, .. } { return none }
+  tasks.uncanceled(forever, () => @take_turn(lock))
+}
+
+fn Worker.take_turn(edit self, lock: Lock) -> Next {
+  rules = @folders.settings()
+  others_are_checking = @recover_abandoned(lock)
+  @waiting.update(@folders, lock, @waiting.differences(@folders), rules)
+
+  var shared = lock.schedule()
+  mode_before = shared.gauge.mode
+  now = Clock.now()
+  turn = shared.take_turn(edit @waiting.ready, now, uptime(), rules)
+  lock.save(shared)
+  if shared.gauge.mode != mode_before {
+    Log.line("the spool is now {shared.gauge.mode}")
+    @folders.record([:mode_changed(ModeChanged { at: now, mode: shared.gauge.mode })])
+  }
+
+  for id in turn.stale { _ = @folders.move(lock, id, :inbox, :catch_up) }
+  pick = turn.pick else return if others_are_checking { :wait } else { :idle }
+  if @claim(lock, pick, rules.max_bytes) is some(job) { :check(job) } else { :try_again }
+}
+
+// Every process on the machine reads the same clock. It's cut to what the state file can hold.
+fn uptime() -> Duration {
+  Duration.from_ms(Process.read_clock(:since_boot) / 1_000_000)
+}
+
+// Puts back the comments of workers that have died. Returns whether any is still being checked.
+fn Worker.recover_abandoned(self, lock: Lock) -> Bool {
+  var is_any_held = false
+  for id in @folders.ids(:checking) {
+    if @folders.is_claimed(lock, id) {
+      is_any_held = true
+    } else {
+      Log.line("{id} is put back, since no worker holds it")
+      @folders.record([history.put_back(id, "its worker died")])
+      _ = @folders.move(lock, id, :checking, :catch_up)
+    }
+  }
+
+  is_any_held
+}
+
+// A sender can replace a file until it has left the inbox, so it's read again afterward. If that
+// shows that it can't be checked, it's left unclaimed, and the next turn puts it back.
+fn Worker.claim(self, lock: Lock, pick: Pick, max_bytes: Size) -> Job? {
+  id = pick.ticket.id
+  if not @folders.move(lock, id, pick.ticket.lane.place, :checking) { return none }
+  :found(found) = @folders.read(:checking, id, max_bytes) else return none
+  held = try @folders.claim(lock, id)
+  Job {
+    id,
+    held,
+    found,
+    waited: pick.waited,
+    cause: history.cause_of_wait(pick.ticket.lane, pick.mode),
+  }
+}
+
+fn Worker.check(self, take job: Job, program: Checker) {
+  verdict = program.check(job.id, job.found.bytes) catch e {
+    tasks.uncanceled(forever, () => @put_back(job, "the checker couldn't be started"))
+    fail e
+  }
+
+  tasks.uncanceled(forever, () => @finish(job, verdict))
+}
+
+fn Worker.finish(self, job: Job, verdict: Verdict) {
+  checked = history.Entry.checked(Checked {
+    at: Clock.now(),
+    id: job.id,
+    article: job.found.comment.article,
+    waited_ms: job.waited,
+    cause: job.cause,
+  })
+
+  match verdict {
+    :passed => {
+      @folders.record([checked])
+      @folders.settle(job.held, job.id, :released)
+    }
+    :rejected => {
+      @folders.record([checked])
+      @folders.settle(job.held, job.id, :rejected)
+    }
+    :failed(reason) => {
+      Log.line("{job.id} is set aside: {reason}")
+      @folders.record([history.set_aside(job.id, reason)])
+      @folders.settle(job.held, job.id, :set_aside)
+    }
+    :interrupted => @put_back(job, "its worker was stopped")
+  }
+}
+
+// It goes to catch-up, since a sender may have used its name in the inbox again.
+fn Worker.put_back(self, job: Job, reason: Str) {
+  @folders.record([history.put_back(job.id, reason)])
+  @folders.settle(job.held, job.id, :catch_up)
+}

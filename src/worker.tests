@@ -1,0 +1,92 @@
+import exec
+import server/scenarios { read_file, run_command, wait, write_file }
+import ./newsroom {
+  arrive, contents, history_has, ids_in, start_worker, with_spool, work_until_idle,
+}
+
+test "comments are checked in arrival order, and filed by the verdict" with scenarios {
+  with_spool("", () => {
+    arrive("c")
+    arrive("a", "spam")
+    arrive("d", "crash")
+    arrive("e", "hang")
+    arrive("b")
+    result = work_until_idle()
+    expect result.exit_code == 0 and result.stdout == "c a d e b "
+    expect ids_in(:released) == "b c" and ids_in(:rejected) == "a" and ids_in(:set_aside) == "d e"
+    expect read_file("s/released/c") == contents("c")
+    expect history_has("the checker exited with 1") and history_has("the checker took too long")
+  })
+}
+
+test "a file that isn't a comment is set aside, and holds nothing up" with scenarios {
+  with_spool("--max-bytes 50", () => {
+    write_file(
+      "s/inbox/a",
+      each(
+        "",
+        "[]",
+        `{"article":""}`,
+        `{"article":"a","parent":"../x"}`,
+        contents("a", "x".repeat(50)),
+      ),
+    )
+    arrive("b")
+    expect work_until_idle().stdout == "b "
+    expect ids_in(:set_aside) == "a" and ids_in(:released) == "b"
+  })
+}
+
+test "workers share the comments, and none is checked twice" with scenarios {
+  with_spool("", () => {
+    for n in 0..6 { arrive("a{n}") }
+    results = simulate(only: [], () => tasks.map_index(3, _ => work_until_idle()))
+    checked = results.map(result => copy result.stdout).join("")
+    expect checked.words().list().sorted().join(" ") == "a0 a1 a2 a3 a4 a5"
+    expect ids_in(:released) == "a0 a1 a2 a3 a4 a5"
+  })
+}
+
+test "a worker that's stopped puts its comment back" with scenarios {
+  with_spool("", () => {
+    arrive("a", "hang")
+    worker = start_worker()
+    wait(5s)
+    worker.signal(:term)
+    expect worker.wait_for_exit(5s) == 0
+    expect ids_in(:catch_up) == "a" and history_has("its worker was stopped")
+  })
+}
+
+test "a comment stays with its worker while that lives, and no longer" with scenarios {
+  with_spool("", () => {
+    arrive("a", "hang")
+    first = start_worker()
+    wait(1s)
+    second = start_worker()
+    wait(10s)
+    expect first.stdout() == "a " and second.stdout() == ""
+    first.signal(:kill)
+    wait(2s)
+    expect second.stdout() == "a " and history_has("its worker died")
+  })
+}
+
+test "a checker that can't be run stops the worker, and costs no comment" with scenarios {
+  with_spool("", () => {
+    arrive("a")
+    arrive("b")
+    Exec.register("broken", exec.Script { runnable: false })
+    result = run_command("work s --check broken")
+    expect result.exit_code == 1 and result.stderr.contains("can't run the checker")
+    expect ids_in(:set_aside) == "" and work_until_idle().stdout == "a b "
+  })
+}
+
+test "a damaged state file is replaced" with scenarios {
+  with_spool("", () => {
+    write_file("s/state", "\0".repeat(500))
+    expect work_until_idle().stderr.count("damaged") == 1
+    expect work_until_idle().stderr == ""
+  })
+}
