@@ -8,15 +8,17 @@ import ./gauge { Mode }
 
 // What a comment mainly waited for.
 pub table Cause | why: Str {
+  parent        | "its parent had to be released first"
   queue         | "earlier comments came first"
   rotation      | "articles and newer comments took their turns"
   catch_up      | "it was moved to catch-up under overload"
 }
 
-pub table cause_of_wait(lane: Lane, mode: Mode) -> Cause {
-  :catch_up | _        => :catch_up
-  :inbox    | :calm    => :queue
-  :inbox    | :swamped => :rotation
+pub table cause_of_wait(is_mostly_for_parent: Bool, lane: Lane, mode: Mode) -> Cause {
+  true | _         | _        => :parent
+  _    | :catch_up | _        => :catch_up
+  _    | :inbox    | :calm    => :queue
+  _    | :inbox    | :swamped => :rotation
 }
 
 pub data Checked { at: Moment, id: Text, article: Text, waited_ms: time.Milliseconds, cause: Cause }

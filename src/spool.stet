@@ -164,6 +164,24 @@ pub fn Spool.is_claimed(self, lock: Lock, id: Str) -> Bool {
   }
 }
 
+// When a comment was released, or none if it hasn't been. A rename sets a file's `changed`.
+pub fn Spool.released_at(self, id: Str) -> Moment? {
+  file_details.metadata_in(@top, Place.released.file(id))?.changed.moment()
+}
+
+// Returns false, and moves nothing, if the comment's parent isn't released.
+pub fn Spool.release(self, held: Claim, id: Str, passed: Comment) -> Bool {
+  if passed.parent is some(parent) {
+    if not @has(:released, parent) { return false }
+
+    // The parent's worker may not have synced yet, and a power failure mustn't keep only the reply.
+    @top.sync(Place.released.folder)
+  }
+
+  @settle(held, id, :released)
+  true
+}
+
 // Moves a claimed comment for good. The syncs are outside the lock, so that they hold nobody up.
 pub fn Spool.settle(self, held: Claim, id: Str, to: Place) {
   held.file.sync()

@@ -7,24 +7,36 @@ import ./spool { Lock, Spool }
 
 pub type Standing =
   | ready(Ticket)
-  | unfit(Lane, reason: Text)  // It has to be set aside.
+  | held(Ticket, parent: Text)  // It's a reply, and its parent isn't released yet.
+  | unfit(Lane, reason: Text)   // It has to be set aside.
   | not_waiting
 
 pub fn examine(folders: Spool, id: Str, rules: Settings) -> Standing {
   lane = Lane.all.first_where(lane => folders.has(lane.place, id)) else return :not_waiting
-  match folders.read(lane.place, id, rules.max_bytes) {
-    :found(found) =>
-      :ready(Ticket { id, article: found.comment.article, arrived: found.arrived, lane })
-    :missing => :not_waiting
-    :unreadable(reason) => :unfit(lane, reason)
+  found = match folders.read(lane.place, id, rules.max_bytes) {
+    :found(found) => found
+    :missing => return :not_waiting
+    :unreadable(reason) => return :unfit(lane, reason)
   }
+
+  ticket = Ticket { id, article: found.comment.article, arrived: found.arrived, lane }
+  parent = found.comment.parent else return :ready(ticket)
+  if parent == id { return :unfit(lane, "it's a reply to itself") }
+  if folders.has(:released, parent) { return :ready(ticket) }
+  if folders.has(:rejected, parent) { return :unfit(lane, "its parent {parent} was rejected") }
+  if folders.has(:set_aside, parent) { return :unfit(lane, "its parent {parent} was set aside") }
+  :held(ticket, parent)
 }
 
-pub type Survey { pub ready: Backlog }
+pub type Survey {
+  pub ready: Backlog,
+  // The IDs of the replies that each comment has held up. They're examined again when it moves on.
+  replies: Map<Text, Set<Text>> = Map(),
+}
 
 pub fn Survey.new() -> Survey { Survey { ready: Backlog.new() } }
 
-// The IDs that aren't where this has them.
+// The IDs that aren't where this has them, along with every waiting comment that isn't ready.
 pub fn Survey.differences(self, folders: Spool) -> Set<Text> {
   var listed = Set<Text>(), changed = Set<Text>()
   for lane in Lane.all {
@@ -41,22 +53,43 @@ pub fn Survey.differences(self, folders: Spool) -> Set<Text> {
   changed
 }
 
-// Looks at these comments again, and sets aside those that can't be checked.
-pub fn Survey.update(edit self, folders: Spool, lock: Lock, changed: Set<Text>, rules: Settings) {
-  var unfit = List<(Text, Lane)>(), entries = List<history.Entry>()
-  for id in changed {
+// Looks at these comments again, and sets aside those that can't be checked, with their replies.
+pub fn Survey.update(
+  edit self,
+  folders: Spool,
+  lock: Lock,
+  take changed: Set<Text>,
+  rules: Settings,
+) {
+  var ids = changed
+  while not ids.is_empty() { ids = @review(folders, lock, ids, rules) }
+}
+
+// Returns the IDs that have to be looked at as a result.
+fn Survey.review(
+  edit self,
+  folders: Spool,
+  lock: Lock,
+  ids: Set<Text>,
+  rules: Settings,
+) -> Set<Text> {
+  var unfit = List<(Text, Lane)>(), entries = List<history.Entry>(), affected = Set<Text>()
+  for id in ids {
     @ready.remove(id)
     match examine(folders, id, rules) {
       :ready(ticket) => @ready.put(ticket)
+      :held(_, parent) => @replies.get_or_insert(parent, Set()).add(id)
       :unfit(lane, reason) => {
         Log.line("{id} is set aside: {reason}")
         unfit.push((id, lane))
         entries.push(history.set_aside(id, reason))
+        affected.add(id)
       }
-      :not_waiting => {}
+      :not_waiting => if @replies.swap_remove(id) is some(replies) { affected.add_all(replies) }
     }
   }
 
   folders.record(entries)
   for (id, lane) in unfit { _ = folders.move(lock, id, lane.place, :set_aside) }
+  affected
 }

@@ -90,13 +90,13 @@ fn Worker.claim(self, lock: Lock, pick: Pick, max_bytes: Size) -> Job? {
   if not @folders.move(lock, id, pick.ticket.lane.place, :checking) { return none }
   :found(found) = @folders.read(:checking, id, max_bytes) else return none
   held = try @folders.claim(lock, id)
-  Job {
-    id,
-    held,
-    found,
-    waited: pick.waited,
-    cause: history.cause_of_wait(pick.ticket.lane, pick.mode),
+  var for_parent = 0s
+  if found.comment.parent is some(parent) {
+    for_parent = (try @folders.released_at(parent)) - found.arrived
   }
+
+  cause = history.cause_of_wait(for_parent > pick.waited / 2, pick.ticket.lane, pick.mode)
+  Job { id, held, found, waited: pick.waited, cause }
 }
 
 fn Worker.check(self, take job: Job, program: Checker) {
@@ -120,7 +120,9 @@ fn Worker.finish(self, job: Job, verdict: Verdict) {
   match verdict {
     :passed => {
       @folders.record([checked])
-      @folders.settle(job.held, job.id, :released)
+      if not @folders.release(job.held, job.id, job.found.comment) {
+        @put_back(job, "its parent was taken out of released/")
+      }
     }
     :rejected => {
       @folders.record([checked])

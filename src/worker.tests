@@ -1,5 +1,5 @@
 import exec
-import server/scenarios { read_file, run_command, wait, write_file }
+import server/scenarios { read_file, remove_file, run_command, wait, write_file }
 import ./newsroom {
   arrive, contents, history_has, ids_in, start_worker, with_spool, work_until_idle,
 }
@@ -88,5 +88,66 @@ test "a damaged state file is replaced" with scenarios {
     write_file("s/state", "\0".repeat(500))
     expect work_until_idle().stderr.count("damaged") == 1
     expect work_until_idle().stderr == ""
+  })
+}
+
+test "a reply waits for its parent, even one that comes later" with scenarios {
+  with_spool("", () => {
+    arrive("a3", parent: "a2")
+    arrive("a2", parent: "a1")
+    arrive("b1")
+    expect work_until_idle().stdout == "b1 " and ids_in(:inbox) == "a2 a3"
+
+    worker = start_worker()
+    wait(10s)
+    arrive("a1")
+    wait(10s)
+    expect worker.stdout() == "a1 a2 a3 " and history_has(`"cause":"parent"`)
+  })
+}
+
+test "a reply waits while another worker checks its parent" with scenarios {
+  with_spool("", () => {
+    arrive("a1", "hang")
+    arrive("a2", parent: "a1")
+    workers = [start_worker(), start_worker()]
+    wait(30s)
+    expect workers[0].stdout() + workers[1].stdout() == "a1 " and ids_in(:inbox) == "a2"
+  })
+}
+
+test "a thread is set aside below a comment that won't be released" with scenarios {
+  with_spool("", () => {
+    write_file(
+      "s/inbox/a1",
+      each(contents("a1", "spam"), contents("a1", "crash"), contents("a1", parent: "a1"), "junk"),
+    )
+    arrive("a3", parent: "a2")
+    arrive("a2", parent: "a1")
+    wait(10s)
+    expect work_until_idle().exit_code == 0
+    expect ids_in(:set_aside).ends_with("a2 a3") and ids_in(:released) == ""
+    expect history_has("its parent a2 was set aside")
+  })
+}
+
+test "replies to each other wait, and hold nothing up" with scenarios {
+  with_spool("", () => {
+    arrive("a1", parent: "a2")
+    arrive("a2", parent: "a1")
+    arrive("b1")
+    expect work_until_idle().stdout == "b1 " and ids_in(:inbox) == "a1 a2"
+  })
+}
+
+test "a reply isn't released if its parent is withdrawn during its check" with scenarios {
+  with_spool("", () => {
+    write_file("s/released/a1", "")
+    arrive("a2", parent: "a1")
+    worker = start_worker()
+    wait(500ms)
+    remove_file("s/released/a1")
+    wait(10s)
+    expect worker.stdout() == "a2 " and ids_in(:catch_up) == "a2"
   })
 }
