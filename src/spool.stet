@@ -23,6 +23,10 @@ pub fn Place.file(self, id: Str) -> Text { "{@folder}/{id}" }
 const settings_file = "settings.json"
 const state_file = "state"
 const history_file = "history.jsonl"
+const duplicates_folder = "duplicates"
+
+// How long a sender may pause, if Linux won't say whether it has the file open.
+const writer_pause = 2s
 
 // Other programs fill the inbox, so every file is reached through `top`, which follows no link.
 pub type Spool { top: io.Folder }
@@ -99,6 +103,15 @@ pub fn Spool.read(self, place: Place, id: Str, max_bytes: Size) -> Contents {
   }
 }
 
+// Whether a sender may still be writing this file in the inbox.
+pub fn Spool.is_arriving(self, id: Str) -> Bool {
+  path = Place.inbox.file(id)
+  details = @top.stat(path) else return false
+  details.kind == :file
+    and (details.modified.moment().is_within_last(writer_pause, Clock.now())
+      or @top.is_open_for_writing(path) == true)
+}
+
 // The entries are on the disk when this returns.
 pub fn Spool.record(self, entries: [Entry]) {
   if entries.is_empty() { return }
@@ -136,12 +149,27 @@ pub fn Lock.save(self, latest: Schedule) {
 // Never replaces a file. Returns false if someone has taken the comment away. A power failure may
 // undo the move.
 pub fn Spool.move(self, _lock: Lock, id: Str, from: Place, to: Place) -> Bool {
-  @top.rename_new(from.file(id), to.file(id), durable: false) catch e {
-    if e.reason is :missing and not @has(from, id) { return false }
+  @rename(from.file(id), to.file(id))
+}
+
+fn Spool.rename(self, from: Str, to: Str) -> Bool {
+  @top.rename_new(from, to, durable: false) catch e {
+    if e.reason is :missing and not @top.exists(from) { return false }
     fail e
   }
 
   true
+}
+
+// The first repeat of an ID goes to duplicates/1, the second to duplicates/2, and so on. Returns
+// that folder.
+pub fn Spool.set_aside_duplicate(self, _lock: Lock, id: Str, from: Place) -> Text {
+  var repeat = 1
+  while @top.exists("{duplicates_folder}/{repeat}/{id}") { repeat += 1 }
+  folder = "{duplicates_folder}/{repeat}"
+  @top.make_folders(folder)
+  _ = @rename(from.file(id), "{folder}/{id}")
+  folder
 }
 
 // An flock on a file in checking/. One that nobody holds was left by a worker that has died.

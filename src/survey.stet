@@ -3,17 +3,31 @@
 import ./backlog { Backlog, Lane, Ticket }
 import ./history
 import ./settings { Settings }
-import ./spool { Lock, Spool }
+import ./spool { Lock, Place, Spool }
 
 pub type Standing =
   | ready(Ticket)
   | held(Ticket, parent: Text)  // It's a reply, and its parent isn't released yet.
   | unfit(Lane, reason: Text)   // It has to be set aside.
+  | duplicate(Lane)             // Another comment has its ID.
+  | arriving                    // It's incomplete, and its sender may still be writing.
   | not_waiting
 
 pub fn examine(folders: Spool, id: Str, rules: Settings) -> Standing {
   lane = Lane.all.first_where(lane => folders.has(lane.place, id)) else return :not_waiting
-  found = match folders.read(lane.place, id, rules.max_bytes) {
+  if Place.all.any(other => other != lane.place and folders.has(other, id)) {
+    return :duplicate(lane)
+  }
+
+  var contents = folders.read(lane.place, id, rules.max_bytes)
+  if contents is :unreadable(_) and lane == :inbox {
+    if folders.is_arriving(id) { return :arriving }
+
+    // The sender may have finished since the first read.
+    contents = folders.read(lane.place, id, rules.max_bytes)
+  }
+
+  found = match contents {
     :found(found) => found
     :missing => return :not_waiting
     :unreadable(reason) => return :unfit(lane, reason)
@@ -30,6 +44,8 @@ pub fn examine(folders: Spool, id: Str, rules: Settings) -> Standing {
 
 pub type Survey {
   pub ready: Backlog,
+  // These are examined again at every turn.
+  pub readonly arriving: Set<Text> = Set(),
   // The IDs of the replies that each comment has held up. They're examined again when it moves on.
   replies: Map<Text, Set<Text>> = Map(),
 }
@@ -62,6 +78,7 @@ pub fn Survey.update(
   rules: Settings,
 ) {
   var ids = changed
+  ids.add_all(replace(edit @arriving, Set()))
   while not ids.is_empty() { ids = @review(folders, lock, ids, rules) }
 }
 
@@ -85,6 +102,13 @@ fn Survey.review(
         entries.push(history.set_aside(id, reason))
         affected.add(id)
       }
+      :duplicate(lane) => {
+        Log.line(
+          "{id} is set aside in {folders.set_aside_duplicate(lock, id, lane.place)}, since its ID is taken"
+        )
+        affected.add(id)
+      }
+      :arriving => @arriving.add(id)
       :not_waiting => if @replies.swap_remove(id) is some(replies) { affected.add_all(replies) }
     }
   }

@@ -58,7 +58,10 @@ fn Worker.take_turn(edit self, lock: Lock) -> Next {
   }
 
   for id in turn.stale { _ = @folders.move(lock, id, :inbox, :catch_up) }
-  pick = turn.pick else return if others_are_checking { :wait } else { :idle }
+  pick = turn.pick else {
+    return if others_are_checking or not @waiting.arriving.is_empty() { :wait } else { :idle }
+  }
+
   if @claim(lock, pick, rules.max_bytes) is some(job) { :check(job) } else { :try_again }
 }
 
@@ -74,29 +77,40 @@ fn Worker.recover_abandoned(self, lock: Lock) -> Bool {
     if @folders.is_claimed(lock, id) {
       is_any_held = true
     } else {
-      Log.line("{id} is put back, since no worker holds it")
-      @folders.record([history.put_back(id, "its worker died")])
-      _ = @folders.move(lock, id, :checking, :catch_up)
+      @unclaim(lock, id, "its worker died")
     }
   }
 
   is_any_held
 }
 
-// A sender can replace a file until it has left the inbox, so it's read again afterward. If that
-// shows that it can't be checked, it's left unclaimed, and the next turn puts it back.
+// Returns none if the comment turns out not to be ready after all.
 fn Worker.claim(self, lock: Lock, pick: Pick, max_bytes: Size) -> Job? {
   id = pick.ticket.id
   if not @folders.move(lock, id, pick.ticket.lane.place, :checking) { return none }
+  job = @prepare(lock, pick, max_bytes)
+  if job is none { @unclaim(lock, id, "it changed as it was claimed") }
+  job
+}
+
+// A sender can replace a file until it has left the inbox, so this reads it again.
+fn Worker.prepare(self, lock: Lock, pick: Pick, max_bytes: Size) -> Job? {
+  id = pick.ticket.id
   :found(found) = @folders.read(:checking, id, max_bytes) else return none
-  held = try @folders.claim(lock, id)
   var for_parent = 0s
   if found.comment.parent is some(parent) {
     for_parent = (try @folders.released_at(parent)) - found.arrived
   }
 
   cause = history.cause_of_wait(for_parent > pick.waited / 2, pick.ticket.lane, pick.mode)
-  Job { id, held, found, waited: pick.waited, cause }
+  Job { id, held: try @folders.claim(lock, id), found, waited: pick.waited, cause }
+}
+
+// It goes to catch-up, since a sender may have used its name in the inbox again.
+fn Worker.unclaim(self, lock: Lock, id: Str, reason: Str) {
+  Log.line("{id} is put back: {reason}")
+  @folders.record([history.put_back(id, reason)])
+  _ = @folders.move(lock, id, :checking, :catch_up)
 }
 
 fn Worker.check(self, take job: Job, program: Checker) {
@@ -137,8 +151,4 @@ fn Worker.finish(self, job: Job, verdict: Verdict) {
   }
 }
 
-// It goes to catch-up, since a sender may have used its name in the inbox again.
-fn Worker.put_back(self, job: Job, reason: Str) {
-  @folders.record([history.put_back(job.id, reason)])
-  @folders.settle(job.held, job.id, :catch_up)
-}
+fn Worker.put_back(self, job: Job, reason: Str) { @unclaim(@folders.lock(), job.id, reason) }

@@ -151,3 +151,40 @@ test "a reply isn't released if its parent is withdrawn during its check" with s
     expect worker.stdout() == "a2 " and ids_in(:catch_up) == "a2"
   })
 }
+
+test "a comment whose ID is taken replaces nothing, and is kept" with scenarios {
+  with_spool("", () => {
+    first = "s/{each("released", "rejected", "set-aside")}/a"
+    write_file(first, "first")
+    for text in ["second", "third"] {
+      arrive("a", text)
+      expect work_until_idle().stdout == ""
+    }
+
+    expect read_file(first) == "first" and ids_in(:inbox) == ""
+    expect read_file("s/duplicates/1/a") == contents("a", "second")
+    expect read_file("s/duplicates/2/a") == contents("a", "third")
+  })
+}
+
+test "the first comment with an ID is the one that's checked" with scenarios {
+  with_spool("", () => {
+    write_file("s/{each("catch-up", "checking")}/a", contents("a", "first"))
+    arrive("a", "second")
+    expect work_until_idle().stdout == "a "
+    expect read_file("s/released/a") == contents("a", "first")
+    expect read_file("s/duplicates/1/a") == contents("a", "second")
+  })
+}
+
+test "a file that's still being written is left alone" with scenarios {
+  with_spool("", () => {
+    worker = start_worker()
+    write_file("s/inbox/.hidden", contents("a"))
+    write_file("s/inbox/a", `{"arti`)
+    wait(1500ms)
+    write_file("s/inbox/a", contents("a"))
+    wait(5s)
+    expect worker.stdout() == "a " and ids_in(:inbox) == ".hidden"
+  })
+}
