@@ -2,17 +2,30 @@
 import cli
 import io
 import sockets
+import ./changes
 import ./checker { Checker }
 import ./comment { Article, Comment, Id }
-import ./settings { Settings, Span }
+import ./settings { ByteCount, Percent, Settings }
 import ./spool { Spool }
 import ./worker
 
 // Checks a folder of comments, and turns to the fresh ones when it's swamped.
 type Command =
-  | init(spool: cli.File, Settings)          // make a spool, or replace its settings
+  | init(spool: cli.File, Init)              // make a spool, or replace its settings
   | submit(spool: cli.File, id: Id, Submit)  // add a comment, whose text is on standard input
   | work(spool: cli.File, Work)              // check comments, beside any other workers
+
+type Span = Duration where it >= 1ms, "has to be at least 1ms"
+
+const usual = Settings {}
+
+data Init {
+  target: Span = usual.target,  // a comment that has waited longer than this is late
+  interval: Span = usual.interval,  // how long overload, or calm, has to last to change the mode
+  fresh: Span = usual.fresh,  // under overload, an older comment moves to catch-up
+  share: Percent = usual.share,  // the least percentage of turns that catch-up gets
+  max_bytes: ByteCount = usual.max_bytes,  // a larger comment is set aside unread
+}
 
 data Submit {
   article: Article,  // the article that it's about
@@ -26,6 +39,14 @@ data Work {
 }
 
 Command is cli.Cli
+
+Init is cli.Cli {
+  target as "--target DURATION"
+  interval as "--interval DURATION"
+  fresh as "--fresh DURATION"
+  share as "--share PERCENT"
+}
+
 Work is cli.Cli { check as "--check PROGRAM", timeout as "--timeout DURATION" }
 Submit is cli.Cli { article as "--article NAME", parent as "--parent ID" }
 
@@ -43,11 +64,12 @@ fn work(folder: Path, options: Work) {
 
 fn run(command: Command) {
   match command {
-    :init(folder, chosen) => spool.create(folder.path(), chosen)
+    :init(folder, Init { target, interval, fresh, share, max_bytes }) =>
+      spool.create(folder.path(), Settings { target, interval, fresh, share, max_bytes })
     :submit(folder, id, Submit { article, parent }) => {
-      target = Spool.open(folder.path())
+      folders = Spool.open(folder.path())
       text = io.read_stdin().into_text() else fail io.error("standard input", :not_utf8)
-      target.deliver(id, Comment { article, parent, text })
+      folders.deliver(id, Comment { article, parent, text })
     }
     :work(folder, options) => work(folder.path(), options)
   }
@@ -61,6 +83,7 @@ fn main() -> u8 {
       spool.NotASpool(_) =>
         io.report(1, "spool: that folder isn't a spool, so run `spool init` first")
       spool.BadSettings(bad) => io.report(1, "spool: settings.json: {bad.cause}")
+      changes.FolderGone(_) => io.report(1, "spool: one of the spool's folders has gone")
       checker.CannotRun(why) => io.report(1, "spool: can't run the checker: {why.cause}")
       spool.IdTaken(taken) => io.report(3, "spool: there's already a comment {taken.id}")
     }

@@ -1,11 +1,10 @@
 // The choices that all of a spool's workers share. They're kept in its settings.json.
-import cli
 import json { Json }
 import time
 
 pub type Span = time.Milliseconds where it >= 1ms, "has to be at least 1ms"
 pub type Percent = Int where 1 <= it <= 99
-pub type ByteCount = Size where it >= 1
+pub type ByteCount = Int where 1 <= it <= Size.max_items()
 
 pub data Settings {
   target: Span = 5s,               // a comment that has waited longer than this is late
@@ -20,11 +19,4 @@ pub Settings is Json {
   target as "target_ms"
   interval as "interval_ms"
   fresh as "fresh_ms"
-}
-
-pub Settings is cli.Cli {
-  target as "--target DURATION"
-  interval as "--interval DURATION"
-  fresh as "--fresh DURATION"
-  share as "--share PERCENT"
 }

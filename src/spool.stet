@@ -45,6 +45,8 @@ pub fn create(path: Path, chosen: Settings) {
   top.save(settings_file, "{json.encode(chosen)}\n")
 }
 
+pub fn state_path(top: Path) -> Path { "{top}/{state_file}" }
+
 pub fn Spool.open(path: Path) -> Spool {
   top = io.Folder.open_to_edit(path)
   if not top.exists(settings_file) { fail NotASpool {} }

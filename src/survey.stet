@@ -1,6 +1,7 @@
 // One worker's picture of the waiting comments. It's only a cache of the folders, and is brought up
 // to date under the lock at the start of each turn.
 import ./backlog { Backlog, Lane, Ticket }
+import ./changes { Changes }
 import ./history
 import ./settings { Settings }
 import ./spool { Lock, Place, Spool }
@@ -53,7 +54,7 @@ pub type Survey {
 pub fn Survey.new() -> Survey { Survey { ready: Backlog.new() } }
 
 // The IDs that aren't where this has them, along with every waiting comment that isn't ready.
-pub fn Survey.differences(self, folders: Spool) -> Set<Text> {
+fn Survey.differences(self, folders: Spool) -> Set<Text> {
   var listed = Set<Text>(), changed = Set<Text>()
   for lane in Lane.all {
     for id in folders.ids(lane.place) {
@@ -69,15 +70,11 @@ pub fn Survey.differences(self, folders: Spool) -> Set<Text> {
   changed
 }
 
-// Looks at these comments again, and sets aside those that can't be checked, with their replies.
-pub fn Survey.update(
-  edit self,
-  folders: Spool,
-  lock: Lock,
-  take changed: Set<Text>,
-  rules: Settings,
-) {
-  var ids = changed
+// Looks again at the comments that have changed, and sets aside those that can't be checked, with
+// their replies.
+pub fn Survey.update(edit self, folders: Spool, lock: Lock, changed: Changes, rules: Settings) {
+  var ids = copy changed.ids
+  if changed.is_incomplete { ids.add_all(@differences(folders)) }
   ids.add_all(replace(edit @arriving, Set()))
   while not ids.is_empty() { ids = @review(folders, lock, ids, rules) }
 }

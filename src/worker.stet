@@ -3,6 +3,7 @@
 import io
 import tasks
 import unix { Process }
+import ./changes { Feed }
 import ./checker { Checker, Verdict }
 import ./history { Cause, Checked, ModeChanged }
 import ./schedule { Pick }
@@ -12,7 +13,7 @@ import ./survey { Survey }
 // An idle worker still takes turns, to see that calm has lasted and that nobody has died.
 const idle_turn = 1s
 
-type Worker { folders: Spool, waiting: Survey }
+type Worker { folders: Spool, feed: Feed, waiting: Survey }
 
 data Job { id: Text, held: Claim, found: Found, waited: Duration, cause: Cause }
 
@@ -24,14 +25,14 @@ type Next =
 
 // Works until the task is canceled, or with `until_idle`, until there's nothing to do.
 pub fn run(path: Path, program: Checker, until_idle: Bool) {
-  var worker = Worker { folders: Spool.open(path), waiting: Survey.new() }
+  var worker = Worker { folders: Spool.open(path), feed: Feed.start(path), waiting: Survey.new() }
   while not tasks.is_canceled() {
     next = worker.wait_for_turn() else return
     match take next {
       :check(job) => worker.check(job, program)
       :try_again => {}
       :idle if until_idle => return
-      :idle | :wait => _ = tasks.sleep(idle_turn)
+      :idle | :wait => worker.feed.wait(idle_turn)
     }
   }
 }
@@ -45,7 +46,7 @@ fn Worker.wait_for_turn(edit self) -> Next? {
 fn Worker.take_turn(edit self, lock: Lock) -> Next {
   rules = @folders.settings()
   others_are_checking = @recover_abandoned(lock)
-  @waiting.update(@folders, lock, @waiting.differences(@folders), rules)
+  @waiting.update(@folders, lock, @feed.collect(lock), rules)
 
   var shared = lock.schedule()
   mode_before = shared.gauge.mode
@@ -65,10 +66,8 @@ fn Worker.take_turn(edit self, lock: Lock) -> Next {
   if @claim(lock, pick, rules.max_bytes) is some(job) { :check(job) } else { :try_again }
 }
 
-// Every process on the machine reads the same clock. It's cut to what the state file can hold.
-fn uptime() -> Duration {
-  Duration.from_ms(Process.read_clock(:since_boot) / 1_000_000)
-}
+// Every process on the machine reads the same clock.
+fn uptime() -> Duration { 1us * (Process.read_clock(:since_boot) / 1000) }
 
 // Puts back the comments of workers that have died. Returns whether any is still being checked.
 fn Worker.recover_abandoned(self, lock: Lock) -> Bool {

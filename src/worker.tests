@@ -188,3 +188,45 @@ test "a file that's still being written is left alone" with scenarios {
     expect worker.stdout() == "a " and ids_in(:inbox) == ".hidden"
   })
 }
+
+test "an idle worker takes a new comment at once" with scenarios {
+  with_spool("", () => {
+    worker = start_worker()
+    wait(10.1s)
+    arrive("a")
+    wait(300ms)
+    expect worker.stdout() == "a "
+  })
+}
+
+test "two workers switch together under overload, and return to arrival order" with scenarios {
+  with_spool("--target 2s --interval 5s --fresh 5s --share 25", () => {
+    workers = [start_worker(), start_worker()]
+    for n in 10..70 {
+      arrive("a{n}")
+      wait(200ms)
+    }
+
+    expect history_has(`"mode":"swamped"`) and ids_in(:catch_up) != ""
+    arrive("q")
+    wait(4s)
+    expect ids_in(:released).ends_with("q") and ids_in(:catch_up) != ""
+
+    wait(40s)
+    expect ids_in(:released).words().count() == 61 and history_has(`"mode":"calm"`)
+    expect workers.map(worker => worker.stderr()).join("").lines().sorted()
+      == ["the spool is now calm", "the spool is now swamped"]
+  })
+}
+
+test "a burst changes nothing, even if the date is set forward during it" with scenarios {
+  with_spool("--target 1s --interval 10s", () => {
+    worker = start_worker()
+    for n in 1..=6 { arrive("a{n}") }
+    wait(3s)
+    scenarios.move_clock(1h)
+    arrive("b")
+    wait(20s)
+    expect worker.stdout() == "a1 a2 a3 a4 a5 a6 b " and not history_has("mode_changed")
+  })
+}

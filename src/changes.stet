@@ -1,0 +1,77 @@
+// Follows the spool's folders with inotify. Listing them at every turn would cost the most just
+// when the spool is swamped.
+import io
+import system
+import tasks
+import unix { Watch, Watcher }
+import ./comment
+import ./spool { Lock, Place }
+
+// Whatever happens to a comment, it enters or leaves one of these.
+const watched: [Place] = [:inbox, :catch_up, :checking, :released]
+
+pub data Changes {
+  ids: Set<Text> = Set(),
+  is_incomplete: Bool = false,  // Anything else may have changed too.
+}
+
+pub type Feed { top: Path, watcher: Watcher, folder_watches: List<Int> = [], unseen: Changes }
+
+// One of the spool's folders was removed or moved.
+pub data FolderGone {}
+
+pub fn Feed.start(top: Path) -> Feed {
+  watcher = match Watch.open() {
+    :ok(opened) => opened
+    :failed(reason) => fail io.error(top, reason)
+  }
+
+  var feed = Feed { top, watcher, unseen: Changes { is_incomplete: true } }
+  for place in watched { feed.folder_watches.push(feed.watch("{top}/{place.folder}")) }
+  feed
+}
+
+// Returns when something has changed, after `time`, or when the task is canceled.
+pub fn Feed.wait(edit self, time: Duration) { _ = tasks.limit_waits(time, () => @read()) }
+
+// Returns every change since the last call, up to the taking of the lock.
+//
+// A read can't tell that there's nothing more to come. But the kernel keeps events in order, so
+// this causes one of its own, on a watch that's new, and reads as far as that.
+pub fn Feed.collect(edit self, _lock: Lock) -> Changes {
+  state = spool.state_path(@top)
+  marker = @watch(state)
+  io.open_to_write(state, create: false, durable: false).close()
+
+  // If the kernel's queue is full, it drops the marker's event too, and says that some were lost.
+  while not @read().any(event => event.id == marker or event.kind == :events_lost) {}
+
+  if Watch.remove(@watcher, marker) is :failed(reason) { fail io.error(state, reason) }
+  replace(edit @unseen, Changes {})
+}
+
+fn Feed.watch(self, path: Path) -> Int {
+  match Watch.add(@watcher, path) {
+    :ok(id) => id
+    :failed(reason) => fail io.error(path, reason)
+  }
+}
+
+// Waits for events, notes what they say, and returns them.
+fn Feed.read(edit self) -> List<unix.Change> {
+  events = match Watch.read(@watcher) {
+    :ok(events) => events
+    :timed_out | :canceled => return []
+    :failed(reason) => fail io.error(@top, reason)
+    :malformed => fail io.error(@top, :other)
+  }
+
+  for event in events {
+    if event.kind == :events_lost { @unseen.is_incomplete = true }
+    if event.kind == :watch_ended and @folder_watches.has(event.id) { fail FolderGone {} }
+    name = system.decode_file_name(event.name)
+    if not name.is_empty() and not comment.is_hidden(name) { @unseen.ids.add(name) }
+  }
+
+  events
+}
