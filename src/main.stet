@@ -7,13 +7,16 @@ import ./checker { Checker }
 import ./comment { Article, Comment, Id }
 import ./settings { ByteCount, Percent, Settings }
 import ./spool { Spool }
+import ./status { Status }
 import ./worker
 
 // Checks a folder of comments, and turns to the fresh ones when it's swamped.
 type Command =
-  | init(spool: cli.File, Init)              // make a spool, or replace its settings
+  | init(spool: cli.File, Init)  // make a spool, or replace its settings
   | submit(spool: cli.File, id: Id, Submit)  // add a comment, whose text is on standard input
-  | work(spool: cli.File, Work)              // check comments, beside any other workers
+  | work(spool: cli.File, Work)  // check comments, beside any other workers
+  | status(spool: cli.File)  // show the mode, and how many comments are in each folder
+  | retry(spool: cli.File, ids: List<Id>)  // check set-aside comments again: these, or else all
 
 type Span = Duration where it >= 1ms, "has to be at least 1ms"
 
@@ -72,6 +75,11 @@ fn run(command: Command) {
       folders.deliver(id, Comment { article, parent, text })
     }
     :work(folder, options) => work(folder.path(), options)
+    :status(folder) => io.write_stdout(Status.of(Spool.open(folder.path())).text())
+    :retry(folder, ids) => {
+      count = Spool.open(folder.path()).retry(ids)
+      io.write_stdout("moved {count.with_noun("comment", "comments")} to catch-up\n")
+    }
   }
 }
 
@@ -85,6 +93,7 @@ fn main() -> u8 {
       spool.BadSettings(bad) => io.report(1, "spool: settings.json: {bad.cause}")
       changes.FolderGone(_) => io.report(1, "spool: one of the spool's folders has gone")
       checker.CannotRun(why) => io.report(1, "spool: can't run the checker: {why.cause}")
+      spool.NotSetAside(wrong) => io.report(1, "spool: {wrong.id} isn't set aside")
       spool.IdTaken(taken) => io.report(3, "spool: there's already a comment {taken.id}")
     }
   }

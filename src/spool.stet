@@ -34,6 +34,7 @@ pub type Spool { top: io.Folder }
 pub data NotASpool {}
 pub data BadSettings { cause: json.Error }
 pub data IdTaken { id: Text }
+pub data NotSetAside { id: Text }
 
 // Makes a spool, or gives an existing one new settings.
 pub fn create(path: Path, chosen: Settings) {
@@ -75,6 +76,19 @@ pub fn Spool.deliver(self, id: Id, new: Comment) {
 // The IDs in a folder, sorted.
 pub fn Spool.ids(self, place: Place) -> List<Text> {
   @top.list_names(place.folder).filter(name => not comment.is_hidden(name))
+}
+
+pub fn Spool.hidden_count(self) -> Size {
+  @top.list_names(Place.inbox.folder).count(comment.is_hidden)
+}
+
+// Their paths below the spool.
+pub fn Spool.duplicates(self) -> List<Text> {
+  if not @top.exists(duplicates_folder) { return [] }
+  @top.list_names(duplicates_folder).flat_map(repeat => {
+    folder = "{duplicates_folder}/{repeat}"
+    @top.list_names(folder).map(id => "{folder}/{id}")
+  })
 }
 
 pub data Found { bytes: List<u8>, comment: Comment, arrived: Moment }
@@ -218,4 +232,21 @@ pub fn Spool.settle(self, held: Claim, id: Str, to: Place) {
   if not @move(@lock(), id, :checking, to) { fail @top.error(Place.checking.file(id), :missing) }
   @top.sync(to.folder)
   @top.sync(Place.checking.folder)
+}
+
+// Sends set-aside comments back to be checked: those with these IDs, or all if there are none. They
+// move in one turn, or a reply could be set aside again before its parent had come back.
+pub fn Spool.retry(self, chosen: [Id]) -> Size {
+  lock = @lock()
+  if chosen.first_where(id => not @has(:set_aside, id)) is some(id) { fail NotSetAside { id } }
+  ids = if chosen.is_empty() { @ids(:set_aside) } else { chosen.map(id => Text(id)) }
+  @record(ids.map(id => history.put_back(id, "it was set aside, and then retried")))
+  var moved = 0
+  for id in ids {
+    if @move(lock, id, :set_aside, :catch_up) { moved += 1 }
+  }
+
+  @top.sync(Place.catch_up.folder)
+  @top.sync(Place.set_aside.folder)
+  moved
 }

@@ -1,0 +1,54 @@
+// The mode, and where every comment is.
+import unicode
+import ./schedule { Schedule }
+import ./spool { Place, Spool }
+
+pub data Status {
+  shared: Schedule,
+  ids: Map<Place, List<Text>>,
+  duplicates: List<Text>,  // their paths below the spool
+  hidden: Size,            // files in the inbox that haven't been given their names yet
+}
+
+// Counts each comment once, even while workers move them.
+pub fn Status.of(folders: Spool) -> Status {
+  var status = Status.of_unfinished(folders)
+
+  // These two keep growing, so they're listed without the lock. A comment that has reached one
+  // since then is already counted, unless what was counted is a duplicate of it.
+  var counted = Set<Text>()
+  for _, ids in status.ids { counted.extend(ids) }
+  for place in [Place.released, Place.rejected] {
+    status.ids[place] =
+      folders.ids(place).filter(id => not counted.has(id) or folders.has(:inbox, id))
+  }
+
+  status
+}
+
+fn Status.of_unfinished(folders: Spool) -> Status {
+  lock = folders.lock()
+  unfinished = [Place.inbox, Place.catch_up, Place.checking, Place.set_aside]
+  ids = Map.of(unfinished, place => (place, folders.ids(place)))
+  Status {
+    shared: lock.schedule(),
+    ids,
+    duplicates: folders.duplicates(),
+    hidden: folders.hidden_count(),
+  }
+}
+
+pub fn Status.text(self) -> Text {
+  waits = @shared.waits_ms.map(wait => seconds(wait))
+  var rows: List<List<Text>> = [
+    ["mode", "{@shared.gauge.mode}"],
+    ["latest waits", if waits.is_empty() { "none" } else { waits.join(" ") }],
+  ]
+
+  for place in Place.all { rows.push([place.folder, "{@ids[place].size}"]) }
+  rows.push(["duplicates", "{@duplicates.size}"])
+  if @hidden > 0 { rows.push(["being delivered", "{@hidden}"]) }
+  unicode.format_table(rows, [])
+}
+
+pub fn seconds(time: Duration) -> Text { "{time.float_seconds().to_fixed(1)}s" }

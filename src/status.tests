@@ -1,0 +1,62 @@
+import sim
+import server/scenarios { run_command, wait, write_file }
+import ./newsroom { arrive, ids_in, start_worker, with_spool, work_until_idle }
+
+// The sum of the counts that status prints.
+fn total(printed: Str) -> Int {
+  printed.lines()[2..].sum(line => line.cut_last(' ').1?.to_int() else panic("no count in {line}"))
+}
+
+test "status counts what's in each folder" with scenarios {
+  with_spool("", () => {
+    arrive("a")
+    arrive("b", "spam")
+    arrive("c", "crash")
+    arrive("d", parent: "z")
+    _ = work_until_idle()
+    arrive("a")
+    write_file("s/inbox/.new", "")
+    expect total(run_command("status s").stdout) == 6
+
+    _ = work_until_idle()
+    expect run_command("status s").stdout == """
+      mode             calm
+      latest waits     0.1s 1.1s 2.1s
+      inbox            1
+      catch-up         0
+      checking         0
+      released         1
+      rejected         1
+      set-aside        1
+      duplicates       1
+      being delivered  1
+
+      """
+  })
+}
+
+test "status counts a comment once, whenever it moves" with scenarios {
+  with_spool("", () => {
+    for id in ["a", "b"] { arrive(id) }
+    _ = start_worker()
+    (result, _) =
+      sim.pause_at_file_operation(each(1..=40), 5s, () => run_command("status s"), _ => wait(3s))
+    expect total(result.stdout) == 2
+  })
+}
+
+test "retry brings back a whole thread, or just the comments that it's given" with scenarios {
+  with_spool("", () => {
+    arrive("b")
+    arrive("a", parent: "b")
+    arrive("c")
+    expect run_command("work s --check checker --until-idle --timeout 100ms").exit_code == 0
+    expect ids_in(:set_aside) == "a b c"
+
+    expect run_command("retry s c z").stderr == "spool: z isn't set aside\n"
+    expect run_command("retry s c").stdout == "moved 1 comment to catch-up\n"
+    expect work_until_idle().stdout == "c "
+    expect run_command("retry s").stdout == "moved 2 comments to catch-up\n"
+    expect work_until_idle().stdout == "b a " and ids_in(:released) == "a b c"
+  })
+}
