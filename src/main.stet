@@ -5,6 +5,7 @@ import sockets
 import ./changes
 import ./checker { Checker }
 import ./comment { Article, Comment, Id }
+import ./report
 import ./settings { ByteCount, Percent, Settings }
 import ./spool { Spool }
 import ./status { Status }
@@ -16,6 +17,7 @@ type Command =
   | submit(spool: cli.File, id: Id, Submit)  // add a comment, whose text is on standard input
   | work(spool: cli.File, Work)  // check comments, beside any other workers
   | status(spool: cli.File)  // show the mode, and how many comments are in each folder
+  | report(spool: cli.File, Report)  // show who waited, and why
   | retry(spool: cli.File, ids: List<Id>)  // check set-aside comments again: these, or else all
 
 type Span = Duration where it >= 1ms, "has to be at least 1ms"
@@ -39,6 +41,10 @@ data Work {
   check: cli.Setting,  // reads a comment, and exits with 0 to release it or 10 to reject it
   timeout: Span = 1m,  // the time limit for each check
   until_idle: Bool,    // exit once there's nothing to check
+}
+
+data Report {
+  top: Size = 20,  // the most rows to show in each table
 }
 
 Command is cli.Cli
@@ -76,6 +82,7 @@ fn run(command: Command) {
     }
     :work(folder, options) => work(folder.path(), options)
     :status(folder) => io.write_stdout(Status.of(Spool.open(folder.path())).text())
+    :report(folder, options) => io.write_stdout(report.text(Spool.open(folder.path()), options.top))
     :retry(folder, ids) => {
       count = Spool.open(folder.path()).retry(ids)
       io.write_stdout("moved {count.with_noun("comment", "comments")} to catch-up\n")

@@ -134,6 +134,11 @@ pub fn Spool.record(self, entries: [Entry]) {
   @top.append_lines(history_file, entries.map(entry => "{json.encode(entry)}\n").join(""))
 }
 
+pub fn Spool.each_history_line(self, visit: fn([u8])) {
+  file = @top.open(history_file) catch io.Error { reason: :missing, .. } { return }
+  file.each_line(line => visit(line))
+}
+
 // The right to move comments and to change the schedule. It's an flock on the state file, so the
 // kernel releases it however its holder ends.
 pub type Lock { state: io.File }

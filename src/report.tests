@@ -1,0 +1,104 @@
+import server/scenarios { run_command, wait, write_file }
+import ./newsroom { arrive, start_worker, with_spool, work_until_idle }
+
+// What a report prints after the status.
+fn tables(options: Str = "") -> Text {
+  result = run_command("report s {options}")
+  expect result.exit_code == 0
+  copy result.stdout.cut_text("\n\n").1 else ""
+}
+
+test "a report says who waited, and why" with scenarios {
+  with_spool("--target 2s", () => {
+    arrive("a1")
+    arrive("a2", "spam")
+    arrive("b1")
+    arrive("b2", parent: "b1")
+    arrive("a3", parent: "a2")
+    arrive("a4")
+    arrive("c2", parent: "c1")
+    arrive("c3", parent: "c2")
+    _ = work_until_idle()
+    arrive("a1")
+    _ = work_until_idle()
+    expect tables() == """
+      Articles
+      ARTICLE  CHECKED  WAITING  SET ASIDE  MEDIAN WAIT  LONGEST
+      a        3        0        1          1.1s         4.3s
+      b        2        0        0          3.2s         3.2s
+      c        0        2        0          5.4s         5.4s
+
+      Why comments waited over 2s
+      COMMENTS  WHY
+      2         earlier comments came first
+      1         its parent c1 hasn't arrived
+      1         its parent c2 isn't released
+      1         its parent had to be released first
+
+      Who waited over 2s
+      ID  ARTICLE  WAITED  NOW IN    WHY
+      c2  c        5.4s    inbox     its parent c1 hasn't arrived
+      c3  c        5.3s    inbox     its parent c2 isn't released
+      a4  a        4.3s    released  earlier comments came first
+      b2  b        3.2s    released  its parent had to be released first
+      b1  b        2.2s    released  earlier comments came first
+
+      Set aside
+      ID               ARTICLE  WHY
+      a3               a        its parent a2 was rejected
+      duplicates/1/a1  ?        its ID was taken
+
+      """
+  })
+}
+
+test "a report of overload shows the catch-up work and the change of mode" with scenarios {
+  with_spool("--target 1s --interval 2s --fresh 2s", () => {
+    _ = start_worker()
+    for n in 10..40 {
+      arrive("a{n}")
+      wait(250ms)
+    }
+
+    expect tables("--top 2") == """
+      Articles
+      ARTICLE  CHECKED  WAITING  SET ASIDE  MEDIAN WAIT  LONGEST
+      a        7        23       0          3.2s         6.5s
+
+      Why comments waited over 1s
+      COMMENTS  WHY
+      15        it was moved to catch-up under overload
+      5         articles and newer comments took their turns
+      and 1 more
+
+      Who waited over 1s
+      ID   ARTICLE  WAITED  NOW IN    WHY
+      a15  a        6.5s    catch-up  it was moved to catch-up under overload
+      a16  a        6.3s    catch-up  it was moved to catch-up under overload
+      and 21 more
+
+      Changes of mode
+      AT                        TO
+      2027-03-01T09:00:04.267Z  swamped
+
+      """
+  })
+}
+
+test "a report says what's missing from the history" with scenarios {
+  with_spool("", () => {
+    expect tables() == ""
+    arrive("a", "crash")
+    _ = work_until_idle()
+    write_file("s/history.jsonl", `{"event":"set_as`)
+    expect tables()
+      .ends_with("the history doesn't say\n\nLeft out 1 damaged line of the history.\n")
+  })
+}
+
+test "a comment can't put control characters on the terminal" with scenarios {
+  with_spool("", () => {
+    write_file("s/inbox/a", `{"article":"\u001b[2J\n"}`)
+    expect not tables().has(0x1b) and tables().lines().size == 3
+  })
+}
