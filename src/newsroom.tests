@@ -9,11 +9,14 @@ import ./comment { Comment }
 import ./main
 import ./spool { Place }
 
-// Prints the comment's ID, and takes a second over it.
+// Prints the comment's ID, and takes $SECONDS over it, or one.
 fn checker() -> u8 {
-  given = json.decode<Comment>(io.read_stdin()) catch e { panic("the checker was given junk: {e}") }
+  input = io.read_stdin() catch _ { return 1 }
+  given = json.decode<Comment>(input) catch e { panic("the checker was given junk: {e}") }
   io.write_stdout("{Env.get("COMMENT_ID") else "?"} ") catch _ { return 1 }
-  _ = tasks.sleep(if given.text == "hang" { 24h } else { 1s })
+  _ = tasks.sleep(
+    if given.text == "hang" { 24h } else { 1s * (Env.get("SECONDS")?.to_int() else 1) }
+  )
   match given.text {
     "spam" => 10
     "crash" => 1
@@ -39,6 +42,10 @@ pub fn arrive(id: Str, text: Str = "", parent: Str? = none) {
 }
 
 pub fn work_until_idle() -> CommandResult { run_command("work s --check checker --until-idle") }
+
+// With checks this slow, the milliseconds that the simulated disk takes don't show in any wait.
+pub const slow_worker = "SECONDS=20 work s --check checker"
+
 pub fn start_worker() -> HostProcess { start_command("work s --check checker") }
 
 pub fn ids_in(place: Place) -> Text {

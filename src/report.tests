@@ -1,5 +1,5 @@
-import server/scenarios { run_command, wait, write_file }
-import ./newsroom { arrive, start_worker, with_spool, work_until_idle }
+import server/scenarios { run_command, start_command, wait, write_file }
+import ./newsroom { arrive, slow_worker, with_spool, work_until_idle }
 
 // What a report prints after the status.
 fn tables(options: Str = "") -> Text {
@@ -9,7 +9,7 @@ fn tables(options: Str = "") -> Text {
 }
 
 test "a report says who waited, and why" with scenarios {
-  with_spool("--target 2s", () => {
+  with_spool("--target 30s", () => {
     arrive("a1")
     arrive("a2", "spam")
     arrive("b1")
@@ -18,30 +18,30 @@ test "a report says who waited, and why" with scenarios {
     arrive("a4")
     arrive("c2", parent: "c1")
     arrive("c3", parent: "c2")
-    _ = work_until_idle()
+    _ = run_command("{slow_worker} --until-idle")
     arrive("a1")
     _ = work_until_idle()
     expect tables() == """
       Articles
       ARTICLE  CHECKED  WAITING  SET ASIDE  MEDIAN WAIT  LONGEST
-      a        3        0        1          1.1s         4.3s
-      b        2        0        0          3.2s         3.2s
-      c        0        2        0          5.4s         5.4s
+      a        3        0        1          20s          80s
+      b        2        0        0          60s          60s
+      c        0        2        0          100s         100s
 
-      Why comments waited over 2s
+      Why comments waited over 30s
       COMMENTS  WHY
       2         earlier comments came first
       1         its parent c1 hasn't arrived
       1         its parent c2 isn't released
       1         its parent had to be released first
 
-      Who waited over 2s
+      Who waited over 30s
       ID  ARTICLE  WAITED  NOW IN    WHY
-      c2  c        5.4s    inbox     its parent c1 hasn't arrived
-      c3  c        5.3s    inbox     its parent c2 isn't released
-      a4  a        4.3s    released  earlier comments came first
-      b2  b        3.2s    released  its parent had to be released first
-      b1  b        2.2s    released  earlier comments came first
+      c2  c        100s    inbox     its parent c1 hasn't arrived
+      c3  c        100s    inbox     its parent c2 isn't released
+      a4  a        80s     released  earlier comments came first
+      b2  b        60s     released  its parent had to be released first
+      b1  b        40s     released  earlier comments came first
 
       Set aside
       ID               ARTICLE  WHY
@@ -53,33 +53,34 @@ test "a report says who waited, and why" with scenarios {
 }
 
 test "a report of overload shows the catch-up work and the change of mode" with scenarios {
-  with_spool("--target 1s --interval 2s --fresh 2s", () => {
-    _ = start_worker()
+  with_spool("--target 18s --interval 38s --fresh 38s", () => {
+    _ = start_command(slow_worker)
     for n in 10..40 {
       arrive("a{n}")
-      wait(250ms)
+      wait(5s)
     }
 
-    expect tables("--top 2") == """
+    (before_time, time) = tables("--top 2").cut_text("2027-")
+    expect time?.ends_with("Z  swamped\n") == true
+    expect before_time == """
       Articles
       ARTICLE  CHECKED  WAITING  SET ASIDE  MEDIAN WAIT  LONGEST
-      a        7        23       0          3.2s         6.5s
+      a        7        23       0          60s          125s
 
-      Why comments waited over 1s
+      Why comments waited over 18s
       COMMENTS  WHY
       15        it was moved to catch-up under overload
       5         articles and newer comments took their turns
       and 1 more
 
-      Who waited over 1s
+      Who waited over 18s
       ID   ARTICLE  WAITED  NOW IN    WHY
-      a15  a        6.5s    catch-up  it was moved to catch-up under overload
-      a16  a        6.3s    catch-up  it was moved to catch-up under overload
+      a15  a        125s    catch-up  it was moved to catch-up under overload
+      a16  a        120s    catch-up  it was moved to catch-up under overload
       and 21 more
 
       Changes of mode
       AT                        TO
-      2027-03-01T09:00:04.267Z  swamped
 
       """
   })

@@ -167,10 +167,26 @@ pub fn Lock.save(self, latest: Schedule) {
   @state.resize(line.size)
 }
 
-// Never replaces a file. Returns false if someone has taken the comment away. A power failure may
-// undo the move.
-pub fn Spool.move(self, _lock: Lock, id: Str, from: Place, to: Place) -> Bool {
-  @rename(from.file(id), to.file(id))
+// Returns false if someone has taken the comment away.
+pub fn Spool.move(self, lock: Lock, id: Str, from: Place, to: Place) -> Bool {
+  @move_all(lock, [id], from, to) == 1
+}
+
+// Never replaces a file. Returns how many were there to move, once the moves are on the disk.
+pub fn Spool.move_all(self, _lock: Lock, ids: [Text], from: Place, to: Place) -> Size {
+  var moved = 0
+  for id in ids {
+    if @rename(from.file(id), to.file(id)) { moved += 1 }
+  }
+
+  if moved > 0 { @sync_move(from.folder, to.folder) }
+  moved
+}
+
+// The new name is saved before the old one is given up.
+fn Spool.sync_move(self, from: Str, to: Str) {
+  @top.sync(to)
+  @top.sync(from)
 }
 
 fn Spool.rename(self, from: Str, to: Str) -> Bool {
@@ -189,7 +205,7 @@ pub fn Spool.set_aside_duplicate(self, _lock: Lock, id: Str, from: Place) -> Tex
   while @top.exists("{duplicates_folder}/{repeat}/{id}") { repeat += 1 }
   folder = "{duplicates_folder}/{repeat}"
   @top.make_folders(folder)
-  _ = @rename(from.file(id), "{folder}/{id}")
+  if @rename(from.file(id), "{folder}/{id}") { @sync_move(from.folder, folder) }
   folder
 }
 
@@ -223,7 +239,7 @@ pub fn Spool.release(self, held: Claim, id: Str, passed: Comment) -> Bool {
   if passed.parent is some(parent) {
     if not @has(:released, parent) { return false }
 
-    // The parent's worker may not have synced yet, and a power failure mustn't keep only the reply.
+    // The parent's worker may have died before its sync. A power cut mustn't keep only the reply.
     @top.sync(Place.released.folder)
   }
 
@@ -231,12 +247,10 @@ pub fn Spool.release(self, held: Claim, id: Str, passed: Comment) -> Bool {
   true
 }
 
-// Moves a claimed comment for good. The syncs are outside the lock, so that they hold nobody up.
+// Files a claimed comment by its verdict. Its sender may not have synced it.
 pub fn Spool.settle(self, held: Claim, id: Str, to: Place) {
   held.file.sync()
   if not @move(@lock(), id, :checking, to) { fail @top.error(Place.checking.file(id), :missing) }
-  @top.sync(to.folder)
-  @top.sync(Place.checking.folder)
 }
 
 // Sends set-aside comments back to be checked: those with these IDs, or all if there are none. They
@@ -246,12 +260,5 @@ pub fn Spool.retry(self, chosen: [Id]) -> Size {
   if chosen.first_where(id => not @has(:set_aside, id)) is some(id) { fail NotSetAside { id } }
   ids = if chosen.is_empty() { @ids(:set_aside) } else { chosen.map(id => Text(id)) }
   @record(ids.map(id => history.put_back(id, "it was set aside, and then retried")))
-  var moved = 0
-  for id in ids {
-    if @move(lock, id, :set_aside, :catch_up) { moved += 1 }
-  }
-
-  @top.sync(Place.catch_up.folder)
-  @top.sync(Place.set_aside.folder)
-  moved
+  @move_all(lock, ids, :set_aside, :catch_up)
 }

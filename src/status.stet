@@ -51,4 +51,7 @@ pub fn Status.text(self) -> Text {
   unicode.format_table(rows, [])
 }
 
-pub fn seconds(time: Duration) -> Text { "{time.float_seconds().to_fixed(1)}s" }
+// Tenths only matter in a short wait.
+pub fn seconds(time: Duration) -> Text {
+  if time < 10s { "{time.seconds()}.{time.ms() % 1000 / 100}s" } else { "{time.seconds()}s" }
+}

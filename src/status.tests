@@ -1,6 +1,6 @@
 import sim
 import server/scenarios { run_command, wait, write_file }
-import ./newsroom { arrive, ids_in, start_worker, with_spool, work_until_idle }
+import ./newsroom { arrive, ids_in, slow_worker, start_worker, with_spool, work_until_idle }
 
 // The sum of the counts that status prints.
 fn total(printed: Str) -> Int {
@@ -13,7 +13,8 @@ test "status counts what's in each folder" with scenarios {
     arrive("b", "spam")
     arrive("c", "crash")
     arrive("d", parent: "z")
-    _ = work_until_idle()
+    wait(10s)
+    _ = run_command("{slow_worker} --until-idle")
     arrive("a")
     write_file("s/inbox/.new", "")
     expect total(run_command("status s").stdout) == 6
@@ -21,7 +22,7 @@ test "status counts what's in each folder" with scenarios {
     _ = work_until_idle()
     expect run_command("status s").stdout == """
       mode             calm
-      latest waits     0.1s 1.1s 2.1s
+      latest waits     10s 30s 50s
       inbox            1
       catch-up         0
       checking         0
@@ -60,3 +61,5 @@ test "retry brings back a whole thread, or just the comments that it's given" wi
     expect work_until_idle().stdout == "b a " and ids_in(:released) == "a b c"
   })
 }
+
+expect seconds(0s) == "0.0s" and seconds(9.99s) == "9.9s" and seconds(1h) == "3600s"

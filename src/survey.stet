@@ -87,7 +87,7 @@ fn Survey.review(
   ids: Set<Text>,
   rules: Settings,
 ) -> Set<Text> {
-  var unfit = List<(Text, Lane)>(), entries = List<history.Entry>(), affected = Set<Text>()
+  var unfit = Map<Lane, List<Text>>(), entries = List<history.Entry>(), affected = Set<Text>()
   for id in ids {
     @ready.remove(id)
     match examine(folders, id, rules) {
@@ -95,7 +95,7 @@ fn Survey.review(
       :held(_, parent) => @replies.get_or_insert(parent, Set()).add(id)
       :unfit(lane, reason) => {
         Log.line("{id} is set aside: {reason}")
-        unfit.push((id, lane))
+        unfit.get_or_insert(lane, []).push(id)
         entries.push(history.set_aside(id, reason))
         affected.add(id)
       }
@@ -111,6 +111,9 @@ fn Survey.review(
   }
 
   folders.record(entries)
-  for (id, lane) in unfit { _ = folders.move(lock, id, lane.place, :set_aside) }
+  for lane, ids_in_lane in unfit {
+    _ = folders.move_all(lock, ids_in_lane, lane.place, :set_aside)
+  }
+
   affected
 }

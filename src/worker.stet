@@ -58,7 +58,7 @@ fn Worker.take_turn(edit self, lock: Lock) -> Next {
     @folders.record([:mode_changed(ModeChanged { at: now, mode: shared.gauge.mode })])
   }
 
-  for id in turn.stale { _ = @folders.move(lock, id, :inbox, :catch_up) }
+  _ = @folders.move_all(lock, turn.stale, :inbox, :catch_up)
   pick = turn.pick else {
     return if others_are_checking or not @waiting.arriving.is_empty() { :wait } else { :idle }
   }
@@ -109,6 +109,9 @@ fn Worker.prepare(self, lock: Lock, pick: Pick, max_bytes: Size) -> Job? {
 fn Worker.unclaim(self, lock: Lock, id: Str, reason: Str) {
   Log.line("{id} is put back: {reason}")
   @folders.record([history.put_back(id, reason)])
+
+  // On some disks, a power cut during a move leaves both names.
+  if @folders.has(:catch_up, id) { _ = @folders.set_aside_duplicate(lock, id, :catch_up) }
   _ = @folders.move(lock, id, :checking, :catch_up)
 }
 

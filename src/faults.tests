@@ -1,0 +1,101 @@
+// These kill workers, cut the power and fail the disk at each of a worker's steps.
+import tasks
+import server/scenarios { power_loss, run_command, wait, write_file }
+import ./newsroom { arrive, contents, ids_in, with_spool, work_until_idle }
+import ./spool { Place }
+
+// Every ID that's in a folder, once for each folder that has it. A submit that fails may leave a
+// hidden draft, which isn't a comment.
+fn everywhere() -> Text {
+  Place.all.map(ids_in)
+    .join(" ")
+    .words()
+    .filter(name => not name.starts_with("."))
+    .sorted()
+    .join(" ")
+}
+
+// On the simulated disk, a power cut between a move's two syncs leaves both names. The next worker
+// sets one aside as a duplicate.
+fn somewhere() -> Text {
+  var ids = everywhere().words().list()
+  ids.dedup()
+  ids.join(" ")
+}
+
+fn submit(id: Str, text: Str = "", options: Str = "") {
+  expect run_command("submit s {id} --article x {options}", input: text).exit_code == 0
+}
+
+fn submit_thread() {
+  submit("reply", options: "--parent first")
+  submit("first")
+  submit("spam", "spam")
+  submit("to-spam", options: "--parent spam")
+}
+
+fn expect_thread_is_safe() {
+  expect somewhere() == "first reply spam to-spam"
+  expect ids_in(:released) is "" | "first" | "first reply"
+}
+
+// A checker that's killed sets its comment aside, so the operator has to ask for another try.
+fn carry_on() {
+  expect work_until_idle().exit_code == 0
+  expect run_command("retry s").exit_code == 0
+  expect work_until_idle().exit_code == 0
+}
+
+fn expect_thread_is_finished() {
+  carry_on()
+  expect everywhere() == "first reply spam to-spam"
+  expect ids_in(:released) == "first reply" and ids_in(:rejected) == "spam"
+  expect run_command("report s").stdout.contains("its parent spam was rejected")
+}
+
+test "whatever fails, no comment is lost and no reply comes before its parent" with scenarios {
+  set_time_limit(300s)
+  with_spool("", () => {
+    submit_thread()
+    _ = simulate(work_until_idle)
+    expect_thread_is_safe()
+    power_loss()
+    expect_thread_is_safe()
+    expect_thread_is_finished()
+  })
+}
+
+test "the same holds with two workers at once" with scenarios {
+  set_time_limit(300s)
+  with_spool("", () => {
+    submit_thread()
+    _ = simulate(() => tasks.map_index(2, _ => work_until_idle()))
+    expect_thread_is_safe()
+    power_loss()
+    expect_thread_is_safe()
+    expect_thread_is_finished()
+  })
+}
+
+test "whatever fails under overload, no comment is lost on its way to catch-up" with scenarios {
+  set_time_limit(300s)
+  with_spool("--fresh 1s", () => {
+    for id in ["a", "b", "c"] { submit(id) }
+    wait(5s)
+    write_file("s/state", `{"gauge":{"mode":"swamped"}}`)
+    _ = simulate(() => tasks.all(work_until_idle, () => run_command("submit s d --article x")))
+    power_loss()
+    expect somewhere().starts_with("a b c")
+    carry_on()
+    expect ids_in(:released) is "a b c" | "a b c d" and everywhere() == ids_in(:released)
+  })
+}
+
+test "a verdict outlasts a power cut" with scenarios {
+  with_spool("", () => {
+    submit_thread()
+    expect work_until_idle().exit_code == 0
+    power_loss()
+    expect ids_in(:released) == "first reply" and ids_in(:rejected) == "spam"
+  })
+}
