@@ -41,13 +41,18 @@ pub fn Feed.wait(edit self, time: Duration) { _ = tasks.limit_waits(time, () => 
 pub fn Feed.collect(edit self, _lock: Lock) -> Changes {
   state = spool.state_path(@top)
   marker = @watch(state)
-  io.open_to_write(state, create: false, durable: false).close()
+  touch(state)
 
   // If the kernel's queue is full, it drops the marker's event too, and says that some were lost.
   while not @read().any(event => event.id == marker or event.kind == :events_lost) {}
 
   if Watch.remove(@watcher, marker) is :failed(reason) { fail io.error(state, reason) }
   replace(edit @unseen, Changes {})
+}
+
+// Changes nothing, but inotify reports it.
+fn touch(path: Path) {
+  io.open_to_write(path, create: false, durable: false).close()
 }
 
 fn Feed.watch(self, path: Path) -> Int {

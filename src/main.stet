@@ -11,6 +11,41 @@ import ./spool { Spool }
 import ./status { Status }
 import ./worker
 
+// No comment is ever removed or replaced. These are the only ways in which a file is changed.
+claim never uses files except [
+  files.read,
+  spool.create,
+  spool.Spool.lock,
+  spool.Lock.save,
+  spool.Spool.record,
+  io.Folder.open_to_edit,
+  io.Folder.make_folders,
+  io.Folder.save_new,
+  io.Folder.rename_new,
+  io.Folder.sync,
+  io.File.sync,
+  io.File.lock,
+  changes.touch,
+  checker.Checker.check,
+]
+
+// A comment is only released if its checker passed it, and its parent has been released.
+claim before spool.Spool.move_all(_, _, ids, _, to) {
+  if to == :released {
+    every id in ids {
+      any spool.Spool.read(_, place, name, _) returned contents {
+        place == :checking
+          and name == id
+          and contents is :found(found)
+          and checker.Checker.check(_, id, found.bytes) returned :passed
+          and if found.comment.parent is some(parent) {
+            spool.Spool.has(_, :released, parent) returned true
+          }
+      }
+    }
+  }
+}
+
 // Checks a folder of comments, and turns to the fresh ones when it's swamped.
 type Command =
   | init(spool: cli.File, Init)  // make a spool, or replace its settings
