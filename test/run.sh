@@ -1,12 +1,104 @@
 #!/bin/sh
-# Tests the built program, $PROGRAM, with real files and processes. It runs in an empty folder.
+# Tests the built program, $PROGRAM, with real files, locks and signals. It runs in an empty folder.
 set -eu
 
-"$PROGRAM" init s
-echo Hello | "$PROGRAM" submit s a --article vote
-grep -q Hello s/inbox/a
+# wait_for TEST...: waits up to 30 seconds for the test to pass.
+wait_for() {
+  for _ in $(seq 300); do
+    if "$@"; then return; fi
+    sleep 0.1
+  done
+  echo "still not true: $*"
+  exit 1
+}
 
-# The longest name that a file can have is a good ID.
+# submit ID TEXT [OPTION...]
+submit() {
+  id=$1 text=$2
+  shift 2
+  echo "$text" | "$PROGRAM" submit s "$id" --article vote "$@"
+}
+
+is_gone() { ! grep -qs sleep "/proc/$1/cmdline"; }
+
+cat > check <<'END'
+#!/bin/sh
+case $(cat) in
+  *spam*) exit 10 ;;
+  *crash*) exit 1 ;;
+  *slow*) if [ ! -e hurry ]; then sleep 60 & echo $! > pid.new; mv pid.new pid; wait; fi ;;
+esac
+echo "$COMMENT_ID" >> passed
+END
+chmod +x check
+
+"$PROGRAM" init s
+submit reply Yes --parent first
+submit first Hello
+submit 'a b' spam
+submit broken crash
+
+# The longest name that a file can have is a good ID, and so is one that isn't UTF-8.
 long=$(printf '%0255d' 1)
-echo Hello | "$PROGRAM" submit s "$long" --article vote
-test -e "s/inbox/$long"
+submit "$long" spam
+odd=$(printf 'x\377')
+echo '{"article":"vote","text":"spam"}' > "s/inbox/$odd"
+
+# The largest comment is checked, and one more byte is too many.
+for size in 1048576 1048577; do
+  { printf '{"article":"vote","text":"spam"}'; head -c $((size - 32)) /dev/zero | tr '\0' ' '; } > new
+  mv new "s/inbox/size-$size"
+done
+
+# None of these is opened or followed.
+mkfifo s/inbox/pipe
+mkdir s/inbox/folder
+echo '{"article":"vote"}' > outside
+ln -s ../../outside s/inbox/link
+
+if "$PROGRAM" work s --check ./missing --until-idle; then echo "ran without a checker"; exit 1; fi
+"$PROGRAM" work s --check ./check --until-idle
+test "$(xargs < passed)" = "first reply"
+for id in 'a b' "$long" "$odd" size-1048576; do test -e "s/rejected/$id"; done
+test "$(ls s/set-aside | xargs)" = "broken folder link pipe size-1048577"
+"$PROGRAM" report s | grep -q "^link .* isn't a regular file"
+
+worker=
+trap 'kill $worker 2> /dev/null || true' EXIT
+
+# A worker's checker ends with it. SIGTERM puts the comment back, and SIGKILL leaves it for others.
+submit slow slow
+for signal in TERM KILL; do
+  rm -f pid
+  "$PROGRAM" work s --check ./check &
+  worker=$!
+  wait_for test -e pid
+  kill -$signal $worker
+  status=0
+  wait $worker || status=$?
+  wait_for is_gone "$(cat pid)"
+  case $signal in
+    TERM) test $status = 0; test -e s/catch-up/slow ;;
+    KILL) test -e s/checking/slow ;;
+  esac
+done
+
+touch hurry
+"$PROGRAM" work s --check ./check &
+worker=$!
+wait_for test -e s/released/slow
+
+# A file that's open for writing is left alone, however long its writer pauses.
+exec 3> s/inbox/open
+printf '{"article":' >&3
+sleep 4
+test -e s/inbox/open
+echo '"vote"}' >&3
+exec 3>&-
+wait_for test -e s/released/open
+
+# A worker doesn't carry on blind when its inbox is taken away.
+mv s/inbox s/moved
+status=0
+wait $worker || status=$?
+test $status = 1

@@ -1,0 +1,115 @@
+#!/usr/bin/env python3
+# Runs real workers of the built program, $PROGRAM, through a storm and through a large backlog.
+import json
+import os
+import signal
+import subprocess
+import time
+
+PROGRAM = os.environ["PROGRAM"]
+BACKLOG = int(os.environ.get("BACKLOG", 40_000))
+
+
+def spool(*arguments):
+    return subprocess.run([PROGRAM, *arguments], check=True, stdout=subprocess.PIPE, text=True).stdout
+
+
+def deliver(folder, name, article, parent=None):
+    with open(f"{folder}/inbox/.new", "w") as file:
+        json.dump({"article": article, "parent": parent}, file)
+    os.rename(f"{folder}/inbox/.new", f"{folder}/inbox/{name}")
+
+
+def history(folder, event):
+    if not os.path.exists(f"{folder}/history.jsonl"):
+        return []
+    with open(f"{folder}/history.jsonl") as file:
+        entries = [json.loads(line) for line in file if line.endswith("\n")]
+    return [entry for entry in entries if entry["event"] == event]
+
+
+def modes(folder):
+    return [entry["mode"] for entry in history(folder, "mode_changed")]
+
+
+def wait_for(condition):
+    deadline = time.monotonic() + 120
+    while not condition():
+        assert time.monotonic() < deadline, "it never happened"
+        time.sleep(0.05)
+
+
+def with_workers(folder, count, script, scene):
+    with open("check", "w") as file:
+        file.write(f"#!/bin/sh\n{script}\n")
+    os.chmod("check", 0o755)
+    workers = [subprocess.Popen([PROGRAM, "work", folder, "--check", "./check"]) for _ in range(count)]
+    try:
+        scene(workers)
+    finally:
+        for worker in workers:
+            worker.send_signal(signal.SIGCONT)
+            worker.terminate()
+        codes = [worker.wait() for worker in workers]
+    assert codes == [0] * count, codes
+
+
+def storm(_workers):
+    # Three workers check at most 60 comments a second, and 150 arrive.
+    parents, began = {}, time.monotonic()
+    for n in range(600):
+        parents[f"f{n}"] = f"f{n - 7}" if n % 10 == 9 else None
+        deliver("storm", f"f{n}", "furious", parents[f"f{n}"])
+        time.sleep(max(0, began + n / 150 - time.monotonic()))
+
+    wait_for(lambda: modes("storm") == ["swamped"])
+    deliver("storm", "quiet", "gardening")
+    wait_for(lambda: modes("storm") == ["swamped", "calm"])
+
+    order = [entry["id"] for entry in history("storm", "checked")]
+    assert sorted(order) == sorted([*parents, "quiet"]) == sorted(os.listdir("storm/released"))
+    assert all(order.index(parent) < order.index(name) for name, parent in parents.items() if parent)
+    assert order.index("quiet") < len(order) - 100, "the quiet article was buried"
+    print(spool("report", "storm", "--top", "3"))
+
+
+def large_backlog(workers):
+    # While the workers are stopped, far more happens than the kernel will queue events for.
+    deliver("large", "first", "furious")
+    deliver("large", "reply", "gardening", "parent")
+    wait_for(lambda: os.path.exists("large/released/first"))
+    for worker in workers:
+        worker.send_signal(signal.SIGSTOP)
+    for n in range(BACKLOG):
+        deliver("large", f"f{n}", f"furious-{n % 3}")
+    deliver("large", "parent", "gardening")
+    began = time.monotonic()
+    for worker in workers:
+        worker.send_signal(signal.SIGCONT)
+
+    # A backlog is only overload if comments keep coming.
+    trickle = 0
+    while not modes("large"):
+        assert trickle < 1000, "the mode never changed"
+        trickle += 1
+        deliver("large", f"t{trickle}", "furious-0")
+        time.sleep(0.1)
+
+    wait_for(lambda: os.path.exists("large/released/reply"))
+    print(f"a quiet thread behind {BACKLOG} comments took {time.monotonic() - began:.1f}s")
+    checked, began = len(history("large", "checked")), time.monotonic()
+    assert checked < BACKLOG / 10
+    wait_for(lambda: len(os.listdir("large/released")) > checked + 1000)
+    print(f"1,000 more took {time.monotonic() - began:.1f}s")
+
+    began = time.monotonic()
+    lines = spool("report", "large", "--top", "3").split("\n\n")[0].splitlines()
+    print(f"a report took {time.monotonic() - began:.1f}s")
+    assert sum(int(line.split()[-1]) for line in lines[2:]) == BACKLOG + trickle + 3
+
+
+spool("init", "storm", "--target", "300ms", "--interval", "1s", "--fresh", "1s")
+with_workers("storm", 3, "sleep 0.05", storm)
+
+spool("init", "large", "--target", "300ms", "--interval", "1s", "--fresh", "1s")
+with_workers("large", 2, "true", large_backlog)
