@@ -6,15 +6,15 @@ import ./history
 import ./settings { Settings }
 import ./spool { Lock, Place, Spool }
 
-pub type Standing =
+type Standing =
   | ready(Ticket)
-  | held(Ticket, parent: Text)  // It's a reply, and its parent isn't released yet.
-  | unfit(Lane, reason: Text)   // It has to be set aside.
-  | duplicate(Lane)             // Another comment has its ID.
-  | arriving                    // It's incomplete, and its sender may still be writing.
+  | held(parent: Text)         // It's a reply, and its parent isn't released yet.
+  | unfit(Lane, reason: Text)  // It has to be set aside.
+  | duplicate(Lane)            // Another comment has its ID.
+  | arriving                   // It's incomplete, and its sender may still be writing.
   | not_waiting
 
-pub fn examine(folders: Spool, id: Str, rules: Settings) -> Standing {
+fn examine(folders: Spool, id: Str, rules: Settings) -> Standing {
   lane = Lane.all.first_where(lane => folders.has(lane.place, id)) else return :not_waiting
   if Place.all.any(other => other != lane.place and folders.has(other, id)) {
     return :duplicate(lane)
@@ -40,7 +40,7 @@ pub fn examine(folders: Spool, id: Str, rules: Settings) -> Standing {
   if folders.has(:released, parent) { return :ready(ticket) }
   if folders.has(:rejected, parent) { return :unfit(lane, "its parent {parent} was rejected") }
   if folders.has(:set_aside, parent) { return :unfit(lane, "its parent {parent} was set aside") }
-  :held(ticket, parent)
+  :held(parent)
 }
 
 pub type Survey {
@@ -51,7 +51,17 @@ pub type Survey {
   replies: Map<Text, Set<Text>> = Map(),
 }
 
-pub fn Survey.new() -> Survey { Survey { ready: Backlog.new() } }
+// Reads the backlog without the lock, so that a worker who joins a swamped spool holds nobody up.
+// Start the Feed first, and the first update will put right whatever moves meanwhile.
+pub fn Survey.of(folders: Spool) -> Survey {
+  rules = folders.settings()
+  var ready = Backlog.new()
+  for id in Lane.all.flat_map(lane => folders.ids(lane.place)) {
+    if examine(folders, id, rules) is :ready(ticket) { ready.put(ticket) }
+  }
+
+  Survey { ready }
+}
 
 // The IDs that aren't where this has them, along with every waiting comment that isn't ready.
 fn Survey.differences(self, folders: Spool) -> Set<Text> {
@@ -92,7 +102,7 @@ fn Survey.review(
     @ready.remove(id)
     match examine(folders, id, rules) {
       :ready(ticket) => @ready.put(ticket)
-      :held(_, parent) => @replies.get_or_insert(parent, Set()).add(id)
+      :held(parent) => @replies.get_or_insert(parent, Set()).add(id)
       :unfit(lane, reason) => {
         Log.line("{id} is set aside: {reason}")
         unfit.get_or_insert(lane, []).push(id)

@@ -25,7 +25,10 @@ type Next =
 
 // Works until the task is canceled, or with `until_idle`, until there's nothing to do.
 pub fn run(path: Path, program: Checker, until_idle: Bool) {
-  var worker = Worker { folders: Spool.open(path), feed: Feed.start(path), waiting: Survey.new() }
+  folders = Spool.open(path)
+  feed = Feed.start(path)
+  waiting = tasks.uncanceled(forever, () => Survey.of(folders))
+  var worker = Worker { folders, feed, waiting }
   while not tasks.is_canceled() {
     next = worker.wait_for_turn() else return
     match take next {

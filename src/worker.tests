@@ -1,4 +1,5 @@
 import exec
+import sim
 import server/scenarios { read_file, remove_file, run_command, wait, write_file }
 import ./newsroom {
   arrive, contents, history_has, ids_in, start_worker, with_spool, work_until_idle,
@@ -228,5 +229,17 @@ test "a burst changes nothing, even if the date is set forward during it" with s
     arrive("b")
     wait(20s)
     expect worker.stdout() == "a1 a2 a3 a4 a5 a6 b " and not history_has("mode_changed")
+  })
+}
+
+test "a new worker holds nobody up while it reads the backlog, and misses nothing" with scenarios {
+  with_spool("", () => {
+    for n in 1..=4 { arrive("a{n}") }
+    (joined, _) = sim.pause_at_file_operation(each(5..=30), 1m, work_until_idle, _ => {
+      expect work_until_idle().stdout == "a1 a2 a3 a4 "
+      arrive("b")
+    })
+
+    expect joined.stdout == "b "
   })
 }
