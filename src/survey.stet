@@ -110,9 +110,8 @@ fn Survey.review(
         affected.add(id)
       }
       :duplicate(lane) => {
-        Log.line(
-          "{id} is set aside in {folders.set_aside_duplicate(lock, id, lane.place)}, since its ID is taken"
-        )
+        folder = folders.set_aside_duplicate(lock, id, lane.place)
+        Log.line("{id} is set aside in {folder}, since its ID is taken")
         affected.add(id)
       }
       :arriving => @arriving.add(id)

@@ -79,7 +79,7 @@ fn Worker.recover_abandoned(self, lock: Lock) -> Bool {
     if @folders.is_claimed(lock, id) {
       is_any_held = true
     } else {
-      @unclaim(lock, id, "its worker died")
+      @unclaim(lock, id, "whoever held it has gone")
     }
   }
 
@@ -91,7 +91,13 @@ fn Worker.claim(self, lock: Lock, pick: Pick, max_bytes: Size) -> Job? {
   id = pick.ticket.id
   if not @folders.move(lock, id, pick.ticket.lane.place, :checking) { return none }
   job = @prepare(lock, pick, max_bytes)
-  if job is none { @unclaim(lock, id, "it changed as it was claimed") }
+
+  // If its sender still has a lock on it, it stays until that ends. Put back now, it would be
+  // picked again at once, ahead of everything else.
+  if job is none and not @folders.is_claimed(lock, id) {
+    @unclaim(lock, id, "it changed as it was claimed")
+  }
+
   job
 }
 

@@ -69,7 +69,7 @@ test "a comment stays with its worker while that lives, and no longer" with scen
     expect first.stdout() == "a " and second.stdout() == ""
     first.signal(:kill)
     wait(2s)
-    expect second.stdout() == "a " and history_has("its worker died")
+    expect second.stdout() == "a " and history_has("whoever held it has gone")
   })
 }
 

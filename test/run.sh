@@ -38,10 +38,10 @@ submit first Hello
 submit 'a b' spam
 submit broken crash
 
-# The longest name that a file can have is a good ID, and so is one that isn't UTF-8.
+# The longest name that a file can have is a good ID, and so is one that isn't UTF-8 or one line.
 long=$(printf '%0255d' 1)
 submit "$long" spam
-odd=$(printf 'x\377')
+odd=$(printf 'x\377\n=-')
 echo '{"article":"vote","text":"spam"}' > "s/inbox/$odd"
 
 # The largest comment is checked, and one more byte is too many.
@@ -96,6 +96,16 @@ test -e s/inbox/open
 echo '"vote"}' >&3
 exec 3>&-
 wait_for test -e s/released/open
+
+# A comment that its sender keeps locked holds nobody else up.
+echo '{"article":"vote"}' > new
+exec 3< new
+flock 3
+mv new s/inbox/locked
+submit unlocked Hello
+wait_for test -e s/released/unlocked
+exec 3<&-
+wait_for test -e s/released/locked
 
 # A worker doesn't carry on blind when its inbox is taken away.
 mv s/inbox s/moved
