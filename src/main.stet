@@ -106,6 +106,9 @@ fn work(folder: Path, options: Work) {
   )
 }
 
+// A reader that goes away, as head does, ends the program quietly.
+fn print(text: Str) { io.with_stdout(add => add(text)) }
+
 fn run(command: Command) {
   match command {
     :init(folder, Init { target, interval, fresh, share, max_bytes }) =>
@@ -116,11 +119,11 @@ fn run(command: Command) {
       folders.deliver(id, Comment { article, parent, text })
     }
     :work(folder, options) => work(folder.path(), options)
-    :status(folder) => io.write_stdout(Status.of(Spool.open(folder.path())).text())
-    :report(folder, options) => io.write_stdout(report.text(Spool.open(folder.path()), options.top))
+    :status(folder) => print(Status.of(Spool.open(folder.path())).text())
+    :report(folder, options) => print(report.text(Spool.open(folder.path()), options.top))
     :retry(folder, ids) => {
       count = Spool.open(folder.path()).retry(ids)
-      io.write_stdout("moved {count.with_noun("comment", "comments")} to catch-up\n")
+      print("moved {count.with_noun("comment", "comments")} to catch-up\n")
     }
   }
 }
