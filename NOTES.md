@@ -18,3 +18,21 @@
 5. Under overload, one furious discussion doesn't bury the others. Otherwise comments are checked in
    the order that they arrived.
 6. No comment is released unless its checker passed it, and no two workers check it at once.
+
+## Other rules
+- A comment arrived when its file was last modified, or when it was last renamed if that's earlier.
+  Ties go by ID. A wait counts from then, even for a reply or a comment that was retried.
+- Setting the date changes how long comments seem to have waited, but not the timing of the interval.
+- A reply that's waiting for its parent isn't late, and doesn't move to catch-up, until that's released.
+- The spool stays swamped until catch-up has no late comments either.
+- Catch-up keeps its share in calm too, even where that departs from arrival order.
+- A comment whose check was interrupted, or that's retried, goes to catch-up.
+- `retry ID` doesn't bring back the replies that were set aside with it. Name them too, or name none.
+- A file in the inbox that isn't a comment is set aside, unless it's open for writing or was written
+  in the last 2 seconds. A name that begins with a dot is left alone, and `status` counts it.
+- The first comment with an ID keeps it. The nth repeat goes to duplicates/n, and is never checked.
+  On some disks, a power cut during a move leaves a spare copy, which goes there too.
+- If the checker can't be started, the worker puts its comment back and exits with 1.
+- `--until-idle` waits for other workers' checks and for files that are being written, but not for
+  parents that haven't arrived.
+- A state file that a power cut has damaged starts again from calm.
