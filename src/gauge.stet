@@ -47,6 +47,15 @@ pub fn Gauge.after(self, reading: Reading, rules: Settings) -> Gauge {
     }
   }
 
+  // Until then, a reading that speaks against the mode starts a streak, or keeps the one there is.
+  claim if speaks_against(@mode, reading, rules) and result.mode == @mode {
+    if @streak is some(streak) and streak.since <= reading.uptime {
+      result.streak == streak
+    } else {
+      result.streak?.since == reading.uptime
+    }
+  }
+
   wanted: Mode = if reading.is_late(rules) { :swamped } else { :calm }
   if wanted == @mode { return Gauge { mode: @mode } }
 
@@ -118,6 +127,7 @@ pub proof fn only_a_lasting_change_counts(
     }
   }
 
+  // The readings in question are those of the gauge's streak.
   streak_is_unbroken(first, readings, rules)
 }
 
