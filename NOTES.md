@@ -26,6 +26,8 @@
 - A reply that's waiting for its parent isn't late, and doesn't move to catch-up, until that's released.
 - The spool stays swamped until catch-up has no late comments either.
 - Catch-up keeps its share in calm too, even where that departs from arrival order.
+- If a comment is picked but can't be claimed, as when its sender has locked it, its article's turn
+  passes, but catch-up doesn't lose one.
 - A comment whose check was interrupted, or that's retried, goes to catch-up.
 - `retry ID` doesn't bring back the replies that were set aside with it. Name them too, or name none.
 - A file in the inbox that isn't a comment is set aside, unless it's open for writing or was written

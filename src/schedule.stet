@@ -95,6 +95,14 @@ pub fn Schedule.take_turn(
   Turn { stale, pick }
 }
 
+// For a turn whose pick couldn't be claimed. Catch-up keeps what it had earned, and what it earned
+// in that turn. The article doesn't get another try, or one with many such comments would hold up
+// the rest.
+pub fn Schedule.refund(edit self, earlier: Schedule) {
+  @owed = max(@owed, earlier.owed)
+  @waits_ms = earlier.waits_ms
+}
+
 // A comment seems to come from the future if the date has been set back.
 pub fn wait_since(arrived: Moment, now: Moment) -> Duration { max(now - arrived, 0s) }
 

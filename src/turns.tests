@@ -1,6 +1,8 @@
 // Catch-up's share and the articles' turns, in what real workers give to their checkers.
 import server/scenarios { checkpoint, remove_file, wait, write_file }
-import ./newsroom { arrive, contents, start_worker, with_spool, work_until_idle }
+import ./newsroom {
+  arrive, contents, history_has, ids_in, start_worker, with_spool, work_until_idle,
+}
 
 // The spool is swamped, and stays so. Comments stay fresh unless they're put in catch-up.
 fn with_swamped_spool(share: Int, scene: fn()) {
@@ -72,5 +74,30 @@ test "articles take turns in both folders, whoever takes the turns" with scenari
     for id in ["y1", "x1", "x2", "x3", "x4", "z1"] { fall_behind(id) }
     for id in ["c1", "b1", "b2", "a1", "a2", "a3"] { arrive(id) }
     expect checked_by(each(Crew.all), 12) == "a3 x1 b2 y1 c1 z1 a2 x2 b1 x3 a1 x4"
+  })
+}
+
+test "a comment that can't be claimed doesn't use up catch-up's turn" with scenarios {
+  with_swamped_spool(50, () => {
+    write_file("s/released/p", "")
+    for id in ["c1", "c2"] { write_file("s/catch-up/{id}", contents(id, parent: "p")) }
+    fall_behind("c3")
+    for n in 1..=4 { arrive("f{n}") }
+    worker = start_worker()
+    wait(500ms)
+    remove_file("s/released/p")
+    wait(10s)
+    expect worker.stdout() == "f4 c3 f3 f2 f1 "
+  })
+}
+
+test "a worker that's killed before it claims a comment doesn't use up the turn" with scenarios {
+  with_swamped_spool(50, () => {
+    write_file("s/state", `{"gauge":{"mode":"swamped"},"owed":50}`)
+    fall_behind("c1")
+    arrive("f1")
+    _ = simulate(only: [:crash], work_until_idle)
+    is_unclaimed = ids_in(:catch_up) == "c1" and not history_has("put_back")
+    if is_unclaimed { expect work_until_idle().stdout == "c1 f1 " }
   })
 }

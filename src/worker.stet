@@ -51,22 +51,29 @@ fn Worker.take_turn(edit self, lock: Lock) -> Next {
   others_are_checking = @recover_abandoned(lock)
   @waiting.update(@folders, lock, @feed.collect(lock), rules)
 
-  var shared = lock.schedule()
-  mode_before = shared.gauge.mode
+  saved = lock.schedule()
+  var shared = copy saved
   now = Clock.now()
   turn = shared.take_turn(edit @waiting.ready, now, uptime(), rules)
-  lock.save(shared)
-  if shared.gauge.mode != mode_before {
+  if shared.gauge.mode != saved.gauge.mode {
     Log.line("the spool is now {shared.gauge.mode}")
     @folders.record([:mode_changed(ModeChanged { at: now, mode: shared.gauge.mode })])
   }
 
   _ = @folders.move_all(lock, turn.stale, :inbox, :catch_up)
-  pick = turn.pick else {
-    return if others_are_checking or not @waiting.arriving.is_empty() { :wait } else { :idle }
+  next: Next = match turn.pick {
+    some(pick) => if @claim(lock, pick, rules.max_bytes) is some(job) {
+      :check(job)
+    } else {
+      :try_again
+    }
+    none => if others_are_checking or not @waiting.arriving.is_empty() { :wait } else { :idle }
   }
 
-  if @claim(lock, pick, rules.max_bytes) is some(job) { :check(job) } else { :try_again }
+  // This comes last, so that catch-up is never charged for a comment that wasn't claimed.
+  if next is :try_again { shared.refund(saved) }
+  lock.save(shared)
+  next
 }
 
 // Every process on the machine reads the same clock.
