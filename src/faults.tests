@@ -1,6 +1,7 @@
 // These kill workers, cut the power and fail the disk at each of a worker's steps.
+import io
 import tasks
-import server/scenarios { power_loss, run_command, wait, write_file }
+import server/scenarios { main_host, power_loss, read_file, run_command, wait, write_file }
 import ./newsroom { arrive, contents, ids_in, with_spool, work_until_idle }
 import ./spool { Place }
 
@@ -97,5 +98,30 @@ test "a verdict outlasts a power cut" with scenarios {
     expect work_until_idle().exit_code == 0
     power_loss()
     expect ids_in(:released) == "first reply" and ids_in(:rejected) == "spam"
+  })
+}
+
+test "so do a checked comment's bytes, though its sender didn't sync them" with scenarios {
+  (text, place) = each(("ok", Place.released), ("spam", Place.rejected), ("crash", Place.set_aside))
+  with_spool("", () => {
+    main_host().run_function(() => {
+      io.create_new("s/inbox/a", replacing: none).add(contents("a", text))
+      io.sync("s/inbox")
+    })
+
+    expect work_until_idle().stdout == "a "
+    power_loss()
+    expect read_file("s/{place.file("a")}") == contents("a", text)
+  })
+}
+
+// A submit syncs the inbox, and so gives up the old name of a move that the worker left unsynced.
+test "a power cut loses nothing after a worker is killed and another comment comes" with scenarios {
+  with_spool("", () => {
+    submit("a")
+    _ = simulate(only: [:crash], work_until_idle)
+    submit("b")
+    power_loss()
+    expect somewhere() == "a b"
   })
 }

@@ -1,0 +1,64 @@
+// These cut the power at each change that a move makes, and lose what wasn't synced in many ways.
+import system { FakeDisk }
+
+with Fs, Disk, FileInfo, FileControl = FakeDisk.new()
+
+const reply = Comment { article: "a", parent: "parent" }
+
+fn new_spool() -> Spool {
+  create("s", Settings {})
+  Spool.open("s")
+}
+
+fn Spool.start_check(self, id: Str) -> Claim {
+  lock = @lock()
+  expect @move(lock, id, :inbox, :checking)
+  @claim(lock, id) else panic("nobody else holds it")
+}
+
+// Returns whether `work` had finished by the time that the power failed.
+fn with_power_cut<E>(work: fn() fails E) -> Bool {
+  changes = each(0..=8)
+  Disk.power_loss_after = changes
+  has_finished = {
+    work()
+    true
+  } catch _ {
+    false
+  }
+
+  if changes == 8 { expect has_finished }  // So no change was left out.
+  Disk.restart(each(0..30))
+  has_finished
+}
+
+test "a reply doesn't outlast a parent whose worker died before its sync" {
+  folders = new_spool()
+  folders.deliver("parent", Comment { article: "a" })
+  folders.deliver("reply", reply)
+  _ = folders.start_check("parent")
+  held = folders.start_check("reply")
+  io.rename_new("s/checking/parent", "s/released/parent", durable: false)
+
+  has_finished = with_power_cut(() => _ = folders.release(held, "reply", reply))
+  if has_finished { expect io.exists("s/released/reply") }
+  if io.exists("s/released/reply") { expect io.exists("s/released/parent") }
+}
+
+test "a comment with a verdict has all its bytes, though its sender didn't sync them" {
+  folders = new_spool()
+  sent = `{"article":"a"}`
+  io.create_new("s/inbox/a", replacing: none).add(sent)
+  io.sync("s/inbox")
+  held = folders.start_check("a")
+
+  to = each(Place.released, Place.rejected, Place.set_aside)
+  has_finished = with_power_cut(() => folders.settle(held, "a", to))
+  filed: Path = "s/{to.folder}/a"
+  if has_finished { expect io.exists(filed) and not io.exists("s/checking/a") }
+  if io.exists(filed) {
+    expect io.read_text(filed) == sent
+  } else {
+    expect io.exists("s/checking/a")
+  }
+}
