@@ -2,7 +2,7 @@
 import io
 import tasks
 import server/scenarios { main_host, power_loss, read_file, run_command, wait, write_file }
-import ./newsroom { arrive, contents, ids_in, with_spool, work_until_idle }
+import ./newsroom { arrive, contents, ids_in, swamp, with_spool, work_until_idle }
 import ./spool { Place }
 
 // Every ID that's in a folder, once for each folder that has it. A submit that fails may leave a
@@ -83,7 +83,7 @@ test "whatever fails under overload, no comment is lost on its way to catch-up" 
   with_spool("--fresh 1s", () => {
     for id in ["a", "b", "c"] { submit(id) }
     wait(5s)
-    write_file("s/state", `{"gauge":{"mode":"swamped"}}`)
+    swamp()
     _ = simulate(() => tasks.all(work_until_idle, () => run_command("submit s d --article x")))
     power_loss()
     expect somewhere().starts_with("a b c")

@@ -41,6 +41,8 @@ pub fn arrive(id: Str, text: Str = "", parent: Str? = none) {
   wait(10ms)
 }
 
+pub fn swamp() { write_file("s/state", `{"gauge":{"mode":"swamped"}}`) }
+
 pub fn work_until_idle() -> CommandResult { run_command("work s --check checker --until-idle") }
 
 // With checks this slow, the milliseconds that the simulated disk takes don't show in any wait.

@@ -96,6 +96,13 @@ pub type Contents = found(Found) | missing | unreadable(reason: Text)
 
 // Only fails if something is wrong with the disk, and not with this one file.
 pub fn Spool.read(self, place: Place, id: Str, max_bytes: Size) -> Contents {
+  // A sender can't date its comment in the future: it's never dated after the kernel's own stamp.
+  claim if succeeds and result is :found(found) {
+    any file_details.metadata_of<io.File>(_) returned details {
+      found.arrived <= details.changed.moment()
+    }
+  }
+
   {
     file = @top.open(place.file(id))
     bytes = file.read_all(max_bytes)

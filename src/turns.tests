@@ -1,13 +1,13 @@
 // Catch-up's share and the articles' turns, in what real workers give to their checkers.
 import server/scenarios { checkpoint, remove_file, wait, write_file }
 import ./newsroom {
-  arrive, contents, history_has, ids_in, start_worker, with_spool, work_until_idle,
+  arrive, contents, history_has, ids_in, start_worker, swamp, with_spool, work_until_idle,
 }
 
 // The spool is swamped, and stays so. Comments stay fresh unless they're put in catch-up.
 fn with_swamped_spool(share: Int, scene: fn()) {
   with_spool("--share {share} --interval 1h --fresh 1h", () => {
-    write_file("s/state", `{"gauge":{"mode":"swamped"}}`)
+    swamp()
     scene()
   })
 }

@@ -1,0 +1,54 @@
+// Senders that don't behave as the README asks.
+import file_details
+import system { FileTime }
+import server/scenarios { main_host, wait }
+import ./newsroom { arrive, history_has, ids_in, swamp, with_spool, work_until_idle }
+
+fn arrive_dated(id: Str, from_now: Duration) {
+  arrive(id)
+  main_host().run_function(() => {
+    date = FileTime.of(Clock.now() + from_now)
+    file_details.set_times("s/inbox/{id}", date, date)
+  })
+
+  wait(10ms)
+}
+
+const far_ahead = [1h, 24h * 365 * 200]
+
+test "a comment that's dated in the future keeps its place in arrival order" with scenarios {
+  with_spool("", () => {
+    arrive("c")
+    arrive_dated("b", each(far_ahead))
+    arrive("a")
+    expect work_until_idle().stdout == "c b a "
+  })
+}
+
+test "under overload, it doesn't pass for the newest, and it goes stale" with scenarios {
+  with_spool("--fresh 1m --share 1", () => {
+    swamp()
+    arrive_dated("b1", each(far_ahead))
+    wait(2m)
+    arrive_dated("a1", each(far_ahead))
+    arrive("a2")
+    expect work_until_idle().stdout == "a2 a1 b1 " and history_has(`"cause":"catch_up"`)
+  })
+}
+
+test "it doesn't make one spike look like lasting overload" with scenarios {
+  with_spool("--target 1s --interval 3s", () => {
+    for n in 1..=8 { arrive("a{n}") }
+    arrive_dated("b", each(far_ahead))
+    expect work_until_idle().stdout == "a1 a2 a3 a4 a5 a6 a7 a8 b "
+    expect not history_has("mode_changed")
+  })
+}
+
+test "a comment that was written earlier and renamed later counts from its writing" with scenarios {
+  with_spool("", () => {
+    arrive("a")
+    arrive_dated("b", -1m)
+    expect work_until_idle().stdout == "b a "
+  })
+}
