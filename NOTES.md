@@ -29,6 +29,7 @@
 - If a comment is picked but can't be claimed, as when its sender has locked it, its article's turn
   passes, but catch-up doesn't lose one.
 - A comment whose check was interrupted, or that's retried, goes to catch-up.
+- If a comment's bytes change during a check that passes it, it goes to catch-up and is checked again.
 - `retry ID` doesn't bring back the replies that were set aside with it. Name them too, or name none.
 - A file in the inbox that isn't a comment is set aside, unless it's open for writing or was written
   in the last 2 seconds. A name that begins with a dot is left alone, and `status` counts it.

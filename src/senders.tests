@@ -1,8 +1,11 @@
 // Senders that don't behave as the README asks.
 import file_details
+import io
 import system { FileTime }
-import server/scenarios { main_host, wait }
-import ./newsroom { arrive, history_has, ids_in, swamp, with_spool, work_until_idle }
+import server/scenarios { HostProcess, main_host, wait }
+import ./newsroom {
+  arrive, contents, history_has, ids_in, start_worker, swamp, with_spool, work_until_idle,
+}
 
 fn arrive_dated(id: Str, from_now: Duration) {
   arrive(id)
@@ -50,5 +53,40 @@ test "a comment that was written earlier and renamed later counts from its writi
     arrive("a")
     arrive_dated("b", -1m)
     expect work_until_idle().stdout == "b a "
+  })
+}
+
+// Its sender opened the file while it was in the inbox, and writes to it after it has been read.
+fn rewrite_during_check(id: Str, later: Str) -> HostProcess {
+  arrive(id, "fine")
+  main_host().run_function(() => {
+    file = io.open_to_write("s/inbox/{id}")
+    worker = start_worker()
+    wait(500ms)
+    file.write_at(0, later)
+    wait(10s)
+    worker
+  })
+}
+
+test "a comment that's rewritten during its check is checked again" with scenarios {
+  with_spool("", () => {
+    worker = rewrite_during_check("a", contents("a", "spam"))
+    expect ids_in(:released) == "" and ids_in(:rejected) == "a" and worker.stdout() == "a a "
+    expect history_has("it changed during its check")
+  })
+}
+
+test "one that becomes a reply during its check waits for its parent" with scenarios {
+  with_spool("", () => {
+    _ = rewrite_during_check("a2", contents("a2", "fine", parent: "a1"))
+    expect ids_in(:released) == "" and ids_in(:catch_up) == "a2"
+  })
+}
+
+test "one that becomes too large during its check is set aside" with scenarios {
+  with_spool("--max-bytes 50", () => {
+    _ = rewrite_during_check("a", contents("a", "fine") + " ".repeat(50))
+    expect ids_in(:released) == "" and ids_in(:set_aside) == "a"
   })
 }

@@ -241,17 +241,25 @@ pub fn Spool.released_at(self, id: Str) -> Moment? {
   file_details.metadata_in(@top, Place.released.file(id))?.changed.moment()
 }
 
-// Returns false, and moves nothing, if the comment's parent isn't released.
-pub fn Spool.release(self, held: Claim, id: Str, passed: Comment) -> Bool {
-  if passed.parent is some(parent) {
-    if not @has(:released, parent) { return false }
+pub type Release = released | parent_gone | changed
+
+// Moves nothing unless the comment's parent is released, and it's still what the checker passed.
+pub fn Spool.release(self, held: Claim, id: Str, passed: Found) -> Release {
+  if passed.comment.parent is some(parent) {
+    if not @has(:released, parent) { return :parent_gone }
 
     // The parent's worker may have died before its sync. A power cut mustn't keep only the reply.
     @top.sync(Place.released.folder)
   }
 
-  @settle(held, id, :released)
-  true
+  // A sender that opened the file in the inbox can still write to it.
+  match @read(:checking, id, passed.bytes.size) {
+    :found(latest) if latest.bytes == passed.bytes => @settle(held, id, :released)
+    :found(_) | :unreadable(_) => return :changed
+    :missing => fail @top.error(Place.checking.file(id), :missing)
+  }
+
+  :released
 }
 
 // Files a claimed comment by its verdict. Its sender may not have synced it.

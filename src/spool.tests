@@ -3,8 +3,6 @@ import system { FakeDisk }
 
 with Fs, Disk, FileInfo, FileControl = FakeDisk.new()
 
-const reply = Comment { article: "a", parent: "parent" }
-
 fn new_spool() -> Spool {
   create("s", Settings {})
   Spool.open("s")
@@ -35,9 +33,10 @@ fn with_power_cut<E>(work: fn() fails E) -> Bool {
 test "a reply doesn't outlast a parent whose worker died before its sync" {
   folders = new_spool()
   folders.deliver("parent", Comment { article: "a" })
-  folders.deliver("reply", reply)
+  folders.deliver("reply", Comment { article: "a", parent: "parent" })
   _ = folders.start_check("parent")
   held = folders.start_check("reply")
+  :found(reply) = folders.read(:checking, "reply", 100) else panic("it was just claimed")
   io.rename_new("s/checking/parent", "s/released/parent", durable: false)
 
   has_finished = with_power_cut(() => _ = folders.release(held, "reply", reply))

@@ -152,8 +152,10 @@ fn Worker.finish(self, job: Job, verdict: Verdict) {
   match verdict {
     :passed => {
       @folders.record([checked])
-      if not @folders.release(job.held, job.id, job.found.comment) {
-        @put_back(job, "its parent was taken out of released/")
+      match @folders.release(job.held, job.id, job.found) {
+        :released => {}
+        :parent_gone => @put_back(job, "its parent was taken out of released/")
+        :changed => @put_back(job, "it changed during its check")
       }
     }
     :rejected => {
