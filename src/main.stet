@@ -6,6 +6,7 @@ import ./changes
 import ./checker { Checker }
 import ./comment { Article, Comment, Id }
 import ./report
+import ./safety
 import ./settings { ByteCount, Percent, Settings }
 import ./spool { Spool }
 import ./status { Status }
@@ -21,7 +22,7 @@ claim never uses files except [
   io.Folder.open_to_edit,
   io.Folder.make_folders,
   io.Folder.save_new,
-  io.Folder.rename_new,
+  spool.Spool.rename,
   io.Folder.sync,
   io.File.sync,
   io.File.lock,
@@ -29,10 +30,13 @@ claim never uses files except [
   checker.Checker.check,
 ]
 
+// No comment is hidden, given another ID or moved out of the spool.
+claim before spool.Spool.rename(_, _, from, to) { safety.is_a_step(from, to) }
+
 // A comment is only released if its checker passed it, and its parent has been released.
-claim before spool.Spool.move_all(_, _, ids, _, to) {
-  if to == :released {
-    every id in ids {
+claim before io.Folder.rename_new(_, _, to, _, _) {
+  every id: Text {
+    if to == "released/{id}" {
       any spool.Spool.read(_, place, name, _) returned contents {
         place == :checking
           and name == id

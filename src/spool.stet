@@ -183,7 +183,7 @@ pub fn Spool.move(self, lock: Lock, id: Str, from: Place, to: Place) -> Bool {
 pub fn Spool.move_all(self, _lock: Lock, ids: [Text], from: Place, to: Place) -> Size {
   var moved = 0
   for id in ids {
-    if @rename(from.file(id), to.file(id)) { moved += 1 }
+    if @rename(id, from.folder, to.folder) { moved += 1 }
   }
 
   if moved > 0 { @sync_move(from.folder, to.folder) }
@@ -196,9 +196,18 @@ fn Spool.sync_move(self, from: Str, to: Str) {
   @top.sync(from)
 }
 
-fn Spool.rename(self, from: Str, to: Str) -> Bool {
-  @top.rename_new(from, to, durable: false) catch e {
-    if e.reason is :missing and not @top.exists(from) { return false }
+fn Spool.rename(self, id: Str, from: Str, to: Str) -> Bool {
+  // The comment keeps its ID, stays in this spool, and replaces nothing.
+  claim never uses files except [files.read, io.Folder.rename_new]
+  claim before io.Folder.rename_new(folder, old_path, new_path, _, into) {
+    folder.name == @top.name
+      and into is none
+      and old_path == "{from}/{id}"
+      and new_path == "{to}/{id}"
+  }
+
+  @top.rename_new("{from}/{id}", "{to}/{id}", durable: false) catch e {
+    if e.reason is :missing and not @top.exists("{from}/{id}") { return false }
     fail e
   }
 
@@ -212,7 +221,7 @@ pub fn Spool.set_aside_duplicate(self, _lock: Lock, id: Str, from: Place) -> Tex
   while @top.exists("{duplicates_folder}/{repeat}/{id}") { repeat += 1 }
   folder = "{duplicates_folder}/{repeat}"
   @top.make_folders(folder)
-  if @rename(from.file(id), "{folder}/{id}") { @sync_move(from.folder, folder) }
+  if @rename(id, from.folder, folder) { @sync_move(from.folder, folder) }
   folder
 }
 
