@@ -52,6 +52,9 @@ pub fn Feed.collect(edit self, _lock: Lock) -> Changes {
 
 // Changes nothing, but inotify reports it.
 fn touch(path: Path) {
+  claim never uses files except [io.open_to_write, io.File.close]
+  claim before io.open_to_write(create: may_create) { not may_create }
+
   io.open_to_write(path, create: false, durable: false).close()
 }
 

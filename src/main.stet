@@ -1,5 +1,6 @@
 // The command line, and the message and exit code for each failure.
 import cli
+import exec
 import io
 import sockets
 import ./changes
@@ -12,22 +13,23 @@ import ./spool { Spool }
 import ./status { Status }
 import ./worker
 
-// No comment is ever removed or replaced. These are the only ways in which a file is changed.
+// No comment is ever removed or replaced. These are the only ways in which a file is changed, and
+// each of our functions here has claims on what it may do.
 claim never uses files except [
   files.read,
   spool.create,
+  spool.Spool.open,
+  spool.Spool.deliver,
+  spool.Spool.record,
   spool.Spool.lock,
   spool.Lock.save,
-  spool.Spool.record,
-  io.Folder.open_to_edit,
-  io.Folder.make_folders,
-  io.Folder.save_new,
   spool.Spool.rename,
+  spool.Spool.set_aside_duplicate,
+  changes.touch,
   io.Folder.sync,
   io.File.sync,
   io.File.lock,
-  changes.touch,
-  checker.Checker.check,
+  exec.run,
 ]
 
 // No comment is hidden, given another ID or moved out of the spool.

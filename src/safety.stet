@@ -1,7 +1,7 @@
 // The terms of the claims in main.stet on what happens to a comment's file. They spell out the
 // folders' names, so that they share nothing with the code that they judge.
 
-spec fn is_for_duplicates(folder: Str) -> Bool {
+pub spec fn is_for_duplicates(folder: Str) -> Bool {
   any repeat: Int { folder == "duplicates/{repeat}" }
 }
 

@@ -5,6 +5,7 @@ import io
 import json
 import ./comment { Comment, Id }
 import ./history { Entry }
+import ./safety
 import ./schedule { Schedule }
 import ./settings { Settings }
 
@@ -38,6 +39,14 @@ pub data NotSetAside { id: Text }
 
 // Makes a spool, or gives an existing one new settings.
 pub fn create(path: Path, chosen: Settings) {
+  claim never uses files except [
+    io.Folder.open_or_create,
+    io.Folder.make_folders,
+    io.Folder.open_to_write,
+    io.Folder.save,
+  ]
+  claim before io.Folder.save(_, name) { name == "settings.json" }
+
   top = io.Folder.open_or_create(path)
   for place in Place.all { top.make_folders(place.folder) }
   _ = top.open_to_write(state_file)
@@ -49,6 +58,8 @@ pub fn create(path: Path, chosen: Settings) {
 pub fn state_path(top: Path) -> Path { "{top}/{state_file}" }
 
 pub fn Spool.open(path: Path) -> Spool {
+  claim never uses files except [files.read, io.Folder.open_to_edit]
+
   top = io.Folder.open_to_edit(path)
   if not top.exists(settings_file) { fail NotASpool {} }
   Spool { top }
@@ -64,6 +75,10 @@ pub fn Spool.has(self, place: Place, id: Str) -> Bool { @top.exists(place.file(i
 
 // Puts a comment in the inbox. It's on the disk when this returns.
 pub fn Spool.deliver(self, id: Id, new: Comment) {
+  claim never uses files except [files.read, io.Folder.save_new]
+  claim before io.Folder.save_new(_, path) { path == "inbox/{id}" and not id.starts_with(".") }
+  claim if succeeds { io.Folder.save_new(durable: true) returned _ }
+
   if Place.all.any(place => @has(place, id)) { fail IdTaken { id } }
   @top.save_new(
     Place.inbox.file(id),
@@ -137,6 +152,9 @@ pub fn Spool.is_arriving(self, id: Str) -> Bool {
 
 // The entries are on the disk when this returns.
 pub fn Spool.record(self, entries: [Entry]) {
+  claim never uses files except [io.Folder.append_lines]
+  claim before io.Folder.append_lines(_, name) { name == "history.jsonl" }
+
   if entries.is_empty() { return }
   @top.append_lines(history_file, entries.map(entry => "{json.encode(entry)}\n").join(""))
 }
@@ -151,6 +169,9 @@ pub fn Spool.each_history_line(self, visit: fn([u8])) {
 pub type Lock { state: io.File }
 
 pub fn Spool.lock(self) -> Lock {
+  claim never uses files except [io.Folder.open_to_write, io.File.lock]
+  claim before io.Folder.open_to_write(_, name) { name == "state" }
+
   state = @top.open_to_write(state_file, durable: false)
   state.lock()
   Lock { state }
@@ -169,6 +190,8 @@ pub fn Lock.schedule(self) -> Schedule {
 
 // This writes in place, since a new file would have a new lock.
 pub fn Lock.save(self, latest: Schedule) {
+  claim never uses files except [io.File.write_at, io.File.resize]
+
   line = "{json.encode(latest)}\n"
   @state.write_at(0, line)
   @state.resize(line.size)
@@ -217,6 +240,12 @@ fn Spool.rename(self, id: Str, from: Str, to: Str) -> Bool {
 // The first repeat of an ID goes to duplicates/1, the second to duplicates/2, and so on. Returns
 // that folder.
 pub fn Spool.set_aside_duplicate(self, _lock: Lock, id: Str, from: Place) -> Text {
+  claim never uses files except [files.read, io.Folder.make_folders, io.Folder.sync, Spool.rename]
+  claim before io.Folder.make_folders(_, path) { safety.is_for_duplicates(path) }
+  claim before Spool.rename(_, _, source, target) {
+    source == from.folder and safety.is_for_duplicates(target)
+  }
+
   var repeat = 1
   while @top.exists("{duplicates_folder}/{repeat}/{id}") { repeat += 1 }
   folder = "{duplicates_folder}/{repeat}"
