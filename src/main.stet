@@ -35,7 +35,8 @@ claim never uses files except [
 // No comment is hidden, given another ID or moved out of the spool.
 claim before spool.Spool.rename(_, _, from, to) { safety.is_a_step(from, to) }
 
-// A comment is only released if its checker passed it, and its parent has been released.
+// A comment is only released if its checker passed it, and its parent has been released. That's
+// synced after it was seen, so that a power cut can't keep the reply alone.
 claim before io.Folder.rename_new(_, _, to, _, _) {
   every id: Text {
     if to == "released/{id}" {
@@ -46,9 +47,19 @@ claim before io.Folder.rename_new(_, _, to, _, _) {
           and checker.Checker.check(_, id, found.bytes) returned :passed
           and if found.comment.parent is some(parent) {
             spool.Spool.has(_, :released, parent) returned true
+              and after spool.Spool.has(_, _, _) returned true {
+                io.Folder.sync(_, "released") returned _
+              }
           }
       }
     }
+  }
+}
+
+// A power cut can't keep a verdict and lose the comment's bytes: they're synced first.
+claim before spool.Spool.rename(_, id, from, to) {
+  if from == "checking" and to != "catch-up" {
+    any spool.Spool.claim(_, _, name) returned some(held) { name == id and spool.is_synced(held) }
   }
 }
 

@@ -71,7 +71,14 @@ pub fn Spool.settings(self) -> Settings {
   }
 }
 
-pub fn Spool.has(self, place: Place, id: Str) -> Bool { @top.exists(place.file(id)) }
+pub fn Spool.has(self, place: Place, id: Str) -> Bool {
+  // The claim on releases relies on this.
+  claim if succeeds and result and place == :released {
+    any io.Folder.exists(_, path) returned true { path == "released/{id}" }
+  }
+
+  @top.exists(place.file(id))
+}
 
 // Puts a comment in the inbox. It's on the disk when this returns.
 pub fn Spool.deliver(self, id: Id, new: Comment) {
@@ -257,8 +264,21 @@ pub fn Spool.set_aside_duplicate(self, _lock: Lock, id: Str, from: Place) -> Tex
 // An flock on a file in checking/. One that nobody holds was left by a worker that has died.
 pub type Claim { file: io.File }
 
+pub spec fn is_synced(held: Claim) -> Bool {
+  any io.File.sync(file) returned _ { file.name == held.file.name }
+}
+
 // Returns none if someone else holds it.
 pub fn Spool.claim(self, _lock: Lock, id: Str) -> Claim? {
+  claim if succeeds and result is some(held) {
+    (any io.Folder.open(_, path) returned file {
+      path == "checking/{id}" and file.name == held.file.name
+    })
+      and any io.File.lock(file, _, is_shared) returned _ {
+        file.name == held.file.name and not is_shared
+      }
+  }
+
   file = @top.open(Place.checking.file(id))
   file.lock(0s) catch io.Error { reason: :busy, .. } { return none }
   Claim { file }
@@ -283,6 +303,10 @@ pub type Release = released | parent_gone | changed
 
 // Moves nothing unless the comment's parent is released, and it's still what the checker passed.
 pub fn Spool.release(self, held: Claim, id: Str, passed: Found) -> Release {
+  claim before Spool.settle {
+    last Spool.read(_, :checking, id, _) returned :found(latest) and latest.bytes == passed.bytes
+  }
+
   if passed.comment.parent is some(parent) {
     if not @has(:released, parent) { return :parent_gone }
 
