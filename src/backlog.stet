@@ -1,6 +1,6 @@
 // The comments that are ready to be checked, indexed so that a turn costs little however many
 // there are.
-import sorted { SortedMap, SortedSet }
+import sorted { SortedMap }
 import ./gauge { Arrivals }
 import ./spool { Place }
 
@@ -17,10 +17,97 @@ pub type Rank = (Moment, Text)
 
 pub fn Ticket.rank(self) -> Rank { (@arrived, @id) }
 
-// One lane's comments. No set in `by_article` is empty.
-type Queue {
-  by_age: SortedSet<Rank> = SortedSet.new(),
-  by_article: SortedMap<Text, SortedSet<Rank>> = SortedMap.new(),
+pub spec fn Ticket.is_before(self, other: Ticket) -> Bool {
+  @arrived < other.arrived or (@arrived == other.arrived and @id < other.id)
+}
+
+// A SortedSet would do, but has no claims to prove ours from.
+type Ranks = SortedMap<Rank, ()>
+
+// The ranks of each article's comments.
+type Groups { ranks: SortedMap<Text, Ranks> = SortedMap.new() }
+  claim @ranks.is_valid()
+  claim every group in @ranks.entries() {
+    group.value.is_valid() and group.value.entries().size > 0
+  }
+
+spec fn Groups.has(self, article: Text, rank: Rank) -> Bool {
+  @ranks.get(article) is some(ranks) and ranks.has(rank)
+}
+
+fn Groups.add(edit self, article: Text, rank: Rank) {
+  claim every name: Text {
+    every other: Rank {
+      @has(name, other) == ((old self).has(name, other) or (name == article and other == rank))
+    }
+  }
+
+  _ = @ranks.get_or_insert(article, SortedMap.new()).put(rank, ())
+}
+
+fn Groups.remove(edit self, article: Text, rank: Rank) {
+  claim every name: Text {
+    every other: Rank {
+      @has(name, other) == ((old self).has(name, other) and not (name == article and other == rank))
+    }
+  }
+
+  edit ranks = @ranks.get(article) else panic("every ticket is in its queue")
+  _ = ranks.remove(rank)
+  if ranks.is_empty() { _ = @ranks.remove(article) }
+}
+
+fn Groups.article_after(self, previous: Text) -> Text? {
+  claim if result is some(article) { @ranks.has(article) }
+  claim every name: Text {
+    if @ranks.has(name) {
+      result is some(article) and not comes_sooner(previous, name, article)
+    }
+  }
+
+  var later = @ranks.iter().greater_than(previous)
+  (try (later.next() else @ranks.first())).key
+}
+
+// An article's first rank, or its last.
+fn Groups.end(self, article: Text, is_last: Bool = false) -> Rank {
+  claim @has(article, result)
+  claim every other: Rank {
+    if @has(article, other) {
+      if is_last { other <= result } else { result <= other }
+    }
+  }
+
+  ranks = @ranks.get(article) else panic("the article has a comment")
+  entry = if is_last { ranks.last() } else { ranks.first() }
+  (entry else panic("an article with no comments is removed")).key
+}
+
+// One lane's comments.
+type Queue { by_age: Ranks = SortedMap.new(), by_article: Groups = Groups {} }
+
+spec fn Queue.is_by_age(self, lane: Lane, tickets: Map<Text, Ticket>) -> Bool {
+  @by_age.is_valid()
+    and (every id, ticket in tickets {
+      if ticket.lane == lane { @by_age.has((ticket.arrived, id)) }
+    })
+    and every entry in @by_age.entries() {
+      tickets.get(entry.key.1) is some(ticket)
+        and ticket.lane == lane
+        and ticket.arrived == entry.key.0
+    }
+}
+
+spec fn Queue.is_by_article(self, lane: Lane, tickets: Map<Text, Ticket>) -> Bool {
+  every article: Text {
+    every rank: Rank {
+      @by_article.has(article, rank)
+        == (tickets.get(rank.1) is some(ticket)
+          and ticket.lane == lane
+          and ticket.arrived == rank.0
+          and ticket.article == article)
+    }
+  }
 }
 
 pub type Backlog {
@@ -28,6 +115,12 @@ pub type Backlog {
   inbox: Queue = Queue {},
   catch_up: Queue = Queue {},
 }
+  claim every id, ticket in @tickets { ticket.id == id }
+  // The indexes have each ticket, and nothing else.
+  claim @inbox.is_by_age(:inbox, @tickets)
+  claim @catch_up.is_by_age(:catch_up, @tickets)
+  claim @inbox.is_by_article(:inbox, @tickets)
+  claim @catch_up.is_by_article(:catch_up, @tickets)
 
 pub fn Backlog.new() -> Backlog { Backlog {} }
 
@@ -40,41 +133,80 @@ fn Backlog.queue(self, lane: Lane) -> edit Queue {
 
 // Replaces any ticket with the same ID.
 pub fn Backlog.put(edit self, take ticket: Ticket) {
+  claim every id: Text {
+    @tickets.get(id) == if id == (old ticket).id { old ticket } else { (old @tickets).get(id) }
+  }
+
   @remove(ticket.id)
   edit queue = @queue(ticket.lane)
-  _ = queue.by_age.add(ticket.rank())
-  _ = queue.by_article.get_or_insert(ticket.article, SortedSet.new()).add(ticket.rank())
+  _ = queue.by_age.put(ticket.rank(), ())
+  queue.by_article.add(ticket.article, ticket.rank())
   @tickets[ticket.id] = ticket
 }
 
 pub fn Backlog.remove(edit self, id: Str) {
+  claim not @tickets.has(id)
+  claim every other: Text {
+    other == id or @tickets.get(other) == (old @tickets).get(other)
+  }
+
   ticket = @tickets.swap_remove(id) else return
   edit queue = @queue(ticket.lane)
   _ = queue.by_age.remove(ticket.rank())
-  edit ranks = queue.by_article.get(ticket.article) else panic("every ticket is in its queue")
-  _ = ranks.remove(ticket.rank())
-  if ranks.is_empty() { _ = queue.by_article.remove(ticket.article) }
+  queue.by_article.remove(ticket.article, ticket.rank())
 }
 
-pub fn Backlog.oldest(self, lane: Lane) -> Ticket? { @tickets[(try @queue(lane).by_age.first()).1] }
+pub fn Backlog.oldest(self, lane: Lane) -> Ticket? {
+  claim if result is some(first) { first.lane == lane and @tickets.get(first.id) == first }
+  claim every _, ticket in @tickets {
+    if ticket.lane == lane { result is some(first) and not ticket.is_before(first) }
+  }
+
+  @tickets[(try @queue(lane).by_age.first()).key.1]
+}
 
 // A comment of the article that follows `previous`, going round in the order of their names. In the
 // inbox it's that article's newest, whose writer may still be there, and in catch-up its oldest.
 pub fn Backlog.next_in_rotation(self, lane: Lane, previous: Text) -> Ticket? {
-  articles = @queue(lane).by_article
-  var later = articles.iter().greater_than(previous)
-  ranks = (try (later.next() else articles.first())).value
-  rank = match lane {
-    :inbox => ranks.last()
-    :catch_up => ranks.first()
+  claim if result is some(next) { next.lane == lane and @tickets.get(next.id) == next }
+  claim every _, ticket in @tickets {
+    if ticket.lane == lane {
+      result is some(next) and not comes_sooner(previous, ticket.article, next.article)
+    }
   }
 
-  @tickets[(rank else panic("an article with no comments is removed")).1]
+  claim every _, ticket in @tickets {
+    if result is some(next) and ticket.lane == lane and ticket.article == next.article {
+      if lane == :inbox { not next.is_before(ticket) } else { not ticket.is_before(next) }
+    }
+  }
+
+  groups = @queue(lane).by_article
+  article = groups.article_after(previous)
+  prove every id, ticket in @tickets {
+    if ticket.lane == lane { groups.has(ticket.article, (ticket.arrived, id)) }
+  }
+
+  @tickets[groups.end(try article, is_last: lane == :inbox).1]
+}
+
+// Whether `one` comes before `other`, going round the names from just after `previous`.
+pub spec fn comes_sooner(previous: Text, one: Text, other: Text) -> Bool {
+  if (one > previous) == (other > previous) { one < other } else { one > previous }
 }
 
 // Returns none if no comment is ready.
 pub fn Backlog.arrivals(self) -> Arrivals? {
-  oldest = try Lane.all.filter_map(lane => @queue(lane).by_age.first()?.0).min()
-  newest = try Lane.all.filter_map(lane => @queue(lane).by_age.last()?.0).max()
+  claim every _, ticket in @tickets {
+    result is some(span) and span.oldest <= ticket.arrived <= span.newest
+  }
+
+  claim if result is some(span) {
+    (any _, ticket in @tickets { ticket.arrived == span.oldest })
+      and any _, ticket in @tickets { ticket.arrived == span.newest }
+  }
+
+  oldest = try Lane.all.filter_map(lane => @queue(lane).by_age.first()?.key.0).min()
+  newest = try Lane.all.filter_map(lane => @queue(lane).by_age.last()?.key.0).max()
   Arrivals { oldest, newest }
 }
