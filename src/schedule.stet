@@ -1,7 +1,7 @@
 // Which comment goes next. The workers share one Schedule, so they act as one queue.
 import json { Json }
 import time
-import ./backlog { Backlog, Lane, Ticket }
+import ./backlog { Backlog, Lane, Rank, Ticket }
 import ./gauge { Gauge, Mode, Reading }
 import ./settings { Percent, Settings }
 
@@ -30,8 +30,8 @@ pub data Turn {
   pick: Pick?,
 }
 
-// What the choice of a lane depends on: the mode, and when each lane's oldest comment arrived.
-pub data Choice { mode: Mode, inbox: Moment?, catch_up: Moment? }
+// What the choice of a lane depends on: the mode, and the rank of each lane's oldest comment.
+pub data Choice { mode: Mode, inbox: Rank?, catch_up: Rank? }
 
 fn choose_lane(choice: Choice, edit owed: Owed, share: Percent) -> Lane? {
   // No worker is idle while a comment is ready, and none picks an empty lane.
@@ -47,7 +47,7 @@ fn choose_lane(choice: Choice, edit owed: Owed, share: Percent) -> Lane? {
   }
 
   behind = choice.catch_up else return if choice.inbox is none { none } else { :inbox }
-  inbox_is_first = choice.inbox is some(arrived) and (choice.mode == :swamped or arrived < behind)
+  inbox_is_first = choice.inbox is some(rank) and (choice.mode == :swamped or rank < behind)
   earned = owed + share
   if inbox_is_first and earned < 100 {
     owed = earned
@@ -119,8 +119,8 @@ fn demote_stale(edit ready: Backlog, cutoff: Moment) -> List<Text> {
 fn Schedule.next_ticket(edit self, ready: Backlog, share: Percent) -> Ticket? {
   choice = Choice {
     mode: @gauge.mode,
-    inbox: ready.oldest(:inbox)?.arrived,
-    catch_up: ready.oldest(:catch_up)?.arrived,
+    inbox: ready.oldest(:inbox)?.rank(),
+    catch_up: ready.oldest(:catch_up)?.rank(),
   }
 
   lane = try choose_lane(choice, edit @owed, share)

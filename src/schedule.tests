@@ -36,6 +36,14 @@ test "in calm, comments go in arrival order, from both folders" {
   expect desk.schedule.waits_ms == [40s, 30s, 20s, 20s, 0s]
 }
 
+test "in calm, ties go by ID, even between the folders" {
+  var desk = Desk {}
+  desk.add("a1", 5)
+  desk.add("a2", 5, :catch_up)
+  desk.add("a3", 5)
+  expect desk.serve_all() == "a1 a2 a3"
+}
+
 test "under overload, articles take turns with their newest comments" {
   var desk = Desk.in_mode(:swamped)
   for n in 1..=4 { desk.add("a{n}", 5 - n) }
