@@ -170,15 +170,7 @@ pub fn Backlog.oldest(self, lane: Lane) -> Ticket? {
 pub fn Backlog.next_in_rotation(self, lane: Lane, previous: Text) -> Ticket? {
   claim if result is some(next) { next.lane == lane and @tickets.get(next.id) == next }
   claim every _, ticket in @tickets {
-    if ticket.lane == lane {
-      result is some(next) and not comes_sooner(previous, ticket.article, next.article)
-    }
-  }
-
-  claim every _, ticket in @tickets {
-    if result is some(next) and ticket.lane == lane and ticket.article == next.article {
-      if lane == :inbox { not next.is_before(ticket) } else { not ticket.is_before(next) }
-    }
+    if ticket.lane == lane { result is some(next) and is_in_turn(next, ticket, previous) }
   }
 
   groups = @queue(lane).by_article
@@ -188,6 +180,12 @@ pub fn Backlog.next_in_rotation(self, lane: Lane, previous: Text) -> Ticket? {
   }
 
   @tickets[groups.end(try article, is_last: lane == :inbox).1]
+}
+
+// Whether the rotation lets `next` go before `other`, which is in the same lane.
+pub spec fn is_in_turn(next: Ticket, other: Ticket, previous: Text) -> Bool {
+  if next.article != other.article { return comes_sooner(previous, next.article, other.article) }
+  if next.lane == :inbox { not next.is_before(other) } else { not other.is_before(next) }
 }
 
 // Whether `one` comes before `other`, going round the names from just after `previous`.

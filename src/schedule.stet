@@ -1,7 +1,7 @@
 // Which comment goes next. The workers share one Schedule, so they act as one queue.
 import json { Json }
 import time
-import ./backlog { Backlog, Lane, Rank, Ticket }
+import ./backlog { Backlog, Lane, Rank, Ticket, is_in_turn }
 import ./gauge { Gauge, Mode, Reading }
 import ./settings { Percent, Settings }
 
@@ -75,6 +75,21 @@ pub fn keeps_its_share(choices: [Choice], first_owed: Owed, share: Percent) -> B
   served >= had_work * share / 100
 }
 
+spec fn is_stale(ticket: Ticket, mode: Mode, cutoff: Moment) -> Bool {
+  mode == :swamped and ticket.lane == :inbox and ticket.arrived < cutoff
+}
+
+spec fn aged(ticket: Ticket, mode: Mode, cutoff: Moment) -> Ticket {
+  if is_stale(ticket, mode, cutoff) { Ticket { ..ticket, lane: :catch_up } } else { ticket }
+}
+
+fn Schedule.last_article(self, lane: Lane) -> edit Text {
+  match lane {
+    :inbox => @inbox_article
+    :catch_up => @catch_up_article
+  }
+}
+
 // Takes the next comment out of the backlog, and records what's left in the gauge.
 pub fn Schedule.take_turn(
   edit self,
@@ -83,6 +98,61 @@ pub fn Schedule.take_turn(
   uptime: Duration,
   rules: Settings,
 ) -> Turn {
+  spec mode = old @gauge.mode
+  spec waiting = old ready.tickets
+  spec cutoff = now - rules.fresh
+
+  // The pick is a comment that was waiting, and there's one unless none was.
+  claim match result.pick {
+    some(pick) =>
+      waiting.get(pick.ticket.id) is some(ticket) and pick.ticket == aged(ticket, mode, cutoff)
+    none => every id: Text { not waiting.has(id) }
+  }
+
+  // Every other comment goes on waiting.
+  claim every id: Text {
+    if waiting.get(id) is some(ticket) and result.pick?.ticket.id != id {
+      ready.tickets.get(id) == aged(ticket, mode, cutoff)
+    } else {
+      not ready.tickets.has(id)
+    }
+  }
+
+  // Just those that have gone stale under overload move to catch-up.
+  claim every id: Text {
+    result.stale.has(id) == (waiting.get(id) is some(ticket) and is_stale(ticket, mode, cutoff))
+  }
+
+  // In calm, no comment is passed over for a later one, except to give catch-up a turn that it has
+  // earned.
+  claim if mode == :calm and result.pick is some(pick) {
+    every _, other in waiting {
+      if other.is_before(pick.ticket) {
+        other.lane == :inbox and pick.ticket.lane == :catch_up and old @owed + rules.share >= 100
+      }
+    }
+  }
+
+  // Under overload, it's the turn of the lane's next article. That's served its newest comment in
+  // the inbox, or its oldest in catch-up.
+  claim if mode == :swamped and result.pick is some(pick) {
+    every _, other in ready.tickets {
+      if other.lane == pick.ticket.lane {
+        is_in_turn(pick.ticket, other, (old self).last_article(other.lane))
+      }
+    }
+  }
+
+  // Fresh work then gets every turn that catch-up hasn't earned.
+  claim if mode == :swamped
+      and old @owed + rules.share < 100
+      and result.pick?.ticket.lane == :catch_up {
+    every _, other in ready.tickets { other.lane == :catch_up }
+  }
+
+  // The gauge reads the comments that are left.
+  claim @gauge == (old @gauge).after(Reading { now, uptime, queue: ready.arrivals() }, rules)
+
   stale = if @gauge.mode == :swamped { demote_stale(edit ready, now - rules.fresh) } else { [] }
   pick = @next_ticket(ready, rules.share)
     .map(ticket => Pick { ticket, mode: @gauge.mode, waited: wait_since(ticket.arrived, now) })
@@ -107,8 +177,28 @@ pub fn Schedule.refund(edit self, earlier: Schedule) {
 pub fn wait_since(arrived: Moment, now: Moment) -> Duration { max(now - arrived, 0s) }
 
 fn demote_stale(edit ready: Backlog, cutoff: Moment) -> List<Text> {
+  spec waiting = old ready.tickets
+  claim every id: Text {
+    ready.tickets.get(id)
+      == if waiting.get(id) is some(ticket) { aged(ticket, :swamped, cutoff) } else { none }
+  }
+
+  claim every id: Text {
+    result.has(id) == (waiting.get(id) is some(ticket) and is_stale(ticket, :swamped, cutoff))
+  }
+
   var ids = List<Text>()
   while ready.oldest(:inbox) is some(ticket) and ticket.arrived < cutoff {
+    invariant every id: Text {
+      if ids.has(id) {
+        waiting.get(id) is some(was)
+          and is_stale(was, :swamped, cutoff)
+          and ready.tickets.get(id) == aged(was, :swamped, cutoff)
+      } else {
+        ready.tickets.get(id) == waiting.get(id)
+      }
+    }
+
     ids.push(ticket.id)
     ready.put(Ticket { ..ticket, lane: :catch_up })
   }
@@ -126,11 +216,7 @@ fn Schedule.next_ticket(edit self, ready: Backlog, share: Percent) -> Ticket? {
   lane = try choose_lane(choice, edit @owed, share)
   if choice.mode == :calm { return ready.oldest(lane) }
 
-  edit previous = match lane {
-    :inbox => @inbox_article
-    :catch_up => @catch_up_article
-  }
-
+  edit previous = @last_article(lane)
   ticket = ready.next_in_rotation(lane, previous) else panic("the chosen lane has a comment")
   previous = ticket.article
   ticket
