@@ -59,22 +59,6 @@ fn choose_lane(choice: Choice, edit owed: Owed, share: Percent) -> Lane? {
   :catch_up
 }
 
-// Takes any run of turns, starting from any state. Of those at which catch-up had work, it gets its
-// share, rounded down.
-pub fn keeps_its_share(choices: [Choice], first_owed: Owed, share: Percent) -> Bool {
-  claim result
-
-  var owed: Owed = first_owed, had_work = 0, served = 0
-  for choice in choices {
-    invariant 100 * served + owed >= share * had_work and had_work >= 0
-
-    if choice.catch_up is not none { had_work += 1 }
-    if choose_lane(choice, edit owed, share) == :catch_up { served += 1 }
-  }
-
-  served >= had_work * share / 100
-}
-
 spec fn is_stale(ticket: Ticket, mode: Mode, cutoff: Moment) -> Bool {
   mode == :swamped and ticket.lane == :inbox and ticket.arrived < cutoff
 }
@@ -83,7 +67,8 @@ spec fn aged(ticket: Ticket, mode: Mode, cutoff: Moment) -> Ticket {
   if is_stale(ticket, mode, cutoff) { Ticket { ..ticket, lane: :catch_up } } else { ticket }
 }
 
-fn Schedule.last_article(self, lane: Lane) -> edit Text {
+// The article that this lane served last.
+pub fn Schedule.last_article(self, lane: Lane) -> edit Text {
   match lane {
     :inbox => @inbox_article
     :catch_up => @catch_up_article
@@ -148,6 +133,26 @@ pub fn Schedule.take_turn(
       and old @owed + rules.share < 100
       and result.pick?.ticket.lane == :catch_up {
     every _, other in ready.tickets { other.lane == :catch_up }
+  }
+
+  // A lane remembers whose turn it was.
+  claim every lane: Lane {
+    @last_article(lane)
+      == if mode == :swamped and result.pick is some(pick) and pick.ticket.lane == lane {
+        pick.ticket.article
+      } else {
+        (old self).last_article(lane)
+      }
+  }
+
+  // While catch-up has work, it earns its share at every turn, and only pays for those that it
+  // gets.
+  claim if result.pick?.ticket.lane == :catch_up {
+    @owed + 100 >= old @owed + rules.share
+  } else if any _, other in ready.tickets { other.lane == :catch_up } {
+    @owed == old @owed + rules.share
+  } else {
+    @owed == old @owed
   }
 
   // The gauge reads the comments that are left.
