@@ -18,7 +18,7 @@ inline fn play(edit shared: Schedule, given: Situation) -> (Ticket?, Backlog) {
   saved = copy shared
   var left = copy given.ready
   turn = shared.take_turn(edit left, given.now, given.uptime, given.rules)
-  if not given.can_claim { shared.refund(saved) }
+  if not given.can_claim { shared = shared.refunded(saved) }
   (turn.pick?.ticket, left)
 }
 

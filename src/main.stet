@@ -8,6 +8,7 @@ import ./checker { Checker }
 import ./comment { Article, Comment, Id }
 import ./report
 import ./safety
+import ./schedule
 import ./settings { ByteCount, Percent, Settings }
 import ./spool { Spool }
 import ./status { Status }
@@ -61,6 +62,14 @@ claim before spool.Spool.rename(_, id, from, to) {
   if from == "checking" and to != "catch-up" {
     any spool.Spool.claim(_, _, name) returned some(held) { name == id and spool.is_synced(held) }
   }
+}
+
+// Only a worker's turn changes the mode, the share or whose turn it is.
+claim never uses spool.Lock.save except [worker.Worker.take_turn]
+
+// A checker is only given the comment that the latest turn picked.
+claim before checker.Checker.check(_, id, _) {
+  last schedule.Schedule.take_turn returned turn and turn.pick?.ticket.id == id
 }
 
 // Checks a folder of comments, and turns to the fresh ones when it's swamped.

@@ -173,9 +173,8 @@ pub fn Schedule.take_turn(
 // For a turn whose pick couldn't be claimed. Catch-up keeps what it had earned, and what it earned
 // in that turn. The article doesn't get another try, or one with many such comments would hold up
 // the rest.
-pub fn Schedule.refund(edit self, earlier: Schedule) {
-  @owed = max(@owed, earlier.owed)
-  @waits_ms = earlier.waits_ms
+pub fn Schedule.refunded(self, earlier: Schedule) -> Schedule {
+  Schedule { ..self, owed: max(@owed, earlier.owed), waits_ms: earlier.waits_ms }
 }
 
 // A comment seems to come from the future if the date has been set back.

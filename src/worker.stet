@@ -6,7 +6,7 @@ import unix { Process }
 import ./changes { Feed }
 import ./checker { Checker, Verdict }
 import ./history { Cause, Checked, ModeChanged }
-import ./schedule { Pick }
+import ./schedule { Pick, Schedule }
 import ./spool { Claim, Found, Lock, Spool }
 import ./survey { Survey }
 
@@ -47,6 +47,30 @@ fn Worker.wait_for_turn(edit self) -> Next? {
 }
 
 fn Worker.take_turn(edit self, lock: Lock) -> Next {
+  // These tie a worker to what fairness.stet and gauge.stet prove of a run of turns. It takes one
+  // turn, from the schedule that was saved and by the spool's own settings.
+  claim Schedule.take_turn.calls.size <= 1
+  claim before Schedule.take_turn(first, _, _, _, given) {
+    (last Lock.schedule returned loaded and first == loaded)
+      and last Spool.settings returned chosen
+      and given == chosen
+  }
+
+  // It saves what that turn left, with a refund if the pick couldn't be claimed.
+  claim if succeeds {
+    any Schedule.take_turn(left) returned taken {
+      any Lock.schedule returned loaded {
+        last Lock.save(_, latest) returned _
+          and latest
+            == if taken.pick is none or result is :check(_) { left } else { left.refunded(loaded) }
+      }
+    }
+  }
+
+  claim if succeeds and result is :check(job) {
+    last Schedule.take_turn returned taken and taken.pick?.ticket.id == job.id
+  }
+
   rules = @folders.settings()
   others_are_checking = @recover_abandoned(lock)
   @waiting.update(@folders, lock, @feed.collect(lock), rules)
@@ -71,7 +95,7 @@ fn Worker.take_turn(edit self, lock: Lock) -> Next {
   }
 
   // This comes last, so that catch-up is never charged for a comment that wasn't claimed.
-  if next is :try_again { shared.refund(saved) }
+  if next is :try_again { shared = shared.refunded(saved) }
   lock.save(shared)
   next
 }
@@ -95,6 +119,8 @@ fn Worker.recover_abandoned(self, lock: Lock) -> Bool {
 
 // Returns none if the comment turns out not to be ready after all.
 fn Worker.claim(self, lock: Lock, pick: Pick, max_bytes: Size) -> Job? {
+  claim if succeeds and result is some(claimed) { claimed.id == pick.ticket.id }
+
   id = pick.ticket.id
   if not @folders.move(lock, id, pick.ticket.lane.place, :checking) { return none }
   job = @prepare(lock, pick, max_bytes)
