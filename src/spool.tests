@@ -61,3 +61,10 @@ test "a comment with a verdict has all its bytes, though its sender didn't sync 
     expect io.exists("s/checking/a")
   }
 }
+
+test "a schedule reads back as it was saved, over any other" (earlier: Schedule, latest: Schedule) {
+  lock = new_spool().lock()
+  lock.save(earlier)
+  lock.save(latest)
+  expect lock.schedule() == latest
+}
