@@ -89,6 +89,21 @@ pub fn Survey.update(edit self, folders: Spool, lock: Lock, changed: Changes, ru
   while not ids.is_empty() { ids = @review(folders, lock, ids, rules) }
 }
 
+// After lost events, a listing can't tell a ticket's comment from a repeat that has taken its
+// place, and to look each one up would hold the lock for long. So a ticket is looked up when it's
+// picked. Returns whether it was a repeat.
+pub fn set_aside_if_repeat(folders: Spool, lock: Lock, ticket: Ticket) -> Bool {
+  later_places = Place.all[Int(ticket.lane.place) + 1..]
+  is_repeat = later_places.any(place => folders.has(place, ticket.id))
+  if is_repeat { set_aside_repeat(folders, lock, ticket.id, ticket.lane) }
+  is_repeat
+}
+
+fn set_aside_repeat(folders: Spool, lock: Lock, id: Str, lane: Lane) {
+  folder = folders.set_aside_duplicate(lock, id, lane.place)
+  Log.line("{id} is set aside in {folder}, since its ID is taken")
+}
+
 // Returns the IDs that have to be looked at as a result.
 fn Survey.review(
   edit self,
@@ -110,8 +125,7 @@ fn Survey.review(
         affected.add(id)
       }
       :duplicate(lane) => {
-        folder = folders.set_aside_duplicate(lock, id, lane.place)
-        Log.line("{id} is set aside in {folder}, since its ID is taken")
+        set_aside_repeat(folders, lock, id, lane)
         affected.add(id)
       }
       :arriving => @arriving.add(id)

@@ -122,6 +122,7 @@ fn Worker.claim(self, lock: Lock, pick: Pick, max_bytes: Size) -> Job? {
   claim if succeeds and result is some(claimed) { claimed.id == pick.ticket.id }
 
   id = pick.ticket.id
+  if survey.set_aside_if_repeat(@folders, lock, pick.ticket) { return none }
   if not @folders.move(lock, id, pick.ticket.lane.place, :checking) { return none }
   job = @prepare(lock, pick, max_bytes)
 

@@ -1,5 +1,5 @@
 #!/usr/bin/env python3
-# Runs real workers of the built program, $PROGRAM, through a storm and through a large backlog.
+# Runs real workers of the built program, $PROGRAM, through lost events, a storm and a large backlog.
 import json
 import os
 import signal
@@ -107,6 +107,30 @@ def large_backlog(workers):
     print(f"a report took {time.monotonic() - began:.1f}s")
     assert sum(int(line.split()[-1]) for line in lines[2:]) == BACKLOG + trickle + 3
 
+
+def repeat_while_events_are_lost(_workers):
+    # The worker knows of "twice", and is busy with "slow" while the kernel's queue overflows.
+    wait_for(lambda: os.path.exists("started"))
+    with open("/proc/sys/fs/inotify/max_queued_events") as file:
+        limit = int(file.read())
+    open("lost/inbox/.0", "w").close()
+    for n in range(limit):
+        os.rename(f"lost/inbox/.{n}", f"lost/inbox/.{n + 1}")
+
+    # Meanwhile another worker rejects it, and it's sent again.
+    os.rename("lost/inbox/twice", "lost/rejected/twice")
+    deliver("lost", "twice", "gardening")
+    deliver("lost", "z", "gardening")
+    open("go", "w").close()
+    wait_for(lambda: os.path.exists("lost/released/z"))
+    assert sorted(os.listdir("lost/released")) == ["slow", "z"]
+    assert os.listdir("lost/duplicates/1") == ["twice"]
+
+
+spool("init", "lost")
+deliver("lost", "slow", "gardening")
+deliver("lost", "twice", "gardening")
+with_workers("lost", 1, "touch started; until [ -e go ]; do sleep 0.1; done", repeat_while_events_are_lost)
 
 spool("init", "storm", "--target", "300ms", "--interval", "1s", "--fresh", "1s")
 with_workers("storm", 3, "sleep 0.05", storm)
