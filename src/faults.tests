@@ -125,3 +125,16 @@ test "a power cut loses nothing after a worker is killed and another comment com
     expect somewhere() == "a b"
   })
 }
+
+test "whatever fails, nothing is set aside without its reason" with scenarios {
+  with_spool("", () => {
+    submit("a", "crash")
+    submit("b", options: "--parent a")
+    _ = simulate(work_until_idle)
+    power_loss()
+    for id in ids_in(:set_aside).words() {
+      expect (read_file("s/history.jsonl") else "").lines()
+        .any(line => line.contains("set_aside") and line.contains("\"id\":\"{id}\""))
+    }
+  })
+}

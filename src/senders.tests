@@ -1,8 +1,9 @@
 // Senders that don't behave as the README asks.
 import file_details
 import io
+import sim
 import system { FileTime }
-import server/scenarios { HostProcess, main_host, wait }
+import server/scenarios { CommandResult, HostProcess, main_host, remove_file, wait }
 import ./newsroom {
   arrive, contents, history_has, ids_in, start_worker, swamp, with_spool, work_until_idle,
 }
@@ -88,5 +89,27 @@ test "one that becomes too large during its check is set aside" with scenarios {
   with_spool("--max-bytes 50", () => {
     _ = rewrite_during_check("a", contents("a", "fine") + " ".repeat(50))
     expect ids_in(:released) == "" and ids_in(:set_aside) == "a"
+  })
+}
+
+test "a file that the worker may not read is set aside, and holds nothing up" with scenarios {
+  with_spool("", () => {
+    arrive("a")
+    arrive("b")
+    main_host().run_function(() => file_details.chmod("s/inbox/a", 0))
+    expect work_until_idle() is CommandResult { exit_code: 0, stdout: "b ", .. }
+    expect ids_in(:set_aside) == "a" and history_has("the worker may not read it")
+  })
+}
+
+test "a comment that its sender takes back at any moment holds nothing up" with scenarios {
+  with_spool("", () => {
+    arrive("a")
+    arrive("b")
+    operation = each(1..=200)
+    (result, _) =
+      sim.pause_at_file_operation(operation, 1m, work_until_idle, _ => remove_file("s/inbox/a"))
+    expect result.exit_code == 0 and ids_in(:released) is "a b" | "b"
+    if operation == 200 { expect ids_in(:released) == "a b" }  // So the claim was reached.
   })
 }

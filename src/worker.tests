@@ -1,9 +1,13 @@
 import exec
+import io
 import sim
-import server/scenarios { read_file, remove_file, run_command, wait, write_file }
+import server/scenarios {
+  main_host, read_file, remove_file, run_command, start_command, wait, write_file,
+}
 import ./newsroom {
   arrive, contents, history_has, ids_in, start_worker, with_spool, work_until_idle,
 }
+import ./spool { Place }
 
 test "comments are checked in arrival order, and filed by the verdict" with scenarios {
   with_spool("", () => {
@@ -241,5 +245,55 @@ test "a new worker holds nobody up while it reads the backlog, and misses nothin
     })
 
     expect joined.stdout == "b "
+  })
+}
+
+test "--until-idle waits for another worker's check, and acts on its verdict" with scenarios {
+  verdict = each(Place.released, Place.rejected, Place.set_aside)
+  with_spool("", () => {
+    arrive("a1", "hang")
+    arrive("a2", parent: "a1")
+    first = start_worker()
+    wait(1s)
+    second = start_command("work s --check checker --until-idle")
+    wait(5s)
+
+    // This files the parent as its worker would, had it then been stopped.
+    main_host().run_function(() => io.rename_new("s/checking/a1", "s/{verdict.folder}/a1"))
+    expect second.wait_for_exit(10s) == 0 and first.stdout() == "a1 "
+    expect ids_in(if verdict == :released { :released } else { :set_aside }).ends_with("a2")
+  })
+}
+
+test "a running worker sees a comment that's retried" with scenarios {
+  with_spool("", () => {
+    write_file("s/set-aside/a", contents("a"))
+    worker = start_worker()
+    wait(5s)
+    expect run_command("retry s").exit_code == 0
+    wait(5s)
+    expect worker.stdout() == "a " and history_has("it was set aside, and then retried")
+  })
+}
+
+test "a running worker sees a parent that's restored to released/" with scenarios {
+  with_spool("", () => {
+    arrive("a2", parent: "a1")
+    _ = start_worker()
+    wait(5s)
+    write_file("s/released/a1", "")
+    wait(5s)
+    expect ids_in(:released) == "a1 a2"
+  })
+}
+
+test "a running worker follows new settings" with scenarios {
+  with_spool("", () => {
+    _ = start_worker()
+    wait(5s)
+    expect run_command("init s --max-bytes 5").exit_code == 0
+    arrive("a")
+    wait(5s)
+    expect ids_in(:set_aside) == "a"
   })
 }
