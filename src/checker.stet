@@ -13,6 +13,13 @@ pub type Verdict = passed | rejected | failed(reason: Text) | interrupted
 pub data CannotRun { cause: exec.RunError }
 
 pub fn Checker.check(self, id: Str, contents: [u8]) -> Verdict {
+  // The checker is given the whole comment, and only passes it by exiting with 0.
+  claim before exec.run(input: given) { given == contents }
+  claim if succeeds and result == :passed {
+    (any exec.run returned ran { ran.status == :exited(0) })
+      or any exec.run failed problem { problem.result.status == :exited(0) }
+  }
+
   options = exec.Start {
     output: :inherit,
     error: :inherit,
