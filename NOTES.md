@@ -11,12 +11,13 @@
 
 ## Rules that must always hold
 1. Every comment is checked, waiting or set aside. None is silently dropped, even if a worker is
-   killed or the power fails.
-2. A reply is never released before its parent.
+   killed or the power fails. A checked comment's bytes outlast a power cut, even if its sender
+   didn't sync them.
+2. A reply is never released before its parent, and doesn't outlast it in a power cut.
 3. A burst shorter than the chosen interval never changes the mode.
-4. Catch-up work always keeps its minimum share.
+4. Catch-up work always keeps its minimum share, across turns, workers and their restarts.
 5. Under overload, one furious discussion doesn't bury the others. Otherwise comments are checked in
-   the order that they arrived.
+   the order that they arrived. A sender can't date its comment in the future.
 6. No comment is released unless its checker passed it, and no two workers check it at once.
 
 ## Other rules

@@ -66,18 +66,54 @@ and a report took 3 s. Taking in all those at once, and moving them to catch-up,
 which little was checked. A worker that's suspended during its turn holds up the rest.
 
 ## What's proved
-- **A burst never changes the mode.** For any run of observations, the mode changes only after all of
-  them, for longer than the interval, have spoken against it, and comments that all arrive within one
-  interval never swamp it. Lasting overload and lasting calm do change it. That the observations
-  match the folders, and are shared between workers, is only tested.
-- **Catch-up keeps its share.** Of any run of turns at which it has work, it's chosen for at least its
-  percentage, rounded down. Knowing that it has work, and claiming the comment, are only tested.
-- **A comment is released only after its checker has passed it,** and a reply only after the worker
-  has seen its parent in released/. That's looked up at every release.
-- **The program has no call that removes or replaces a comment.** The compiler checks this. It takes
-  on trust the few functions that write the settings, the state and the history, and the checker.
+The claims on files are at the top of src/main.stet, those on one turn are on `Schedule.take_turn`,
+and those on runs of turns are in src/fairness.stet and src/gauge.stet. They say what never happens,
+and what a turn does if it finishes. That the work gets done is only tested.
 
-Everything else is only tested: arrival order, the rotation, the reports, that no two workers check a
-comment at once, and that no comment is lost and no reply left without its parent when a worker is
-killed, the disk fails or the power is cut. Those faults are simulated. The scripts in test/ run real
-workers through signals, a storm and a large backlog.
+**What happens to a comment**
+- **The program never removes, replaces or hides a comment.** A move keeps its ID, and goes to a
+  folder that may come next. Nothing leaves released/, rejected/ or duplicates/, and `submit` only
+  adds to the inbox. The only other files that it writes are the settings, the state and the history.
+- **A comment is only renamed into released/ after a checker was given all its bytes and exited with
+  0,** and a reply only after its parent was seen there. The bytes are read again and compared at
+  every release. Reading the parent's ID out of them is only tested.
+- **Before a verdict is filed, the claimed file is synced,** and before a reply is released, so is
+  released/. That these and the other syncs are enough for a power cut is only tested.
+- **A comment is never dated later than the kernel's stamp on its file,** so a sender can't date it
+  in the future. It can date it in the past, which in calm puts it first.
+
+**Which comment goes next,** of those that a worker knows to be ready
+- **A turn picks one if there is one,** and the rest go on waiting. Just those in the inbox that have
+  gone stale under overload are marked to move to catch-up.
+- **In calm it's the one that arrived first,** unless catch-up has earned a turn. Then it's the first
+  in catch-up.
+- **Under overload the articles take turns** in each folder, in the order of their names, and no
+  article is picked twice from a folder while another waits there for one turn. That doesn't limit
+  the wait if new articles keep appearing.
+- **Catch-up keeps its share.** Over any run of turns, it gets at least its percentage, rounded down,
+  of the comments that are claimed while it has work.
+- **A burst never changes the mode.** The mode changes only after every turn, for longer than the
+  interval, has spoken against it, and comments whose dates all fall within one interval never swamp
+  it. Lasting overload and lasting calm do change it. That the times come from the right clocks is
+  only tested.
+- **Every worker follows the one schedule.** Each turn starts from the one that it read, saves what it
+  left, and checks no comment but its pick. So the rules above hold across workers and restarts, if
+  the lock keeps turns apart and the state file reads back, which are both only tested.
+
+## What's only tested
+- That a worker's picture of the folders is right: which comments are ready, which are repeats, and
+  which have to be set aside. It's compared with the folders after generated moves and lost events.
+- That no two workers check a comment at once.
+- That no comment is lost, no reply is left without its parent, and nothing is set aside without its
+  reason, when a worker is killed, the disk fails or the power is cut. Those faults are simulated.
+- The status and the reports.
+
+The scripts in test/ run real workers through signals, lost events, a storm and a large backlog.
+
+## What isn't promised
+- Anything about what the checker or other programs do to the spool. A sender that keeps a file open
+  can still change it after that last comparison.
+- The share and the rotation across a power cut. The state file isn't synced, so catch-up can lose
+  one turn, and the rotation its place.
+- A comment's bytes, if its sender didn't sync them and the disk then fails the worker's sync. Linux
+  reports that only once, so the next worker's sync succeeds, and a power cut can still lose them.

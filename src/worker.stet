@@ -67,6 +67,7 @@ fn Worker.take_turn(edit self, lock: Lock) -> Next {
     }
   }
 
+  // The job is the comment that was picked.
   claim if succeeds and result is :check(job) {
     last Schedule.take_turn returned taken and taken.pick?.ticket.id == job.id
   }
