@@ -3,7 +3,9 @@ import file_details
 import io
 import sim
 import system { FileTime }
-import server/scenarios { CommandResult, HostProcess, main_host, remove_file, wait }
+import server/scenarios {
+  CommandResult, HostProcess, main_host, remove_file, run_command, wait, write_file,
+}
 import ./newsroom {
   arrive, contents, history_has, ids_in, start_worker, swamp, with_spool, work_until_idle,
 }
@@ -111,5 +113,16 @@ test "a comment that its sender takes back at any moment holds nothing up" with 
       sim.pause_at_file_operation(operation, 1m, work_until_idle, _ => remove_file("s/inbox/a"))
     expect result.exit_code == 0 and ids_in(:released) is "a b" | "b"
     if operation == 200 { expect ids_in(:released) == "a b" }  // So the claim was reached.
+  })
+}
+
+// These code points stand for the bytes C3 and A9, but the name with those bytes is spelled "é".
+test "a parent that no file could be named is set aside, and holds nothing up" with scenarios {
+  with_spool("", () => {
+    write_file("s/inbox/a", `{"article":"a","parent":"\udbff\udec3\udbff\udea9"}`)
+    arrive("b")
+    expect run_command("report s").exit_code == 0
+    expect work_until_idle() is CommandResult { exit_code: 0, stdout: "b ", .. }
+    expect ids_in(:set_aside) == "a"
   })
 }
