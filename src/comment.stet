@@ -1,5 +1,6 @@
 // A comment is a file of JSON, and the file's name is the comment's ID.
 import json { Json }
+import system
 
 // Linux's limit on the name of a file.
 const max_id_bytes = 255
@@ -7,8 +8,14 @@ const max_id_bytes = 255
 // A name that begins with a dot belongs to a file that's still being delivered.
 pub fn is_hidden(name: Str) -> Bool { name.starts_with(".") }
 
+// A name's bytes needn't be UTF-8, so an ID has to be spelled as a listing would spell it.
 pub fn is_id(name: Str) -> Bool {
-  1 <= name.size <= max_id_bytes and not is_hidden(name) and not name.has('/') and not name.has(0)
+  bytes = system.encode_file_name(name) else return false
+  system.decode_file_name(bytes) == name
+    and 1 <= bytes.size <= max_id_bytes
+    and not is_hidden(name)
+    and not name.has('/')
+    and not name.has(0)
 }
 
 pub type Id = Text where is_id(it), "has to be a file's name that doesn't begin with a dot"
