@@ -4,7 +4,7 @@ import io
 import sim
 import system { FileTime }
 import server/scenarios {
-  CommandResult, HostProcess, main_host, remove_file, run_command, wait, write_file,
+  CommandResult, HostProcess, main_host, read_file, remove_file, run_command, wait, write_file,
 }
 import ./newsroom {
   arrive, contents, history_has, ids_in, start_worker, swamp, with_spool, work_until_idle,
@@ -124,5 +124,21 @@ test "a parent that no file could be named is set aside, and holds nothing up" w
     expect run_command("report s").exit_code == 0
     expect work_until_idle() is CommandResult { exit_code: 0, stdout: "b ", .. }
     expect ids_in(:set_aside) == "a"
+  })
+}
+
+test "a repeat that comes at any moment doesn't displace a comment that's put back" with scenarios {
+  with_spool("", () => {
+    write_file("s/checking/a", contents("a", "first"))
+    operation = each(1..=250)
+    (_, sent) =
+      sim.pause_at_file_operation(operation, 1m, work_until_idle, _ => arrive("a", "second"))
+    expect work_until_idle().exit_code == 0
+    expect read_file("s/released/a") == contents("a", "first")
+    if sent is not none {
+      expect read_file("s/duplicates/1/a") == contents("a", "second")
+    }
+
+    if operation == 250 { expect sent is none }  // So no moment was left out.
   })
 }
