@@ -80,9 +80,17 @@ fn Survey.differences(self, folders: Spool) -> Set<Text> {
   changed
 }
 
+// The first comment with an ID keeps it. Repeats come in by the inbox, so that's the one that has
+// got further.
+spec fn was_seen_beyond(id: Str, place: Place) -> Bool {
+  any Spool.has(_, other, name) returned true { name == id and Int(other) > Int(place) }
+}
+
 // Looks again at the comments that have changed, and sets aside those that can't be checked, with
 // their replies.
 pub fn Survey.update(edit self, folders: Spool, lock: Lock, changed: Changes, rules: Settings) {
+  claim before Spool.set_aside_duplicate(_, _, id, from) { was_seen_beyond(id, from) }
+
   var ids = copy changed.ids
   if changed.is_incomplete { ids.add_all(@differences(folders)) }
   ids.add_all(replace(edit @arriving, Set()))
@@ -93,6 +101,8 @@ pub fn Survey.update(edit self, folders: Spool, lock: Lock, changed: Changes, ru
 // place, and to look each one up would hold the lock for long. So a ticket is looked up when it's
 // picked. Returns whether it was a repeat.
 pub fn set_aside_if_repeat(folders: Spool, lock: Lock, ticket: Ticket) -> Bool {
+  claim before Spool.set_aside_duplicate(_, _, id, from) { was_seen_beyond(id, from) }
+
   later_places = Place.all[Int(ticket.lane.place) + 1..]
   is_repeat = later_places.any(place => folders.has(place, ticket.id))
   if is_repeat { set_aside_repeat(folders, lock, ticket.id, ticket.lane) }
