@@ -14,11 +14,14 @@ type Standing =
   | arriving                   // It's incomplete, and its sender may still be writing.
   | not_waiting
 
+// Senders take no lock, so a name may appear in the inbox at any moment. Only later folders count.
+fn is_repeat(folders: Spool, id: Str, lane: Lane) -> Bool {
+  Place.all[Int(lane.place) + 1..].any(place => folders.has(place, id))
+}
+
 fn examine(folders: Spool, id: Str, rules: Settings) -> Standing {
   lane = Lane.all.first_where(lane => folders.has(lane.place, id)) else return :not_waiting
-  if Place.all.any(other => other != lane.place and folders.has(other, id)) {
-    return :duplicate(lane)
-  }
+  if is_repeat(folders, id, lane) { return :duplicate(lane) }
 
   var contents = folders.read(lane.place, id, rules.max_bytes)
   if contents is :unreadable(_) and lane == :inbox {
@@ -103,10 +106,9 @@ pub fn Survey.update(edit self, folders: Spool, lock: Lock, changed: Changes, ru
 pub fn set_aside_if_repeat(folders: Spool, lock: Lock, ticket: Ticket) -> Bool {
   claim before Spool.set_aside_duplicate(_, _, id, from) { was_seen_beyond(id, from) }
 
-  later_places = Place.all[Int(ticket.lane.place) + 1..]
-  is_repeat = later_places.any(place => folders.has(place, ticket.id))
-  if is_repeat { set_aside_repeat(folders, lock, ticket.id, ticket.lane) }
-  is_repeat
+  if not is_repeat(folders, ticket.id, ticket.lane) { return false }
+  set_aside_repeat(folders, lock, ticket.id, ticket.lane)
+  true
 }
 
 fn set_aside_repeat(folders: Spool, lock: Lock, id: Str, lane: Lane) {
