@@ -142,3 +142,18 @@ test "a repeat that comes at any moment doesn't displace a comment that's put ba
     if operation == 250 { expect sent is none }  // So no moment was left out.
   })
 }
+
+// Linux only moves a folder for someone who may write in it.
+test "a folder that the worker may not move stays in the inbox, and holds nothing up"
+    with scenarios {
+  with_spool("", () => {
+    main_host().run_function(() => {
+      io.make_folders("s/inbox/a")
+      file_details.chmod("s/inbox/a", 0o555)
+    })
+
+    arrive("b")
+    expect work_until_idle() is CommandResult { exit_code: 0, stdout: "b ", .. }
+    expect main_host().run_function(() => io.list_names("s/inbox")) == ["a"]
+  })
+}
