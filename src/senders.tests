@@ -157,3 +157,28 @@ test "a folder that the worker may not move stays in the inbox, and holds nothin
     expect main_host().run_function(() => io.list_names("s/inbox")) == ["a"]
   })
 }
+
+type Oddity = junk | folder | link
+
+test "whatever else is put in the inbox, under any name, the comments are checked" with scenarios {
+  (oddity, mode) = (each(Oddity.all), each(0, 0o555, 0o755))
+  path: Path = "s/inbox/{each("new", "a1", "a2", "done")}"
+  with_spool("", () => {
+    write_file("s/released/done", "")
+    write_file("s/catch-up/a1", contents("a1"))
+    write_file("s/catch-up/a2", contents("a2", parent: "a1"))
+    main_host().run_function(() => {
+      match oddity {
+        :junk => io.save(path, "junk")
+        :folder => io.make_folders(path)
+        :link => file_details.make_symlink("nowhere", path)
+      }
+
+      if oddity != :link { file_details.chmod(path, mode) }
+    })
+
+    arrive("b")
+    expect work_until_idle() is CommandResult { exit_code: 0, stdout: "a1 a2 b ", .. }
+    expect run_command("report s").exit_code == 0
+  })
+}
