@@ -33,7 +33,8 @@
 - If a comment's bytes change during a check that passes it, it goes to catch-up and is checked again.
 - `retry ID` doesn't bring back the replies that were set aside with it. Name them too, or name none.
 - A file in the inbox that isn't a comment is set aside, unless it's open for writing or was written
-  in the last 2 seconds. A name that begins with a dot is left alone, and `status` counts it.
+  in the last 2 seconds. A folder, or a name that begins with a dot, is left alone, and `status`
+  counts it.
 - In a comment's `parent`, U+10FE80 to U+10FEFF stand for the bytes of a name that isn't UTF-8. A file
   whose parent no file could be named isn't a comment.
 - The first comment with an ID keeps it. The nth repeat goes to duplicates/n, and is never checked.

@@ -80,6 +80,13 @@ pub fn Spool.has(self, place: Place, id: Str) -> Bool {
   @top.exists(place.file(id))
 }
 
+// Like `has`, but a folder in the inbox is left alone. Linux only moves one for someone who may
+// write in it.
+pub fn Spool.is_waiting(self, place: Place, id: Str) -> Bool {
+  details = @top.stat(place.file(id)) else return false
+  place != :inbox or details.kind != :folder
+}
+
 // Puts a comment in the inbox. It's on the disk when this returns.
 pub fn Spool.deliver(self, id: Id, new: Comment) {
   claim never uses files except [files.read, io.Folder.save_new]

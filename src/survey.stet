@@ -20,7 +20,7 @@ fn is_repeat(folders: Spool, id: Str, lane: Lane) -> Bool {
 }
 
 fn examine(folders: Spool, id: Str, rules: Settings) -> Standing {
-  lane = Lane.all.first_where(lane => folders.has(lane.place, id)) else return :not_waiting
+  lane = Lane.all.first_where(lane => folders.is_waiting(lane.place, id)) else return :not_waiting
   if is_repeat(folders, id, lane) { return :duplicate(lane) }
 
   var contents = folders.read(lane.place, id, rules.max_bytes)

@@ -60,7 +60,8 @@ if "$PROGRAM" work s --check ./missing --until-idle; then echo "ran without a ch
 "$PROGRAM" work s --check ./check --until-idle
 test "$(xargs < passed)" = "first reply"
 for id in 'a b' "$long" "$odd" size-1048576; do test -e "s/rejected/$id"; done
-test "$(ls s/set-aside | xargs)" = "broken folder link pipe size-1048577"
+test "$(ls s/set-aside | xargs)" = "broken link pipe size-1048577"
+test "$(ls s/inbox | xargs)" = folder
 "$PROGRAM" report s | grep -q "^link .* isn't a regular file"
 
 worker=
