@@ -51,11 +51,30 @@ test "it doesn't make one spike look like lasting overload" with scenarios {
   })
 }
 
-test "a comment that was written earlier and renamed later counts from its writing" with scenarios {
+const long_ago = [-1m, -24h * 365 * 50]
+
+test "a comment that's dated in the past doesn't jump the queue" with scenarios {
   with_spool("", () => {
-    arrive("a")
-    arrive_dated("b", -1m)
+    arrive("b")
+    arrive_dated("a", each(long_ago))
     expect work_until_idle().stdout == "b a "
+  })
+}
+
+test "under overload, it's as fresh as any other that has just come" with scenarios {
+  with_spool("", () => {
+    swamp()
+    arrive("a1")
+    arrive_dated("a2", each(long_ago))
+    expect work_until_idle().stdout == "a2 a1 " and not history_has(`"cause":"catch_up"`)
+  })
+}
+
+test "one spike of files that kept their old dates doesn't change the mode" with scenarios {
+  with_spool("--target 1s --interval 3s", () => {
+    for n in 1..=8 { arrive_dated("a{n}", 1m * (n - 10)) }
+    expect work_until_idle().stdout == "a1 a2 a3 a4 a5 a6 a7 a8 "
+    expect not history_has("mode_changed")
   })
 }
 
