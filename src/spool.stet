@@ -125,10 +125,12 @@ pub type Contents = found(Found) | missing | unreadable(reason: Text)
 
 // Only fails if something is wrong with the disk, and not with this one file.
 pub fn Spool.read(self, place: Place, id: Str, max_bytes: Size) -> Contents {
-  // A sender can't date its comment in the future: it's never dated after the kernel's own stamp.
+  // A sender has no say in the date of a comment in the inbox, which is the kernel's own stamp.
+  // Anywhere else, it's no later than that.
   claim if succeeds and result is :found(found) {
     any file_details.metadata_of<io.File>(_) returned details {
       found.arrived <= details.changed.moment()
+        and if place == :inbox { found.arrived == details.changed.moment() }
     }
   }
 
