@@ -17,11 +17,13 @@
 3. A burst shorter than the chosen interval never changes the mode.
 4. Catch-up work always keeps its minimum share, across turns, workers and their restarts.
 5. Under overload, one furious discussion doesn't bury the others. Otherwise comments are checked in
-   the order that they arrived. A sender can't date its comment in the future.
+   the order that they arrived. A sender can't date its comment in the future, or backdate one in the
+   inbox.
 6. No comment is released unless its checker passed it, and no two workers check it at once.
 
 ## Other rules
-- A comment arrived when its file was last modified, or when it was last renamed if that's earlier.
+- A comment in the inbox arrived when its file was last written or renamed, or its mode or links
+  changed. In catch-up, it arrived when its file was last modified, or last renamed if that's earlier.
   Ties go by ID. A wait counts from then, even for a reply or a comment that was retried.
 - Setting the date changes how long comments seem to have waited, but not the timing of the interval.
 - A reply that's waiting for its parent isn't late, and doesn't move to catch-up, until that's released.

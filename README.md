@@ -79,8 +79,8 @@ and what a turn does if it finishes. That the work gets done is only tested.
   every release. Reading the parent's ID out of them is only tested.
 - **Before a verdict is filed, the claimed file is synced,** and before a reply is released, so is
   released/. That these and the other syncs are enough for a power cut is only tested.
-- **A comment is never dated later than the kernel's stamp on its file,** so a sender can't date it
-  in the future. It can date it in the past, which in calm puts it first.
+- **A comment in the inbox is dated by the kernel's stamp on its file,** so a sender can't date it.
+  Anywhere else it's never dated later than that stamp.
 
 **Which comment goes next,** of those that a worker knows to be ready
 - **A turn picks one if there is one,** and the rest go on waiting. Just those in the inbox that have
@@ -113,6 +113,8 @@ The scripts in test/ run real workers through signals, lost events, a storm and 
 ## What isn't promised
 - Anything about what the checker or other programs do to the spool. A sender that keeps a file open
   can still change it after that last comparison.
+- The date of a backdated file once it's in catch-up. There it counts from its `mtime`, so it may go
+  before others, and its wait is overstated.
 - The share and the rotation across a power cut. The state file isn't synced, so catch-up can lose
   one turn, and the rotation its place.
 - A comment's bytes, if its sender didn't sync them and the disk then fails the worker's sync. Linux

@@ -139,8 +139,10 @@ pub fn Spool.read(self, place: Place, id: Str, max_bytes: Size) -> Contents {
     bytes = file.read_all(max_bytes)
     details = file_details.metadata_of(file)
 
-    // A sender can set `modified` to any time, and the kernel sets `changed`.
-    arrived = min(details.modified.moment(), details.changed.moment())
+    // A sender can set `modified` to any time. The kernel sets `changed`, but does so again at each
+    // move, so past the inbox `modified` is all that's left.
+    stamp = details.changed.moment()
+    arrived = if place == :inbox { stamp } else { min(details.modified.moment(), stamp) }
     Contents.found(Found { comment: json.decode<Comment>(bytes), bytes, arrived })
   } catch e {
     match e {

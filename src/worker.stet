@@ -142,7 +142,7 @@ fn Worker.prepare(self, lock: Lock, pick: Pick, max_bytes: Size) -> Job? {
   :found(found) = @folders.read(:checking, id, max_bytes) else return none
   var for_parent = 0s
   if found.comment.parent is some(parent) {
-    for_parent = (try @folders.released_at(parent)) - found.arrived
+    for_parent = (try @folders.released_at(parent)) - pick.ticket.arrived
   }
 
   cause = history.cause_of_wait(for_parent > pick.waited / 2, pick.ticket.lane, pick.mode)
