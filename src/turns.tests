@@ -1,5 +1,5 @@
 // Catch-up's share and the articles' turns, in what real workers give to their checkers.
-import server/scenarios { checkpoint, remove_file, wait, write_file }
+import server/scenarios { checkpoint, power_loss, remove_file, wait, write_file }
 import ./newsroom {
   arrive, contents, history_has, ids_in, start_worker, swamp, with_spool, work_until_idle,
 }
@@ -17,7 +17,7 @@ fn fall_behind(id: Str) {
   wait(10ms)
 }
 
-type Crew = one_worker | three_workers | stopped_each_time | killed_each_time
+type Crew = one_worker | three_workers | stopped_each_time | killed_each_time | cut_off_each_time
 
 // Has the crew check `count` comments, and returns their IDs in order. Where workers are replaced,
 // each checks just one, so the others only know of its turn from the state file.
@@ -33,11 +33,12 @@ fn checked_by(crew: Crew, count: Size) -> Text {
 
       wait(1s * count)
     }
-    :stopped_each_time | :killed_each_time => for _ in 0..count {
+    :stopped_each_time | :killed_each_time | :cut_off_each_time => for _ in 0..count {
       worker = start_worker()
       wait(500ms)
-      worker.signal(if crew == :killed_each_time { :kill } else { :term })
+      worker.signal(if crew == :stopped_each_time { :term } else { :kill })
       expect worker.wait_for_exit(5s) is not none
+      if crew == :cut_off_each_time { power_loss() }
 
       // Left there, its comment would join catch-up.
       for folder in ["checking", "catch-up"] { remove_file("s/{folder}/{worker.stdout().trim()}") }
