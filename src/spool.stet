@@ -215,6 +215,10 @@ pub fn Lock.save(self, latest: Schedule) {
   @state.resize(line.size)
 }
 
+pub spec fn is_state_synced(lock: Lock) -> Bool {
+  any io.File.sync(file) returned _ { file.name == lock.state.name }
+}
+
 // Returns false if someone has taken the comment away.
 pub fn Spool.move(self, lock: Lock, id: Str, from: Place, to: Place) -> Bool {
   @move_all(lock, [id], from, to) == 1

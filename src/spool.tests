@@ -62,6 +62,23 @@ test "a comment with a verdict has all its bytes, though its sender didn't sync 
   }
 }
 
+test "a power cut during a save leaves the old schedule or the new one" {
+  short = Schedule { owed: 80 }
+  long = Schedule { owed: 60, inbox_article: "a".repeat(100), waits_ms: List.filled(10, 1h) }
+  (earlier, latest) = each((short, long), (long, short))
+  lock = new_spool().lock()
+  lock.save(earlier)
+  io.sync("s/state")
+
+  has_finished = with_power_cut(() => {
+    lock.save(latest)
+    io.sync("s/state")
+  })
+
+  left = Spool.open("s").lock().schedule()
+  expect left == latest or (left == earlier and not has_finished)
+}
+
 test "a schedule reads back as it was saved, over any other" (earlier: Schedule, latest: Schedule) {
   lock = new_spool().lock()
   lock.save(earlier)

@@ -67,6 +67,11 @@ fn Worker.take_turn(edit self, lock: Lock) -> Next {
     }
   }
 
+  // That's on the disk before the pick is checked.
+  claim if succeeds and result is :check(_) {
+    after Lock.save returned _ { spool.is_state_synced(lock) }
+  }
+
   // The job is the comment that was picked.
   claim if succeeds and result is :check(job) {
     last Schedule.take_turn returned taken and taken.pick?.ticket.id == job.id
