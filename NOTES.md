@@ -15,7 +15,7 @@
    didn't sync them.
 2. A reply is never released before its parent, and doesn't outlast it in a power cut.
 3. A burst shorter than the chosen interval never changes the mode.
-4. Catch-up work always keeps its minimum share, across turns, workers and their restarts.
+4. Catch-up work always keeps its minimum share, across turns, workers, restarts and power cuts.
 5. Under overload, one furious discussion doesn't bury the others. Otherwise comments are checked in
    the order that they arrived. A sender can't date its comment in the future, or backdate one in the
    inbox.

@@ -97,7 +97,7 @@ and what a turn does if it finishes. That the work gets done is only tested.
   it. Lasting overload and lasting calm do change it. That the times come from the right clocks is
   only tested.
 - **Every worker follows the one schedule.** Each turn starts from the one that it read, saves what it
-  left, and checks no comment but its pick. So the rules above hold across workers and restarts, if
+  left, syncs that before a check, and checks no comment but its pick. So the rules above hold across workers and restarts, if
   the lock keeps turns apart and the state file reads back, which are both only tested.
 
 ## What's only tested
@@ -115,7 +115,7 @@ The scripts in test/ run real workers through signals, lost events, a storm and 
   can still change it after that last comparison.
 - The date of a backdated file once it's in catch-up. There it counts from its `mtime`, so it may go
   before others, and its wait is overstated.
-- The share and the rotation across a power cut. The state file isn't synced, so catch-up can lose
-  one turn, and the rotation its place.
+- The mode, the share and the rotation, if the power fails during a save and the state is over 512
+  bytes. That takes article names of about 100 bytes. The spool then starts again from calm.
 - A comment's bytes, if its sender didn't sync them and the disk then fails the worker's sync. Linux
   reports that only once, so the next worker's sync succeeds, and a power cut can still lose them.

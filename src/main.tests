@@ -8,11 +8,12 @@ test "init saves the settings, and a second init keeps the comments" with scenar
       == `{"target_ms":5000,"interval_ms":30000,"fresh_ms":30000,"share":20,"max_bytes":1048576}`
         + "\n"
     write_file("s/inbox/a", "kept")
+    write_file("s/state", "kept")
     expect run_command("init s --share 50 --target 1.5s").exit_code == 0
     expect (read_file("s/settings.json") else "").starts_with(
       `{"target_ms":1500,"interval_ms":30000,"fresh_ms":30000,"share":50,`
     )
-    expect read_file("s/inbox/a") == "kept"
+    expect read_file("s/inbox/a") == "kept" and read_file("s/state") == "kept"
   })
 }
 

@@ -26,6 +26,9 @@ const state_file = "state"
 const history_file = "history.jsonl"
 const duplicates_folder = "duplicates"
 
+// What a disk writes whole or not at all.
+const sector_bytes = 512
+
 // How long a sender may pause, if Linux won't say whether it has the file open.
 const writer_pause = 2s
 
@@ -42,14 +45,17 @@ pub fn create(path: Path, chosen: Settings) {
   claim never uses files except [
     io.Folder.open_or_create,
     io.Folder.make_folders,
-    io.Folder.open_to_write,
+    io.Folder.save_new,
     io.Folder.save,
   ]
+  claim before io.Folder.save_new(_, name) { name == "state" }
   claim before io.Folder.save(_, name) { name == "settings.json" }
 
   top = io.Folder.open_or_create(path)
   for place in Place.all { top.make_folders(place.folder) }
-  _ = top.open_to_write(state_file)
+
+  // Workers then only overwrite it. Space that a file gains is lost for good if its sync fails.
+  top.save_new(state_file, state_line(Schedule {})) catch io.Error { reason: :exists, .. } {}
 
   // This comes last, since it's what marks the folder as a spool.
   top.save(settings_file, "{json.encode(chosen)}\n")
@@ -195,8 +201,8 @@ pub fn Spool.lock(self) -> Lock {
   Lock { state }
 }
 
-// The schedule is the file's first line. It's never synced, since starting again from calm loses
-// no comment.
+// The schedule is the file's first line. If it's damaged, starting again from calm loses no
+// comment.
 pub fn Lock.schedule(self) -> Schedule {
   saved = @state.read_all()
   if saved.is_empty() { return Schedule {} }
@@ -206,14 +212,24 @@ pub fn Lock.schedule(self) -> Schedule {
   }
 }
 
+// It's padded so that the file keeps its size. A power cut then leaves the old line or the new one,
+// if they fit in a sector.
+fn state_line(shared: Schedule) -> Text {
+  text = json.encode(shared)
+  padding = " ".repeat(sector_bytes - 1 - text.size % sector_bytes)
+  "{text}{padding}\n"
+}
+
 // This writes in place, since a new file would have a new lock.
 pub fn Lock.save(self, latest: Schedule) {
   claim never uses files except [io.File.write_at, io.File.resize]
 
-  line = "{json.encode(latest)}\n"
+  line = state_line(latest)
   @state.write_at(0, line)
   @state.resize(line.size)
 }
+
+pub fn Lock.sync(self) { @state.sync() }
 
 pub spec fn is_state_synced(lock: Lock) -> Bool {
   any io.File.sync(file) returned _ { file.name == lock.state.name }

@@ -68,11 +68,11 @@ test "a power cut during a save leaves the old schedule or the new one" {
   (earlier, latest) = each((short, long), (long, short))
   lock = new_spool().lock()
   lock.save(earlier)
-  io.sync("s/state")
+  lock.sync()
 
   has_finished = with_power_cut(() => {
     lock.save(latest)
-    io.sync("s/state")
+    lock.sync()
   })
 
   left = Spool.open("s").lock().schedule()

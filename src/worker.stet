@@ -103,6 +103,7 @@ fn Worker.take_turn(edit self, lock: Lock) -> Next {
   // This comes last, so that catch-up is never charged for a comment that wasn't claimed.
   if next is :try_again { shared = shared.refunded(saved) }
   lock.save(shared)
+  if next is :check(_) { lock.sync() }
   next
 }
 
