@@ -5,7 +5,7 @@ import server/scenarios {
   main_host, read_file, remove_file, run_command, start_command, wait, write_file,
 }
 import ./newsroom {
-  arrive, contents, history_has, ids_in, start_worker, with_spool, work_until_idle,
+  arrive, contents, history_has, ids_in, start_worker, swamp, with_spool, work_until_idle,
 }
 import ./spool { Place }
 
@@ -221,6 +221,17 @@ test "two workers switch together under overload, and return to arrival order" w
     expect ids_in(:released).words().count() == 61 and history_has(`"mode":"calm"`)
     expect workers.map(worker => worker.stderr()).join("").lines().sorted()
       == ["the spool is now calm", "the spool is now swamped"]
+  })
+}
+
+test "calm counts even if no worker is running to see it" with scenarios {
+  with_spool("", () => {
+    swamp()
+    expect work_until_idle().exit_code == 0
+    wait(1h)
+    for n in 1..=4 { arrive("a{n}") }
+    wait(each(0s, 10s))
+    expect work_until_idle().stdout == "a1 a2 a3 a4 " and history_has(`"mode":"calm"`)
   })
 }
 
