@@ -121,3 +121,19 @@ test "every comment is picked once, and catch-up is never passed over four times
 
   expect Set.of(desk.ready.tickets.keys()) == waiting
 }
+
+test "after a pause, the order depends on how long no comment was late" {
+  (quiet, waited) = (each(0..=12), each(0, 1, 2, 3, 60))
+  var desk = Desk.in_mode(:swamped)
+  expect desk.turn().pick is none
+  desk.second += quiet + waited
+  for n in 1..=3 { desk.add("a{n}", waited) }
+
+  // They're late once they've waited for the target, which is 2s. The interval is 10s.
+  has_calm_lasted = quiet + min(waited, 2) > 10
+  is_stale = waited > 10
+  turn = desk.turn()
+  expect (desk.schedule.gauge.mode == :calm) == has_calm_lasted
+  expect turn.pick?.ticket.id == if has_calm_lasted or is_stale { "a1" } else { "a3" }
+  expect turn.stale.is_empty() == (has_calm_lasted or not is_stale)
+}
