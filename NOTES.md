@@ -27,7 +27,8 @@
   Ties go by ID. A wait counts from then, even for a reply or a comment that was retried.
 - Setting the date changes how long comments seem to have waited, but not the timing of the interval.
 - A reply that's waiting for its parent isn't late, and doesn't move to catch-up, until that's released.
-- The spool stays swamped until catch-up has no late comments either.
+- The spool stays swamped until catch-up has no late comments either. Calm counts even while no worker
+  is running, but the mode only changes, and `status` only shows it, at the next turn.
 - Catch-up keeps its share in calm too, even where that departs from arrival order.
 - If a comment is picked but can't be claimed, as when its sender has locked it, its article's turn
   passes, but catch-up doesn't lose one.

@@ -93,9 +93,10 @@ and what a turn does if it finishes. That the work gets done is only tested.
 - **Catch-up keeps its share.** Over any run of turns, it gets at least its percentage, rounded down,
   of the comments that are claimed while it has work.
 - **A burst never changes the mode.** The mode changes only after every turn, for longer than the
-  interval, has spoken against it, and comments whose dates all fall within one interval never swamp
-  it. Lasting overload and lasting calm do change it. That the times come from the right clocks is
-  only tested.
+  interval, has spoken against it, where a pause between turns counts as calm until a comment becomes
+  late. Comments whose dates all fall within one interval never swamp it. Lasting overload and
+  lasting calm do change it. That the times come from the right clocks, and that a pause is counted
+  in full, are only tested.
 - **Every worker follows the one schedule.** Each turn starts from the one that it read, saves what it
   left, syncs that before a check, and checks no comment but its pick. So the rules above hold across workers and restarts, if
   the lock keeps turns apart and the state file reads back, which are both only tested.

@@ -1,7 +1,7 @@
 // What holds over any run of turns. The program doesn't call these functions. Each plays a run on
 // the real Schedule, and is proved to return true.
-import ./backlog { Backlog, Lane, Ticket, comes_sooner }
-import ./schedule { Schedule }
+import ./backlog { Backlog, Lane, comes_sooner }
+import ./schedule { Pick, Schedule }
 import ./settings { Settings }
 
 // What a turn finds. Anything may have changed since the one before, apart from the schedule.
@@ -14,12 +14,12 @@ pub data Situation {
 }
 
 // Takes a turn as a worker does. Returns the pick, and the comments that are left.
-inline fn play(edit shared: Schedule, given: Situation) -> (Ticket?, Backlog) {
+inline fn play(edit shared: Schedule, given: Situation) -> (Pick?, Backlog) {
   saved = copy shared
   var left = copy given.ready
   turn = shared.take_turn(edit left, given.now, given.uptime, given.rules)
   if not given.can_claim { shared = shared.refunded(saved) }
-  (turn.pick?.ticket, left)
+  (turn.pick, left)
 }
 
 // Of the comments that are claimed while catch-up has work, it gets its share, rounded down.
@@ -30,7 +30,7 @@ pub fn keeps_its_share(first: Schedule, run: [Situation]) -> Bool {
   for given in run {
     invariant 100 * served + shared.owed >= hundredths_due and hundredths_due >= 0
 
-    (some(picked), left) = play(edit shared, given) else continue
+    (some(Pick { ticket: picked, .. }), left) = play(edit shared, given) else continue
     if not given.can_claim { continue }
     if picked.lane == :catch_up { served += 1 }
     if picked.lane == :catch_up or left.tickets.any((_, ticket) => ticket.lane == :catch_up) {
@@ -53,8 +53,7 @@ pub fn buries_no_article(first: Schedule, run: [Situation], lane: Lane, quiet: T
         and not comes_sooner(quiet, shared.last_article(lane), article)
     }
 
-    mode = shared.gauge.mode
-    (some(picked), left) = play(edit shared, given) else continue
+    (some(Pick { ticket: picked, mode, .. }), left) = play(edit shared, given) else continue
     if mode == :calm or picked.lane != lane { continue }
     is_waiting = left.tickets.any((_, ticket) => ticket.lane == lane and ticket.article == quiet)
     if picked.article == quiet or not is_waiting {

@@ -75,6 +75,25 @@ pub fn Gauge.after(self, reading: Reading, rules: Settings) -> Gauge {
   if has_lasted and not is_spike { Gauge { mode: wanted } } else { Gauge { mode: @mode, streak } }
 }
 
+// Calm goes on between turns, even if no worker is running, until a comment becomes late. So a turn
+// first takes the reading that was missed at that moment. `found` is the queue before its pick.
+pub fn Gauge.after_pause(self, found: Reading, rules: Settings) -> Gauge {
+  // It only ends overload, and only if no comment was late for longer than the interval.
+  claim result == self
+    or (@mode == :swamped
+      and result == Gauge { mode: :calm }
+      and @streak is some(streak)
+      and found.uptime - streak.since > rules.interval
+      and if found.queue is some(queue) {
+        found.uptime - (found.now - queue.oldest - rules.target) - streak.since > rules.interval
+      })
+
+  overdue = max(found.now - found.first_arrival() - rules.target, 0s)
+  missed = Reading { now: found.now - overdue, uptime: found.uptime - overdue, queue: none }
+  later = @after(missed, rules)
+  if @mode == :swamped and later.mode == :calm { later } else { self }
+}
+
 // The gauge after these readings, from one that has just entered the mode `first`.
 spec fn replay(first: Mode, readings: [Reading], rules: Settings) -> Gauge {
   last = readings.last() else return Gauge { mode: first }

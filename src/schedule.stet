@@ -83,14 +83,17 @@ pub fn Schedule.take_turn(
   uptime: Duration,
   rules: Settings,
 ) -> Turn {
-  spec mode = old @gauge.mode
+  spec first_gauge =
+    (old @gauge).after_pause(Reading { now, uptime, queue: (old ready).arrivals() }, rules)
+  spec mode = first_gauge.mode
   spec waiting = old ready.tickets
   spec cutoff = now - rules.fresh
 
   // The pick is a comment that was waiting, and there's one unless none was.
   claim match result.pick {
-    some(pick) =>
-      waiting.get(pick.ticket.id) is some(ticket) and pick.ticket == aged(ticket, mode, cutoff)
+    some(pick) => waiting.get(pick.ticket.id) is some(ticket)
+      and pick.ticket == aged(ticket, mode, cutoff)
+      and pick.mode == mode
     none => every id: Text { not waiting.has(id) }
   }
 
@@ -156,8 +159,9 @@ pub fn Schedule.take_turn(
   }
 
   // The gauge reads the comments that are left.
-  claim @gauge == (old @gauge).after(Reading { now, uptime, queue: ready.arrivals() }, rules)
+  claim @gauge == first_gauge.after(Reading { now, uptime, queue: ready.arrivals() }, rules)
 
+  @gauge = @gauge.after_pause(Reading { now, uptime, queue: ready.arrivals() }, rules)
   stale = if @gauge.mode == :swamped { demote_stale(edit ready, now - rules.fresh) } else { [] }
   pick = @next_ticket(ready, rules.share)
     .map(ticket => Pick { ticket, mode: @gauge.mode, waited: wait_since(ticket.arrived, now) })
