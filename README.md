@@ -77,6 +77,7 @@ and what a turn does if it finishes. That the work gets done is only tested.
 - **A comment is only renamed into released/ after a checker was given all its bytes and exited with
   0,** and a reply only after its parent was seen there. The bytes are read again and compared at
   every release. Reading the parent's ID out of them is only tested.
+- **A comment is only renamed into rejected/ after a checker exited with 10 on that ID.**
 - **Before a verdict is filed, the claimed file is synced,** and before a reply is released, so is
   released/. That these and the other syncs are enough for a power cut is only tested.
 - **A comment in the inbox is dated by the kernel's stamp on its file,** so a sender can't date it.

@@ -20,6 +20,12 @@ pub fn Checker.check(self, id: Str, contents: [u8]) -> Verdict {
       or any exec.run failed problem { problem.result.status == :exited(0) }
   }
 
+  // It only rejects it by exiting with 10.
+  claim if succeeds and result == :rejected {
+    (any exec.run returned ran { ran.status == :exited(10) })
+      or any exec.run failed problem { problem.result.status == :exited(10) }
+  }
+
   options = exec.Start {
     output: :inherit,
     error: :inherit,
@@ -40,6 +46,7 @@ pub fn Checker.check(self, id: Str, contents: [u8]) -> Verdict {
 
 fn verdict_of(status: exec.ExitStatus) -> Verdict {
   claim (result == :passed) == (status == :exited(0))
+  claim (result == :rejected) == (status == :exited(10))
 
   match status {
     :exited(0) => :passed

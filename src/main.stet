@@ -57,6 +57,12 @@ claim before io.Folder.rename_new(_, _, to, _, _) {
   }
 }
 
+// A comment is only filed as rejected if its checker rejected it. Nothing brings one back from
+// there.
+claim before spool.Spool.rename(_, id, _, to) {
+  if to == "rejected" { checker.Checker.check(_, id, _) returned :rejected }
+}
+
 // A power cut can't keep a verdict and lose the comment's bytes: they're synced first.
 claim before spool.Spool.rename(_, id, from, to) {
   if from == "checking" and to != "catch-up" {

@@ -178,6 +178,9 @@ pub fn Schedule.take_turn(
 // in that turn. The article doesn't get another try, or one with many such comments would hold up
 // the rest.
 pub fn Schedule.refunded(self, earlier: Schedule) -> Schedule {
+  // It changes neither the mode nor how long a streak has lasted, and makes up no credit.
+  claim result.gauge == @gauge and (result.owed == @owed or result.owed == earlier.owed)
+
   Schedule { ..self, owed: max(@owed, earlier.owed), waits_ms: earlier.waits_ms }
 }
 

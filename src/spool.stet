@@ -140,6 +140,15 @@ pub fn Spool.read(self, place: Place, id: Str, max_bytes: Size) -> Contents {
     }
   }
 
+  // The bytes are all that was read from that comment's file.
+  claim if succeeds and result is :found(found) {
+    any io.Folder.open(_, path) returned opened {
+      path == "{place.folder}/{id}" and any io.File.read_all(file, _) returned bytes {
+        file.name == opened.name and bytes == found.bytes
+      }
+    }
+  }
+
   {
     file = @top.open(place.file(id))
     bytes = file.read_all(max_bytes)
