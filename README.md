@@ -63,7 +63,8 @@ their oldest in catch-up.
 Keep it on a local disk with a journal, such as ext4. Workers follow it by inotify, so a turn costs
 the same however long the queue is. With 300,000 comments waiting, two workers checked 500 a second,
 and a report took 3 s. Taking in all those at once, and moving them to catch-up, took 30 s, during
-which little was checked. A worker that's suspended during its turn holds up the rest.
+which little was checked. A worker that's stuck during its turn holds up the rest, as when it's
+suspended, nobody reads its log, or a sender won't give up a lease on a file (45 s, by default).
 
 ## What's proved
 The claims on files are at the top of src/main.stet, those on one turn are on `Schedule.take_turn`,
@@ -99,13 +100,15 @@ and what a turn does if it finishes. That the work gets done is only tested.
   lasting calm do change it. That the times come from the right clocks, and that a pause is counted
   in full, are only tested.
 - **Every worker follows the one schedule.** Each turn starts from the one that it read, saves what it
-  left, syncs that before a check, and checks no comment but its pick. So the rules above hold across workers and restarts, if
-  the lock keeps turns apart and the state file reads back, which are both only tested.
+  left, syncs that before a check, and checks no comment but its pick. So the rules above hold across
+  workers, restarts and power cuts, if the lock keeps turns apart and the state file reads back,
+  which are both only tested.
 
 ## What's only tested
 - That a worker's picture of the folders is right: which comments are ready, which are repeats, and
   which have to be set aside. It's compared with the folders after generated moves and lost events.
 - That no two workers check a comment at once.
+- That odd files, folders and IDs in the inbox don't stop the other comments from being checked.
 - That no comment is lost, no reply is left without its parent, and nothing is set aside without its
   reason, when a worker is killed, the disk fails or the power is cut. Those faults are simulated.
 - The status and the reports.
@@ -114,7 +117,9 @@ The scripts in test/ run real workers through signals, lost events, a storm and 
 
 ## What isn't promised
 - Anything about what the checker or other programs do to the spool. A sender that keeps a file open
-  can still change it after that last comparison.
+  can still change it after that last comparison, even once it's released. A checker that edits its
+  comment's file on every run has it checked for ever.
+- That a report can tell when no worker was running. It puts such a wait down to earlier comments.
 - The date of a backdated file once it's in catch-up. There it counts from its `mtime`, so it may go
   before others, and its wait is overstated.
 - The mode, the share and the rotation, if the power fails during a save and the state is over 512
