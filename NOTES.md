@@ -1,23 +1,7 @@
 # Notes
 
 ## Open questions
-- **What is a burst?** It could be a short spell of long waits, or a short spell of arrivals. Neither
-  changes the mode here. So one spike of comments with nothing after it is worked off in arrival
-  order, however long that takes. If comments keep coming while it stands, that's overload. Comments
-  that are retried keep their old dates, so one `retry` of many can count as overload too.
-- **What is the catch-up share a share of?** It's taken to be of the comments that are claimed, and
-  not of the checkers' time, which nobody knows until a check has ended.
-- **What becomes of a reply whose parent will never be released?** If the parent was rejected or set
-  aside, the reply is set aside. If the parent hasn't arrived, the reply waits with no time limit.
-- **Can senders be trusted?** They're taken to be the newspaper's own programs, which sync a file and
-  then leave it alone. Rules 1 and 6 have exceptions for those that don't, which README.md lists. To
-  close them, workers would have to release their own copy of each comment, and remove the sender's.
-- **Should an article's wait have a limit?** Articles take turns in the order of their names, so one
-  waits for as long as each turn brings a new name that comes sooner. Serving the article that has
-  waited longest would end that, but the state file would grow with the number of articles.
-- **Should a worker give up on a checker that never works?** One that always fails, as when its output
-  is a closed pipe, has every comment set aside until `retry`. One that always edits its comment's
-  file has it checked for ever. A limit on either would need a number that the spec doesn't give.
+There are none.
 
 ## Rules that must always hold
 1. Every comment is checked, waiting or set aside. None is silently dropped, even if a worker is
@@ -32,6 +16,16 @@
 6. No comment is released unless its checker passed it, and no two workers check it at once.
 
 ## Other rules
+- A burst is a short spell of long waits, or of arrivals. So one spike of comments with nothing after
+  it is worked off in arrival order, however long that takes. If comments keep coming while it stands,
+  that's overload. A large `retry` whose queue outlasts the interval may count as overload too.
+- The catch-up share is a share of the comments that are claimed, and not of the checkers' time.
+- If a reply's parent was rejected or set aside, the reply is set aside. If the parent hasn't arrived,
+  the reply waits with no time limit.
+- Senders are trusted to sync a file and then leave it alone. README.md lists the exceptions to rules
+  1 and 6 for those that don't.
+- An article's wait has no limit beyond the rotation.
+- A check that fails sets its comment aside until `retry`, even if every check does.
 - A comment in the inbox arrived when its file was last written or renamed, or its mode or links
   changed. In catch-up, it arrived when its file was last modified, or last renamed if that's earlier.
   Ties go by ID. A wait counts from then, even for a reply or a comment that was retried.
