@@ -1,5 +1,7 @@
 #!/usr/bin/env python3
 # Runs the built program, $PROGRAM, with a log that nobody reads, and sees that the others go on.
+import contextlib
+import fcntl
 import json
 import os
 import subprocess
@@ -19,6 +21,11 @@ def write(path, text):
         file.write(text)
 
 
+def write_script(path, text):
+    write(path, f"#!/bin/sh\n{text}\n")
+    os.chmod(path, 0o755)
+
+
 def comment(parent=None):
     return json.dumps({"article": "vote", "parent": parent})
 
@@ -31,6 +38,7 @@ def wait_for(condition):
 
 
 def others_go_on(folder):
+    # This only ends once no other worker holds a comment.
     write(f"{folder}/inbox/healthy", comment())
     spool("work", folder, "--check", "true", "--until-idle")
     assert os.path.exists(f"{folder}/released/healthy")
@@ -54,4 +62,82 @@ def a_flood_fills_the_log():
         worker.wait()
 
 
+@contextlib.contextmanager
+def with_full_log(arguments, line):
+    """Starts a command whose log has no room. It has to write `line` once there is some."""
+    reader, writer = os.pipe()
+    os.write(writer, b"\n" * fcntl.fcntl(writer, fcntl.F_GETPIPE_SZ))
+    command = subprocess.Popen([PROGRAM, *arguments], stdout=subprocess.DEVNULL, stderr=writer)
+    os.close(writer)
+    try:
+        yield
+        assert command.poll() is None, f"it didn't wait to write: {line}"
+        with open(reader) as log:
+            assert line in log.read(), line
+    finally:
+        command.kill()
+        command.wait()
+
+
+CALM_FOR_LONG = '{"gauge":{"mode":"swamped","streak":{"since":0,"first_arrival":"2020-01-01T00:00:00Z"}}}'
+
+# Each thing that's logged: the files that bring it about, the checker, and the line.
+CAUSES = [
+    ({"inbox/a": comment("a")}, "true", "it's a reply to itself"),
+    ({"inbox/a": comment(), "released/a": comment()}, "true", "its ID is taken"),
+    ({"checking/a": comment()}, "true", "whoever held it has gone"),
+    ({"inbox/a": comment()}, "false", "the checker exited with 1"),
+    ({"inbox/a": comment()}, "./edit", "it changed during its check"),
+    ({"inbox/a": comment()}, "./missing", "the checker couldn't be started"),
+    ({"state": CALM_FOR_LONG}, "true", "the spool is now calm"),
+    ({"state": "junk"}, "true", "the state file is damaged"),
+]
+
+
+def any_line_of_a_workers(folder, files, checker, line, has_next_comment):
+    spool("init", folder, "--interval", "1s")
+    for path, text in files.items():
+        write(f"{folder}/{path}", text)
+
+    # The turn that has something to say may also claim a comment.
+    if has_next_comment:
+        write(f"{folder}/inbox/next", comment())
+    write_script("edit", f"printf ' ' >> {folder}/checking/$COMMENT_ID")
+
+    # Every turn writes the state file, so its date shows when the first has been taken.
+    os.utime(f"{folder}/state", (0, 0))
+    with with_full_log(["work", folder, "--check", checker, "--until-idle"], line):
+        wait_for(lambda: os.stat(f"{folder}/state").st_mtime > 0)
+        others_go_on(folder)
+
+
+def any_line_of_a_commands(command):
+    spool("init", command)
+    write(f"{command}/state", "junk")
+    with with_full_log([command, command], "the state file is damaged"):
+        time.sleep(2)
+        others_go_on(command)
+
+
+def a_line_of_the_runtimes():
+    # A wait for a lock is logged after 10 s. This worker holds a comment while it waits.
+    spool("init", "slow")
+    write("slow/inbox/a", comment())
+    write_script("pause", "touch started; until [ -e go ]; do sleep 0.05; done")
+    with open("slow/state") as state:
+        with with_full_log(["work", "slow", "--check", "./pause", "--until-idle"], "lock"):
+            wait_for(lambda: os.path.exists("started"))
+            fcntl.flock(state, fcntl.LOCK_EX)
+            write("go", "")
+            time.sleep(13)
+            fcntl.flock(state, fcntl.LOCK_UN)
+            others_go_on("slow")
+
+
 a_flood_fills_the_log()
+for n, cause in enumerate(CAUSES):
+    any_line_of_a_workers(f"alone-{n}", *cause, has_next_comment=False)
+    any_line_of_a_workers(f"busy-{n}", *cause, has_next_comment=True)
+any_line_of_a_commands("status")
+any_line_of_a_commands("report")
+a_line_of_the_runtimes()
