@@ -14,6 +14,7 @@ There are none.
    the order that they arrived. A sender can't date its comment in the future, or backdate one in the
    inbox.
 6. No comment is released unless its checker passed it, and no two workers check it at once.
+7. A worker whose log nobody reads never holds up another.
 
 ## Other rules
 - A burst is a short spell of long waits, or of arrivals. So one spike of comments with nothing after
@@ -46,6 +47,7 @@ There are none.
   whose parent no file could be named isn't a comment.
 - The first comment with an ID keeps it. The nth repeat goes to duplicates/n, and is never checked.
   On some disks, a power cut during a move leaves a spare copy, which goes there too.
+- What a worker has to say of a turn is logged after that turn's check, so a kill can lose the lines.
 - If the checker can't be started, the worker puts its comment back and exits with 1.
 - `--until-idle` waits for other workers' checks and for files that are being written, but not for
   parents that haven't arrived.

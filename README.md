@@ -64,7 +64,11 @@ Keep it on a local disk with a journal, such as ext4. Workers follow it by inoti
 the same however long the queue is. With 300,000 comments waiting, two workers checked 500 a second,
 and a report took 3 s. Taking in all those at once, and moving them to catch-up, took 30 s, during
 which little was checked. A worker that's stuck during its turn holds up the rest, as when it's
-suspended, nobody reads its log, or a sender won't give up a lease on a file (45 s, by default).
+suspended, or a sender won't give up a lease on a file (45 s, by default).
+
+A worker only writes its log between checks, when it holds no lock and no comment. So if nobody reads
+the log, that worker waits and the others go on. The checker shares the worker's output, and one that
+waits to write there is a slow check like any other, which ends at `--timeout`.
 
 ## What's proved
 The claims on files are at the top of src/main.stet, those on one turn are on `Schedule.take_turn`,
@@ -111,9 +115,11 @@ and what a turn does if it finishes. That the work gets done is only tested.
 - That odd files, folders and IDs in the inbox don't stop the other comments from being checked.
 - That no comment is lost, no reply is left without its parent, and nothing is set aside without its
   reason, when a worker is killed, the disk fails or the power is cut. Those faults are simulated.
+- That a log that nobody reads holds up no other worker or command.
 - The status and the reports.
 
-The scripts in test/ run real workers through signals, lost events, a storm and a large backlog.
+The scripts in test/ run real workers through signals, lost events, full logs, a storm and a large
+backlog.
 
 ## What isn't promised
 - Anything about what the checker or other programs do to the spool. A sender that keeps a file open

@@ -6,6 +6,7 @@ import sockets
 import ./changes
 import ./checker { Checker }
 import ./comment { Article, Comment, Id }
+import ./held_log { HeldLog, Holds }
 import ./report
 import ./safety
 import ./schedule
@@ -162,7 +163,7 @@ fn run(command: Command) {
 
 fn main() -> u8 {
   command = cli.read<Command>("spool") catch e { return cli.report(e) }
-  run(command) catch e {
+  with Log, Holds = HeldLog() { run(command) } catch e {
     return match e {
       io.Error(cause) => io.report(1, "spool: {cause}")
       spool.NotASpool(_) =>

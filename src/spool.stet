@@ -4,6 +4,7 @@ import file_details
 import io
 import json
 import ./comment { Comment, Id }
+import ./held_log { Hold }
 import ./history { Entry }
 import ./safety
 import ./schedule { Schedule }
@@ -198,8 +199,9 @@ pub fn Spool.each_history_line(self, visit: fn([u8])) {
 }
 
 // The right to move comments and to change the schedule. It's an flock on the state file, so the
-// kernel releases it however its holder ends.
-pub type Lock { state: io.File }
+// kernel releases it however its holder ends. The fields are dropped in order, so the log is only
+// written once the lock has gone.
+pub type Lock { state: io.File, _log: Hold }
 
 pub fn Spool.lock(self) -> Lock {
   claim never uses files except [io.Folder.open_to_write, io.File.lock]
@@ -207,7 +209,7 @@ pub fn Spool.lock(self) -> Lock {
 
   state = @top.open_to_write(state_file, durable: false)
   state.lock()
-  Lock { state }
+  Lock { state, _log: Hold() }
 }
 
 // The schedule is the file's first line. If it's damaged, starting again from calm loses no
@@ -302,7 +304,7 @@ pub fn Spool.set_aside_duplicate(self, _lock: Lock, id: Str, from: Place) -> Tex
 }
 
 // An flock on a file in checking/. One that nobody holds was left by a worker that has died.
-pub type Claim { file: io.File }
+pub type Claim { file: io.File, _log: Hold }
 
 pub spec fn is_synced(held: Claim) -> Bool {
   any io.File.sync(file) returned _ { file.name == held.file.name }
@@ -321,7 +323,7 @@ pub fn Spool.claim(self, _lock: Lock, id: Str) -> Claim? {
 
   file = @top.open(Place.checking.file(id))
   file.lock(0s) catch io.Error { reason: :busy, .. } { return none }
-  Claim { file }
+  Claim { file, _log: Hold() }
 }
 
 pub fn Spool.is_claimed(self, lock: Lock, id: Str) -> Bool {

@@ -1,7 +1,8 @@
 // These cut the power at each change that a move makes, and lose what wasn't synced in many ways.
 import system { FakeDisk }
+import ./held_log { HeldLog, Holds }
 
-with Fs, Disk, FileInfo, FileControl = FakeDisk.new()
+with Fs, Disk, FileInfo, FileControl = FakeDisk.new(), Holds = HeldLog()
 
 fn new_spool() -> Spool {
   create("s", Settings {})

@@ -2,8 +2,9 @@ import io
 import json
 import system { FakeDisk }
 import ./comment { Comment }
+import ./held_log { HeldLog, Holds }
 
-with Fs, Disk, FileInfo, FileControl = FakeDisk.new()
+with Fs, Disk, FileInfo, FileControl = FakeDisk.new(), Holds = HeldLog()
 
 type Name = a | b | c | d
 
