@@ -9,11 +9,17 @@ import ./comment { Comment }
 import ./main
 import ./spool { Place }
 
-// Prints the comment's ID, and takes $SECONDS over it, or one.
+// Prints the comment's ID, and takes $SECONDS over it, or one. If the text is "edit", it adds a
+// space to the comment's file.
 fn checker() -> u8 {
   input = io.read_stdin() catch _ { return 1 }
   given = json.decode<Comment>(input) catch e { panic("the checker was given junk: {e}") }
-  io.write_stdout("{Env.get("COMMENT_ID") else "?"} ") catch _ { return 1 }
+  id = Env.get("COMMENT_ID") else panic("the checker wasn't given an ID")
+  io.write_stdout("{id} ") catch _ { return 1 }
+  if given.text == "edit" {
+    io.open_to_write("s/checking/{id}").write_at(input.size, " ") catch e { panic("{e}") }
+  }
+
   _ = tasks.sleep(
     if given.text == "hang" { 24h } else { 1s * (Env.get("SECONDS")?.to_int() else 1) }
   )
