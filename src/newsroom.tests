@@ -10,13 +10,14 @@ import ./main
 import ./spool { Place }
 
 // Prints the comment's ID, and takes $SECONDS over it, or one. If the text is "edit", it adds a
-// space to the comment's file.
+// space to the comment's file, unless that has $EDITS of them.
 fn checker() -> u8 {
   input = io.read_stdin() catch _ { return 1 }
   given = json.decode<Comment>(input) catch e { panic("the checker was given junk: {e}") }
   id = Env.get("COMMENT_ID") else panic("the checker wasn't given an ID")
   io.write_stdout("{id} ") catch _ { return 1 }
-  if given.text == "edit" {
+  spaces = input.count(byte => byte == ' ')
+  if given.text == "edit" and Env.get("EDITS")?.to_int() != spaces {
     io.open_to_write("s/checking/{id}").write_at(input.size, " ") catch e { panic("{e}") }
   }
 
