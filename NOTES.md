@@ -15,6 +15,8 @@ There are none.
    inbox.
 6. No comment is released unless its checker passed it, and no two workers check it at once.
 7. A worker whose log nobody reads never holds up another.
+8. A comment whose bytes changed during a check isn't released by that check, and isn't checked for
+   ever.
 
 ## Other rules
 - A burst is a short spell of long waits, or of arrivals. So one spike of comments with nothing after
@@ -39,6 +41,8 @@ There are none.
   passes, but catch-up doesn't lose one.
 - A comment whose check was interrupted, or that's retried, goes to catch-up.
 - If a comment's bytes change during a check that passes it, it goes to catch-up and is checked again.
+  Each worker counts its own three tries, in memory, so a restart begins again. A worker that lost the
+  events of both a setting aside and its `retry` keeps its count, and gives fewer tries.
 - `retry ID` doesn't bring back the replies that were set aside with it. Name them too, or name none.
 - A file in the inbox that isn't a comment is set aside, unless it's open for writing or was written
   in the last 2 seconds. A folder, or a name that begins with a dot, is left alone, and `status`

@@ -31,7 +31,9 @@ The exit code is 1 for a failure, 2 for a wrong command line, and 3 if `submit` 
 
 **The checker** gets a comment's file on standard input, and its ID in `COMMENT_ID`. It exits with 0
 to release the comment, or with 10 to reject it. Any other end, or a timeout, sets the comment aside.
-A check that's interrupted is run again, so it has to be safe to repeat.
+A check that's interrupted is run again, so it has to be safe to repeat. So is one that passes a
+comment whose file has changed meanwhile. The third time that one worker finds that of a comment, it
+sets the comment aside, and `retry` gives it three more tries.
 
 **Other programs can deliver** a file such as `{"article":"budget","parent":"c1","text":"I agree"}`.
 Its name is its ID, only `article` is required, and other fields reach the checker untouched. Write
@@ -111,7 +113,7 @@ and what a turn does if it finishes. That the work gets done is only tested.
 ## What's only tested
 - That a worker's picture of the folders is right: which comments are ready, which are repeats, and
   which have to be set aside. It's compared with the folders after generated moves and lost events.
-- That no two workers check a comment at once.
+- That no two workers check a comment at once, and that one that keeps changing is set aside.
 - That odd files, folders and IDs in the inbox don't stop the other comments from being checked.
 - That no comment is lost, no reply is left without its parent, and nothing is set aside without its
   reason, when a worker is killed, the disk fails or the power is cut. Those faults are simulated.
@@ -123,8 +125,7 @@ backlog.
 
 ## What isn't promised
 - Anything about what the checker or other programs do to the spool. A sender that keeps a file open
-  can still change it after that last comparison, even once it's released. A checker that edits its
-  comment's file on every run has it checked for ever.
+  can still change it after that last comparison, even once it's released.
 - That a report can tell when no worker was running. It puts such a wait down to earlier comments.
 - The date of a backdated file once it's in catch-up. There it counts from its `mtime`, so it may go
   before others, and its wait is overstated.

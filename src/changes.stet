@@ -12,10 +12,17 @@ const watched: [Place] = [:inbox, :catch_up, :checking, :released]
 
 pub data Changes {
   ids: Set<Text> = Set(),
-  is_incomplete: Bool = false,  // Anything else may have changed too.
+  set_aside: Set<Text> = Set(),  // those that have been in set-aside/, even if they've left again
+  is_incomplete: Bool = false,   // Anything else may have changed too.
 }
 
-pub type Feed { top: Path, watcher: Watcher, folder_watches: List<Int> = [], unseen: Changes }
+pub type Feed {
+  top: Path,
+  watcher: Watcher,
+  folder_watches: List<Int> = [],
+  set_aside_watch: Int? = none,
+  unseen: Changes,
+}
 
 // One of the spool's folders was removed or moved.
 pub data FolderGone {}
@@ -28,6 +35,7 @@ pub fn Feed.start(top: Path) -> Feed {
 
   var feed = Feed { top, watcher, unseen: Changes { is_incomplete: true } }
   for place in watched { feed.folder_watches.push(feed.watch("{top}/{place.folder}")) }
+  feed.set_aside_watch = feed.watch("{top}/{Place.set_aside.folder}")
   feed
 }
 
@@ -78,7 +86,9 @@ fn Feed.read(edit self) -> List<unix.Change> {
     if event.kind == :events_lost { @unseen.is_incomplete = true }
     if event.kind == :watch_ended and @folder_watches.has(event.id) { fail FolderGone {} }
     name = system.decode_file_name(event.name)
-    if not name.is_empty() and not comment.is_hidden(name) { @unseen.ids.add(name) }
+    if name.is_empty() or comment.is_hidden(name) { continue }
+    @unseen.ids.add(name)
+    if event.id == @set_aside_watch { @unseen.set_aside.add(name) }
   }
 
   events

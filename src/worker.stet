@@ -3,7 +3,7 @@
 import io
 import tasks
 import unix { Process }
-import ./changes { Feed }
+import ./changes { Changes, Feed }
 import ./checker { Checker, Verdict }
 import ./history { Cause, Checked, ModeChanged }
 import ./schedule { Pick, Schedule }
@@ -13,7 +13,15 @@ import ./survey { Survey }
 // An idle worker still takes turns, to see that calm has lasted and that nobody has died.
 const idle_turn = 1s
 
-type Worker { folders: Spool, feed: Feed, waiting: Survey }
+// A comment is set aside once a worker has passed it and found it changed this many times.
+const max_edits = 3
+
+type Worker {
+  folders: Spool,
+  feed: Feed,
+  waiting: Survey,
+  edits: Map<Text, Int> = Map(),  // how often this worker has found that of each comment, by ID
+}
 
 data Job { id: Text, held: Claim, found: Found, waited: Duration, cause: Cause }
 
@@ -79,7 +87,9 @@ fn Worker.take_turn(edit self, lock: Lock) -> Next {
 
   rules = @folders.settings()
   others_are_checking = @recover_abandoned(lock)
-  @waiting.update(@folders, lock, @feed.collect(lock), rules)
+  changed = @feed.collect(lock)
+  @forget_edits(changed)
+  @waiting.update(@folders, lock, changed, rules)
 
   saved = lock.schedule()
   var shared = copy saved
@@ -109,6 +119,15 @@ fn Worker.take_turn(edit self, lock: Lock) -> Next {
 
 // Every process on the machine reads the same clock.
 fn uptime() -> Duration { 1us * (Process.read_clock(:since_boot) / 1000) }
+
+// A count ends with any worker's verdict, so a comment that's retried starts again.
+fn Worker.forget_edits(edit self, changed: Changes) {
+  for id in changed.ids {
+    if not @edits.has(id) { continue }
+    is_unsettled = @folders.has(:catch_up, id) or @folders.has(:checking, id)
+    if changed.set_aside.has(id) or not is_unsettled { _ = @edits.swap_remove(id) }
+  }
+}
 
 // Puts back the comments of workers that have died. Returns whether any is still being checked.
 fn Worker.recover_abandoned(self, lock: Lock) -> Bool {
@@ -165,7 +184,7 @@ fn Worker.unclaim(self, lock: Lock, id: Str, reason: Str) {
   _ = @folders.move(lock, id, :checking, :catch_up)
 }
 
-fn Worker.check(self, take job: Job, program: Checker) {
+fn Worker.check(edit self, take job: Job, program: Checker) {
   verdict = program.check(job.id, job.found.bytes) catch e {
     tasks.uncanceled(forever, () => @put_back(job, "the checker couldn't be started"))
     fail e
@@ -174,7 +193,7 @@ fn Worker.check(self, take job: Job, program: Checker) {
   tasks.uncanceled(forever, () => @finish(job, verdict))
 }
 
-fn Worker.finish(self, job: Job, verdict: Verdict) {
+fn Worker.finish(edit self, job: Job, verdict: Verdict) {
   checked = history.Entry.checked(Checked {
     at: Clock.now(),
     id: job.id,
@@ -189,20 +208,30 @@ fn Worker.finish(self, job: Job, verdict: Verdict) {
       match @folders.release(job.held, job.id, job.found) {
         :released => {}
         :parent_gone => @put_back(job, "its parent was taken out of released/")
-        :changed => @put_back(job, "it changed during its check")
+        :changed => {
+          @edits.increment(job.id)
+          if @edits[job.id] < max_edits {
+            @put_back(job, "it changed during its check")
+          } else {
+            _ = @edits.swap_remove(job.id)
+            @set_aside(job, "it kept changing during its checks")
+          }
+        }
       }
     }
     :rejected => {
       @folders.record([checked])
       @folders.settle(job.held, job.id, :rejected)
     }
-    :failed(reason) => {
-      Log.line("{job.id} is set aside: {reason}")
-      @folders.record([history.set_aside(job.id, reason)])
-      @folders.settle(job.held, job.id, :set_aside)
-    }
+    :failed(reason) => @set_aside(job, reason)
     :interrupted => @put_back(job, "its worker was stopped")
   }
+}
+
+fn Worker.set_aside(self, job: Job, reason: Str) {
+  Log.line("{job.id} is set aside: {reason}")
+  @folders.record([history.set_aside(job.id, reason)])
+  @folders.settle(job.held, job.id, :set_aside)
 }
 
 fn Worker.put_back(self, job: Job, reason: Str) { @unclaim(@folders.lock(), job.id, reason) }
