@@ -1,5 +1,5 @@
 import server/scenarios { run_command, start_command, wait, write_file }
-import ./newsroom { arrive, slow_worker, with_spool, work_until_idle }
+import ./newsroom { arrive, slow_worker, start_worker, with_spool, work_until_idle }
 
 // What a report prints after the status.
 fn tables(options: Str = "") -> Text {
@@ -101,5 +101,23 @@ test "a comment can't put control characters on the terminal" with scenarios {
   with_spool("", () => {
     write_file("s/inbox/a", `{"article":"\u001b[2J\n"}`)
     expect not tables().has(0x1b) and tables().lines().size == 3
+  })
+}
+
+// The rows of "Why comments waited", each with a single space after its count.
+fn causes() -> List<Text> {
+  rest = tables("--top 100").cut_text("COMMENTS  WHY\n").1 else return []
+  rest.cut_text("\n\n").0.lines().map(line => line.words().list().join(" "))
+}
+
+test "a chain of replies counts as one cause, and each still names its parent" with scenarios {
+  with_spool("", () => {
+    _ = start_worker()
+    arrive("a0", "hang")
+    for id in ["b", "c", "d"] { arrive(id) }
+    for n in 1..=30 { arrive("a{n}", parent: "a{n - 1}") }
+    wait(10s)
+    expect causes() == ["30 its parent isn't released", "3 earlier comments came first"]
+    expect tables().contains("its parent a7 isn't released\n")
   })
 }
