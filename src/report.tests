@@ -121,3 +121,30 @@ test "a chain of replies counts as one cause, and each still names its parent" w
     expect tables().contains("its parent a7 isn't released\n")
   })
 }
+
+test "each cause has one row, and the largest is first, whoever the parents are" with scenarios {
+  (queued, replies, orphans) = (each(0, 1, 4), each(0, 2, 5), each(0, 3, 6))
+  is_chain = each(false, true)
+  with_spool("", () => {
+    _ = start_worker()
+    arrive("r0", "hang")
+    for n in 0..queued { arrive("q{n}") }
+    for n in 0..replies {
+      arrive("r{n + 1}", parent: "r{if is_chain { n } else { n / 2 }}")
+    }
+
+    for n in 0..orphans {
+      arrive("o{n}", parent: "gone{if is_chain { n } else { n / 2 }}")
+    }
+
+    wait(10s)
+
+    counts = [
+      (queued, "earlier comments came first"),
+      (replies, "its parent isn't released"),
+      (orphans, "its parent hasn't arrived"),
+    ]
+    expect causes()
+      == counts.filter(row => row.0 > 0).sorted().reversed().map(row => "{row.0} {row.1}")
+  })
+}
