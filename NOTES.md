@@ -55,4 +55,6 @@ There are none.
 - If the checker can't be started, the worker puts its comment back and exits with 1.
 - `--until-idle` waits for other workers' checks and for files that are being written, but not for
   parents that haven't arrived.
+- "Why comments waited" counts waiting replies under two causes, "its parent isn't released" and "its
+  parent hasn't arrived". "Who waited" names each parent.
 - A state file that a power cut has damaged starts again from calm.

@@ -37,18 +37,35 @@ fn Past.of(folders: Spool) -> Past {
 }
 
 // One comment. A part is none if its file can't be read, or its history has been removed.
-data Row { id: Text, place: Place, article: Text? = none, waited: Duration? = none, why: Text }
+data Row { id: Text, place: Place, article: Text? = none, waited: Duration? = none, why: Why }
+
+type Why = parent(id: Text, standing: Text) | other(Text)
+
+fn Why.in_full(self) -> Text {
+  match self {
+    :parent(id, standing) => "its parent {id} {standing}"
+    :other(reason) => reason
+  }
+}
+
+// It names no comment, so that those that waited for the same reason are counted together.
+fn Why.in_general(self) -> Text {
+  match self {
+    :parent(_, standing) => "its parent {standing}"
+    :other(reason) => reason
+  }
+}
 
 const no_history = "the history doesn't say"
 
 fn Past.checked_row(self, id: Str, place: Place) -> Row {
-  checked = @checked.get(id) else return Row { id, place, why: no_history }
+  checked = @checked.get(id) else return Row { id, place, why: :other(no_history) }
   Row {
     id,
     place,
     article: checked.article,
     waited: checked.waited_ms,
-    why: @put_back.get(id) else checked.cause.why,
+    why: :other(@put_back.get(id) else checked.cause.why),
   }
 }
 
@@ -65,18 +82,14 @@ fn find(folders: Spool, id: Str, listed: Place, max_bytes: Size) -> Found? {
   none
 }
 
-fn Past.why_waiting(self, folders: Spool, id: Str, lane: Lane, found: Found?, mode: Mode) -> Text {
-  comment = found?.comment else return "it's incomplete, or isn't a comment"
+fn Past.why_waiting(self, folders: Spool, id: Str, lane: Lane, found: Found?, mode: Mode) -> Why {
+  comment = found?.comment else return :other("it's incomplete, or isn't a comment")
   if comment.parent is some(parent) and not folders.has(:released, parent) {
     has_arrived = Place.all.any(place => folders.has(place, parent))
-    return if has_arrived {
-      "its parent {parent} isn't released"
-    } else {
-      "its parent {parent} hasn't arrived"
-    }
+    return :parent(parent, if has_arrived { "isn't released" } else { "hasn't arrived" })
   }
 
-  @put_back.get(id) else history.cause_of_wait(false, lane, mode).why
+  :other(@put_back.get(id) else history.cause_of_wait(false, lane, mode).why)
 }
 
 fn Past.row(self, folders: Spool, id: Str, place: Place, mode: Mode, max_bytes: Size) -> Row {
@@ -85,11 +98,11 @@ fn Past.row(self, folders: Spool, id: Str, place: Place, mode: Mode, max_bytes: 
   found = find(folders, id, place, max_bytes)
   article = found?.comment.article
   if place == :set_aside {
-    return Row { id, place, article, why: @set_aside.get(id) else no_history }
+    return Row { id, place, article, why: :other(@set_aside.get(id) else no_history) }
   }
 
   lane = Lane.all.first_where(lane => lane.place == place)
-    else return Row { id, place, article, why: "it's being checked" }
+    else return Row { id, place, article, why: :other("it's being checked") }
   waited = found.map(file => schedule.wait_since(file.arrived, Clock.now()))
   Row { id, place, article, waited, why: @why_waiting(folders, id, lane, found, mode) }
 }
@@ -109,7 +122,7 @@ pub fn text(folders: Spool, top: Size) -> Text {
     .sorted_by(row => -(row.waited else 0s))
   set_aside = rows
       .filter(row => row.place == :set_aside)
-      .map(row => cells(row.id, row.article else "?", row.why))
+      .map(row => cells(row.id, row.article else "?", row.why.in_full()))
     + current.duplicates.map(path => cells(path, "?", "its ID was taken"))
 
   var out = current.text()
@@ -143,7 +156,7 @@ pub fn text(folders: Spool, top: Size) -> Text {
 fn cells(id: Str, article: Str, why: Str) -> List<Text> { [id, article, why] }
 
 fn late_cells(row: Row) -> List<Text> {
-  [row.id, row.article else "?", wait_cell(row.waited), row.place.folder, row.why]
+  [row.id, row.article else "?", wait_cell(row.waited), row.place.folder, row.why.in_full()]
 }
 
 fn mode_cells(change: ModeChanged) -> List<Text> {
@@ -175,7 +188,7 @@ fn article_cells(article: Str, rows: [Row]) -> List<Text> {
 
 fn by_reason(rows: [Row]) -> List<List<Text>> {
   var counts = Map<Text, Int>()
-  for row in rows { counts.increment(row.why) }
+  for row in rows { counts.increment(row.why.in_general()) }
   counts.entry_list().sorted_by(count => -count.value).map(count => ["{count.value}", count.key])
 }
 

@@ -31,8 +31,8 @@ test "a report says who waited, and why" with scenarios {
       Why comments waited over 30s
       COMMENTS  WHY
       2         earlier comments came first
-      1         its parent c1 hasn't arrived
-      1         its parent c2 isn't released
+      1         its parent hasn't arrived
+      1         its parent isn't released
       1         its parent had to be released first
 
       Who waited over 30s
