@@ -57,4 +57,7 @@ There are none.
   parents that haven't arrived.
 - "Why comments waited" counts waiting replies under two causes, "its parent isn't released" and "its
   parent hasn't arrived". "Who waited" names each parent.
+- For a report, a worker runs from its first turn until it exits, even while it's suspended or waits
+  for its log. A check that an earlier version recorded keeps its reason. The history's `put_back`
+  entries don't show that a worker was running, since `retry` writes them too.
 - A state file that a power cut has damaged starts again from calm.

@@ -52,11 +52,18 @@ as `mv -n` does.
 While it's swamped, articles take turns in both folders: with their newest comment in the inbox, and
 their oldest in catch-up.
 
+**A report says "no worker was running"** if that was so for more than half of a wait, in place of a
+reason about earlier comments, turns or catch-up. Workers record when they start and stop. Where a
+kill, a failure or a rotation has left that out, there's one rule: *a spell with no worker reaches
+back to the last entry that any worker left in the history, or for ever if there's none.* Such a spell
+ends at a recorded start that found no other worker, or lasts until now if none is running. All other
+time counts as having had a worker.
+
 ## What's in a spool
 | Name | Holds |
 |-|-|
 | inbox/, catch-up/ | Comments that are waiting |
-| checking/ | Comments being checked. A worker holds an flock on each, so others can tell if it has died |
+| checking/ | Comments being checked. A worker holds an flock on each, so others can tell if it has died, and a shared one on the folder while it runs |
 | released/, rejected/ | Checked comments. Publish by copying or linking from released/, and leave the names there, since a reply waits for its parent's |
 | set-aside/, duplicates/ | Comments that couldn't be checked, and ones whose ID was taken |
 | state | The small locked file: the mode, the latest waits, and whose turn it is |
@@ -126,7 +133,6 @@ backlog.
 ## What isn't promised
 - Anything about what the checker or other programs do to the spool. A sender that keeps a file open
   can still change it after that last comparison, even once it's released.
-- That a report can tell when no worker was running. It puts such a wait down to earlier comments.
 - The date of a backdated file once it's in catch-up. There it counts from its `mtime`, so it may go
   before others, and its wait is overstated.
 - The mode, the share and the rotation, if the power fails during a save and the state is over 512

@@ -1,6 +1,6 @@
-// What the folders can't show: how long each comment waited, and why one was moved. An entry is
-// written before its move, so a crash can leave one for a move that didn't happen, and never the
-// reverse. The folders have the last word.
+// What the folders can't show: how long each comment waited, why one was moved, and when workers
+// ran. An entry is written before its move, so a crash can leave one for a move that didn't happen,
+// and never the reverse. The folders have the last word.
 import json { Json }
 import time
 import ./backlog { Lane }
@@ -21,15 +21,27 @@ pub table cause_of_wait(is_mostly_for_parent: Bool, lane: Lane, mode: Mode) -> C
   _    | :inbox    | :swamped => :rotation
 }
 
-pub data Checked { at: Moment, id: Text, article: Text, waited_ms: time.Milliseconds, cause: Cause }
+pub data Checked {
+  at: Moment,
+  id: Text,
+  article: Text,
+  arrived: Moment? = none,  // Earlier versions didn't record this.
+  waited_ms: time.Milliseconds,
+  cause: Cause,
+}
+
 pub data Moved { at: Moment, id: Text, reason: Text }
 pub data ModeChanged { at: Moment, mode: Mode }
+pub data Started { at: Moment, is_alone: Bool }
+pub data Stopped { at: Moment }
 
 pub type Entry =
   | checked(Checked)
   | set_aside(Moved)
   | put_back(Moved)  // into catch-up, to be checked again
   | mode_changed(ModeChanged)
+  | worker_started(Started)
+  | worker_stopped(Stopped)  // One that fails or is killed leaves none.
 
 pub Entry is Json {
   is_saved = true

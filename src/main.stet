@@ -24,6 +24,8 @@ claim never uses files except [
   spool.Spool.deliver,
   spool.Spool.record,
   spool.Spool.lock,
+  spool.Spool.attend,
+  spool.Spool.has_worker,
   spool.Lock.save,
   spool.Spool.rename,
   spool.Spool.set_aside_duplicate,

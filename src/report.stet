@@ -1,15 +1,18 @@
 // Who waited, and why.
 import json
 import unicode
+import ./absences { Absences }
 import ./backlog { Lane }
 import ./gauge { Mode }
-import ./history { Checked, Entry, ModeChanged }
+import ./history { Cause, Checked, Entry, ModeChanged }
 import ./schedule
 import ./spool { Found, Place, Spool }
 import ./status { Status, seconds }
 
 // The latest that the history says of each comment.
 type Past {
+  now: Moment,
+  absences: Absences = Absences(),
   checked: Map<Text, Checked> = Map(),
   set_aside: Map<Text, Text> = Map(),  // the reasons, by ID
   put_back: Map<Text, Text> = Map(),
@@ -18,21 +21,25 @@ type Past {
 }
 
 fn Past.of(folders: Spool) -> Past {
-  var past = Past {}
+  has_worker = folders.has_worker(folders.lock())
+  var past = Past { now: Clock.now() }
   folders.each_history_line(line => {
     entry = json.decode_saved<Entry>(line) catch _ {
       past.damaged_lines += 1
       return
     }
 
+    past.absences.note(entry)
     match take entry {
       :checked(checked) => past.checked[checked.id] = checked
       :set_aside(moved) => past.set_aside[moved.id] = moved.reason
       :put_back(moved) => past.put_back[moved.id] = moved.reason
       :mode_changed(change) => past.mode_changes.push(change)
+      :worker_started(_) | :worker_stopped(_) => {}
     }
   })
 
+  if not has_worker { past.absences.add_until(past.now) }
   past
 }
 
@@ -58,6 +65,12 @@ fn Why.in_general(self) -> Text {
 
 const no_history = "the history doesn't say"
 
+fn Past.why_waited(self, id: Str, cause: Cause, arrived: Moment?, waited: Duration) -> Why {
+  if @put_back.get(id) is some(reason) { return :other(reason) }
+  is_unattended = arrived is some(start) and @absences.fill_most_of(start, waited)
+  :other(if is_unattended and cause != :parent { "no worker was running" } else { cause.why })
+}
+
 fn Past.checked_row(self, id: Str, place: Place) -> Row {
   checked = @checked.get(id) else return Row { id, place, why: :other(no_history) }
   Row {
@@ -65,7 +78,7 @@ fn Past.checked_row(self, id: Str, place: Place) -> Row {
     place,
     article: checked.article,
     waited: checked.waited_ms,
-    why: :other(@put_back.get(id) else checked.cause.why),
+    why: @why_waited(id, checked.cause, checked.arrived, checked.waited_ms),
   }
 }
 
@@ -83,13 +96,14 @@ fn find(folders: Spool, id: Str, listed: Place, max_bytes: Size) -> Found? {
 }
 
 fn Past.why_waiting(self, folders: Spool, id: Str, lane: Lane, found: Found?, mode: Mode) -> Why {
-  comment = found?.comment else return :other("it's incomplete, or isn't a comment")
-  if comment.parent is some(parent) and not folders.has(:released, parent) {
+  file = found else return :other("it's incomplete, or isn't a comment")
+  if file.comment.parent is some(parent) and not folders.has(:released, parent) {
     has_arrived = Place.all.any(place => folders.has(place, parent))
     return :parent(parent, if has_arrived { "isn't released" } else { "hasn't arrived" })
   }
 
-  :other(@put_back.get(id) else history.cause_of_wait(false, lane, mode).why)
+  cause = history.cause_of_wait(false, lane, mode)
+  @why_waited(id, cause, file.arrived, schedule.wait_since(file.arrived, @now))
 }
 
 fn Past.row(self, folders: Spool, id: Str, place: Place, mode: Mode, max_bytes: Size) -> Row {
@@ -103,7 +117,7 @@ fn Past.row(self, folders: Spool, id: Str, place: Place, mode: Mode, max_bytes: 
 
   lane = Lane.all.first_where(lane => lane.place == place)
     else return Row { id, place, article, why: :other("it's being checked") }
-  waited = found.map(file => schedule.wait_since(file.arrived, Clock.now()))
+  waited = found.map(file => schedule.wait_since(file.arrived, @now))
   Row { id, place, article, waited, why: @why_waiting(folders, id, lane, found, mode) }
 }
 

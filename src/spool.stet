@@ -336,6 +336,22 @@ pub fn Spool.is_claimed(self, lock: Lock, id: Str) -> Bool {
   }
 }
 
+// A worker has a shared flock on checking/ for as long as it runs.
+pub fn Spool.attend(self, _lock: Lock) -> io.Lock {
+  claim never uses files except [files.read, io.Folder.subfolder, io.Folder.lock]
+
+  @top.subfolder(Place.checking.folder).lock(0s, shared: true)
+}
+
+// The Lock keeps one such look from being taken for a worker by another.
+pub fn Spool.has_worker(self, _lock: Lock) -> Bool {
+  claim never uses files except [files.read, io.Folder.subfolder, io.Folder.lock]
+
+  checking = @top.subfolder(Place.checking.folder)
+  _sole = checking.lock(0s) catch io.Error { reason: :busy, .. } { return true }
+  false
+}
+
 // When a comment was released, or none if it hasn't been. A rename sets a file's `changed`.
 pub fn Spool.released_at(self, id: Str) -> Moment? {
   file_details.metadata_in(@top, Place.released.file(id))?.changed.moment()

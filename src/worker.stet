@@ -5,7 +5,7 @@ import tasks
 import unix { Process }
 import ./changes { Changes, Feed }
 import ./checker { Checker, Verdict }
-import ./history { Cause, Checked, ModeChanged }
+import ./history { Cause, Checked, ModeChanged, Started, Stopped }
 import ./schedule { Pick, Schedule }
 import ./spool { Claim, Found, Lock, Spool }
 import ./survey { Survey }
@@ -36,16 +36,31 @@ pub fn run(path: Path, program: Checker, until_idle: Bool) {
   folders = Spool.open(path)
   feed = Feed.start(path)
   waiting = tasks.uncanceled(forever, () => Survey.of(folders))
+  _attendance = join(folders) else return
   var worker = Worker { folders, feed, waiting }
   while not tasks.is_canceled() {
-    next = worker.wait_for_turn() else return
+    next = worker.wait_for_turn() else break
     match take next {
       :check(job) => worker.check(job, program)
       :try_again => {}
-      :idle if until_idle => return
+      :idle if until_idle => break
       :idle | :wait => worker.feed.wait(idle_turn)
     }
   }
+
+  tasks.uncanceled(forever, () => worker.folders.record([
+    :worker_stopped(Stopped { at: Clock.now() }),
+  ]))
+}
+
+// Lets reports know that this worker is running. Returns none if the task is canceled first.
+fn join(folders: Spool) -> io.Lock? {
+  lock = folders.lock() catch io.Error { reason: :canceled, .. } { return none }
+  tasks.uncanceled(forever, () => {
+    is_alone = not folders.has_worker(lock)
+    folders.record([:worker_started(Started { at: Clock.now(), is_alone })])
+    folders.attend(lock)
+  })
 }
 
 // Returns none if the task is canceled first. A turn that has begun is always finished.
@@ -198,6 +213,7 @@ fn Worker.finish(edit self, job: Job, verdict: Verdict) {
     at: Clock.now(),
     id: job.id,
     article: job.found.comment.article,
+    arrived: job.found.arrived,
     waited_ms: job.waited,
     cause: job.cause,
   })

@@ -67,6 +67,20 @@ test "$(ls s/inbox | xargs)" = folder
 worker=
 trap 'kill $worker 2> /dev/null || true' EXIT
 
+# A worker is running while it's in a long check, and isn't once it has been killed.
+"$PROGRAM" init waits --target 1ms
+echo slow | "$PROGRAM" submit waits a --article vote
+"$PROGRAM" work waits --check ./check &
+worker=$!
+wait_for test -e pid
+echo Hello | "$PROGRAM" submit waits b --article vote
+sleep 0.1
+"$PROGRAM" report waits | grep -q "^b .* earlier comments came first"
+kill -KILL $worker
+wait $worker || true
+wait_for is_gone "$(cat pid)"
+"$PROGRAM" report waits | grep -q "^b .* no worker was running"
+
 # A worker's checker ends with it. SIGTERM puts the comment back, and SIGKILL leaves it for others.
 submit slow slow
 for signal in TERM KILL; do
