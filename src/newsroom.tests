@@ -1,6 +1,8 @@
 // A simulated machine with a spool named s, and a checker that does what a comment's text says.
+import file_details
 import io
 import json
+import system { FileTime }
 import tasks
 import server/scenarios {
   CommandResult, HostProcess, main_host, read_file, run_command, start_command, wait, write_file,
@@ -45,6 +47,16 @@ pub fn contents(id: Str, text: Str = "", parent: Str? = none) -> Text {
 
 pub fn arrive(id: Str, text: Str = "", parent: Str? = none) {
   write_file("s/inbox/{id}", contents(id, text, parent))
+  wait(10ms)
+}
+
+pub fn arrive_dated(id: Str, from_now: Duration, text: Str = "", parent: Str? = none) {
+  arrive(id, text, parent)
+  main_host().run_function(() => {
+    date = FileTime.of(Clock.now() + from_now)
+    file_details.set_times("s/inbox/{id}", date, date)
+  })
+
   wait(10ms)
 }
 

@@ -2,22 +2,12 @@
 import file_details
 import io
 import sim
-import system { FileTime }
 import server/scenarios {
   CommandResult, HostProcess, main_host, read_file, remove_file, run_command, wait, write_file,
 }
 import ./newsroom {
-  arrive, contents, history_has, ids_in, start_worker, swamp, with_spool, work_until_idle,
-}
-
-fn arrive_dated(id: Str, from_now: Duration) {
-  arrive(id)
-  main_host().run_function(() => {
-    date = FileTime.of(Clock.now() + from_now)
-    file_details.set_times("s/inbox/{id}", date, date)
-  })
-
-  wait(10ms)
+  arrive, arrive_dated, contents, history_has, ids_in, start_worker, swamp, with_spool,
+  work_until_idle,
 }
 
 const far_ahead = [1h, 24h * 365 * 200]
