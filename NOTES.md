@@ -11,8 +11,8 @@ There are none.
 3. A burst shorter than the chosen interval never changes the mode.
 4. Catch-up work always keeps its minimum share, across turns, workers, restarts and power cuts.
 5. Under overload, one furious discussion doesn't bury the others. Otherwise comments are checked in
-   the order that they arrived. A sender can't date its comment in the future, or backdate one in the
-   inbox.
+   the order that they arrived. A date that a sender puts on a file never moves a comment ahead of
+   others, beyond the limit in README.md.
 6. No comment is released unless its checker passed it, and no two workers check it at once.
 7. A worker whose log nobody reads never holds up another.
 8. A comment whose bytes changed during a check isn't released by that check, and isn't checked for
@@ -30,7 +30,8 @@ There are none.
 - An article's wait has no limit beyond the rotation.
 - A check that fails sets its comment aside until `retry`, even if every check does.
 - A comment in the inbox arrived when its file was last written or renamed, or its mode or links
-  changed. In catch-up, it arrived when its file was last modified, or last renamed if that's earlier.
+  changed. It keeps that arrival however it reaches catch-up, as its file's modification time. A file
+  that's put there by hand arrived when it was last modified, or last renamed if that's earlier.
   Ties go by ID. A wait counts from then, even for a reply or a comment that was retried.
 - Setting the date changes how long comments seem to have waited, but not the timing of the interval.
 - A reply that's waiting for its parent isn't late, and doesn't move to catch-up, until that's released.

@@ -38,7 +38,8 @@ sets the comment aside, and `retry` gives it three more tries.
 **Other programs can deliver** a file such as `{"article":"budget","parent":"c1","text":"I agree"}`.
 Its name is its ID, only `article` is required, and other fields reach the checker untouched. Write
 it in inbox/ under a name that begins with a dot, sync it, and rename it without replacing anything,
-as `mv -n` does.
+as `mv -n` does. It arrives at that moment, whatever its date. When it leaves the inbox, a worker sets
+its `mtime` to that arrival, so that it keeps its place in catch-up.
 
 ## How it decides
 | Option of `init` | Default | Meaning |
@@ -87,7 +88,8 @@ and what a turn does if it finishes. That the work gets done is only tested.
 **What happens to a comment**
 - **The program never removes, replaces or hides a comment.** A move keeps its ID, and goes to a
   folder that may come next. Nothing leaves released/, rejected/ or duplicates/, and `submit` only
-  adds to the inbox. The only other files that it writes are the settings, the state and the history.
+  adds to the inbox. Of a comment's file it changes only the times. The only other files that it
+  writes are the settings, the state and the history.
 - **A comment is only renamed into released/ after a checker was given all its bytes and exited with
   0,** and a reply only after its parent was seen there. The bytes are read again and compared at
   every release. Reading the parent's ID out of them is only tested.
@@ -95,7 +97,7 @@ and what a turn does if it finishes. That the work gets done is only tested.
 - **Before a verdict is filed, the claimed file is synced,** and before a reply is released, so is
   released/. That these and the other syncs are enough for a power cut is only tested.
 - **A comment in the inbox is dated by the kernel's stamp on its file,** so a sender can't date it.
-  Anywhere else it's never dated later than that stamp.
+  Anywhere else it's never dated later than that stamp. That it keeps its arrival there is only tested.
 
 **Which comment goes next,** of those that a worker knows to be ready
 - **A turn picks one if there is one,** and the rest go on waiting. Just those in the inbox that have
@@ -133,8 +135,13 @@ backlog.
 ## What isn't promised
 - Anything about what the checker or other programs do to the spool. A sender that keeps a file open
   can still change it after that last comparison, even once it's released.
-- The date of a backdated file once it's in catch-up. There it counts from its `mtime`, so it may go
-  before others, and its wait is overstated.
+- A comment's arrival, once it has left the inbox, if the worker can't set its file's `mtime`. Linux
+  only lets the file's owner or root do that, so run senders and workers as one user. Such a comment is
+  still checked, but in catch-up it counts from its sender's date, so it may go before others and its
+  wait may be overstated. The same goes for one that an earlier version moved out of the inbox, and
+  after a power cut on a disk with no journal.
+- That a comment never loses its place. It counts from a later time if its worker dies or fails between
+  dating it and moving it, or dies after the checker has written to it, or if it's edited in set-aside/.
 - The mode, the share and the rotation, if the power fails during a save and the state is over 512
   bytes. That takes article names of about 100 bytes. The spool then starts again from calm.
 - A comment's bytes, if its sender didn't sync them and the disk then fails the worker's sync. Linux

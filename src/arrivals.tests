@@ -1,5 +1,6 @@
 // A comment keeps the arrival that it had in the inbox, whatever date its sender put on the file.
-import unix
+import system { FsError }
+import unix { FileControl }
 import server/scenarios {
   main_host, read_file, remove_file, run_command, start_command, wait, write_file,
 }
@@ -109,7 +110,9 @@ test "whenever its worker is killed, a backdated comment doesn't get ahead" with
 test "a comment whose date can't be set is still checked" with scenarios {
   with_spool("", () => {
     arrive_dated("a", -a_year)
-    main_host().edit_disk(disk => disk.user = 1000)  // So the worker doesn't own the file.
+    FileControl.set_times_in.answer_next(
+      :failed(each(FsError.denied, FsError.unsupported, FsError.other))
+    )
     fail_every_check()
     expect run_command("retry s").exit_code == 0
     expect work_until_idle().stdout == "a " and ids_in(:released) == "a"

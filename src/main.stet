@@ -27,6 +27,7 @@ claim never uses files except [
   spool.Spool.attend,
   spool.Spool.has_worker,
   spool.Lock.save,
+  spool.Spool.keep_arrival,
   spool.Spool.rename,
   spool.Spool.set_aside_duplicate,
   changes.touch,

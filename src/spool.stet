@@ -3,6 +3,7 @@
 import file_details
 import io
 import json
+import system { FileTime }
 import ./comment { Comment, Id }
 import ./held_log { Hold }
 import ./history { Entry }
@@ -156,7 +157,7 @@ pub fn Spool.read(self, place: Place, id: Str, max_bytes: Size) -> Contents {
     details = file_details.metadata_of(file)
 
     // A sender can set `modified` to any time. The kernel sets `changed`, but does so again at each
-    // move, so past the inbox `modified` is all that's left.
+    // move, so past the inbox the arrival is what `keep_arrival` put in `modified`.
     stamp = details.changed.moment()
     arrived = if place == :inbox { stamp } else { min(details.modified.moment(), stamp) }
     Contents.found(Found { comment: json.decode<Comment>(bytes), bytes, arrived })
@@ -255,11 +256,29 @@ pub fn Spool.move(self, lock: Lock, id: Str, from: Place, to: Place) -> Bool {
 pub fn Spool.move_all(self, _lock: Lock, ids: [Text], from: Place, to: Place) -> Size {
   var moved = 0
   for id in ids {
+    // This comes before the move, or a crash could let the sender's date out of the inbox.
+    if from == :inbox and file_details.metadata_in(@top, from.file(id)) is some(details) {
+      @keep_arrival(from, id, details.changed.moment())
+    }
+
     if @rename(id, from.folder, to.folder) { moved += 1 }
   }
 
   if moved > 0 { @sync_move(from.folder, to.folder) }
   moved
+}
+
+// Makes a comment's arrival its file's modification time, which a move leaves alone. Linux only
+// lets the file's owner do that. A comment has to be checked anyway, so no failure stops its move.
+pub fn Spool.keep_arrival(self, place: Place, id: Str, arrived: Moment) {
+  claim never uses files except [file_details.set_metadata]
+  claim before file_details.set_metadata<io.Folder>(_, path, mode, _, _, user, group) {
+    path == "{place.folder}/{id}" and mode is none and user is none and group is none
+  }
+
+  file_details.set_metadata(@top, place.file(id), modified: FileTime.of(arrived)) catch e {
+    if e.reason is not :denied | :missing { Log.line("{id} may not keep its arrival: {e}") }
+  }
 }
 
 // The new name is saved before the old one is given up.

@@ -247,7 +247,16 @@ fn Worker.finish(edit self, job: Job, verdict: Verdict) {
 fn Worker.set_aside(self, job: Job, reason: Str) {
   Log.line("{job.id} is set aside: {reason}")
   @folders.record([history.set_aside(job.id, reason)])
+  @restore_arrival(job)
   @folders.settle(job.held, job.id, :set_aside)
 }
 
-fn Worker.put_back(self, job: Job, reason: Str) { @unclaim(@folders.lock(), job.id, reason) }
+fn Worker.put_back(self, job: Job, reason: Str) {
+  @restore_arrival(job)
+  @unclaim(@folders.lock(), job.id, reason)
+}
+
+// A checker that writes to the file renews its date.
+fn Worker.restore_arrival(self, job: Job) {
+  @folders.keep_arrival(:checking, job.id, job.found.arrived)
+}

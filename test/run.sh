@@ -67,6 +67,17 @@ test "$(ls s/inbox | xargs)" = folder
 worker=
 trap 'kill $worker 2> /dev/null || true' EXIT
 
+# A backdated comment keeps its place when it's retried.
+"$PROGRAM" init dates
+echo Hello | "$PROGRAM" submit dates first --article vote
+echo '{"article":"vote"}' > new
+touch -d '1 year ago' new
+mv new dates/inbox/second
+"$PROGRAM" work dates --check false --until-idle
+"$PROGRAM" retry dates
+"$PROGRAM" work dates --check ./check --until-idle
+test "$(tail -n 2 passed | xargs)" = "first second"
+
 # A worker is running while it's in a long check, and isn't once it has been killed.
 "$PROGRAM" init waits --target 1ms
 echo slow | "$PROGRAM" submit waits a --article vote
