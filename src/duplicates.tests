@@ -1,0 +1,49 @@
+// Other things that are left in duplicates/.
+import server/scenarios { CommandResult, read_file, run_command, write_file }
+import ./newsroom { arrive, contents, with_spool, work_until_idle }
+
+const one_repeat = """
+  mode          calm
+  latest waits  none
+  inbox         0
+  catch-up      0
+  checking      0
+  released      1
+  rejected      0
+  set-aside     0
+  duplicates    1
+
+  """
+
+test "a file in duplicates/ isn't counted" with scenarios {
+  with_spool("", () => {
+    for path in ["s/released/c1", "s/duplicates/1/c1"] { write_file(path, contents("c1")) }
+    write_file("s/duplicates/notes.txt", "looked at these on Monday\n")
+    expect run_command("status s") == CommandResult { stdout: one_repeat }
+
+    tables = """
+
+      Articles
+      ARTICLE  CHECKED  WAITING  SET ASIDE  MEDIAN WAIT  LONGEST
+      ?        1        0        0          -            -
+
+      Set aside
+      ID               ARTICLE  WHY
+      duplicates/1/c1  ?        its ID was taken
+
+      """
+    expect run_command("report s") == CommandResult { stdout: one_repeat + tables }
+  })
+}
+
+test "a repeat goes to duplicates/2 if duplicates/1 is a file" with scenarios {
+  with_spool("", () => {
+    write_file("s/released/c1", contents("c1"))
+    write_file("s/duplicates/1", "not a folder\n")
+    arrive("c1", "again")
+    result = work_until_idle()
+    expect result.exit_code == 0 and result.stdout == "" and result.stderr.contains("duplicates/2")
+    expect read_file("s/duplicates/2/c1") == contents("c1", "again")
+    expect run_command("status s") == CommandResult { stdout: one_repeat }
+  })
+}
