@@ -1,5 +1,7 @@
 // Other things that are left in duplicates/.
-import server/scenarios { CommandResult, read_file, run_command, write_file }
+import file_details
+import io
+import server/scenarios { CommandResult, main_host, read_file, run_command, write_file }
 import ./newsroom { arrive, contents, with_spool, work_until_idle }
 
 const one_repeat = """
@@ -45,5 +47,41 @@ test "a repeat goes to duplicates/2 if duplicates/1 is a file" with scenarios {
     expect result.exit_code == 0 and result.stdout == "" and result.stderr.contains("duplicates/2")
     expect read_file("s/duplicates/2/c1") == contents("c1", "again")
     expect run_command("status s") == CommandResult { stdout: one_repeat }
+  })
+}
+
+type Stray = file | pipe | link_to_folder | link_to_nothing
+
+test "whatever isn't a folder, under any name, is left alone and not counted" with scenarios {
+  stray = each(Stray.all)
+  (name, folders) =
+    each(("1", [2, 3]), ("2", [1, 3]), ("3", [1, 2]), ("notes", [1, 2]), (".hidden", [1, 2]))
+  path: Path = "s/duplicates/{name}"
+  with_spool("", () => {
+    write_file("s/released/a", contents("a"))
+    before = main_host().run_function(() => {
+      io.make_folders("s/duplicates")
+      match stray {
+        :file => io.save(path, "junk")
+        :pipe => file_details.make_pipe(path, 0o644)
+        :link_to_folder => file_details.make_symlink("../released", path)
+        :link_to_nothing => file_details.make_symlink("nowhere", path)
+      }
+
+      file_details.metadata(path, follow: false)
+    })
+
+    for folder in folders {
+      arrive("a", "repeat {folder}")
+      expect work_until_idle().exit_code == 0
+      expect read_file("s/duplicates/{folder}/a") == contents("a", "repeat {folder}")
+    }
+
+    for command in ["status", "report"] {
+      result = run_command("{command} s")
+      expect result.exit_code == 0 and result.stdout.contains("duplicates    2\n")
+    }
+
+    expect main_host().run_function(() => file_details.metadata(path, follow: false)) == before
   })
 }
