@@ -52,6 +52,8 @@ There are none.
   whose parent no file could be named isn't a comment.
 - The first comment with an ID keeps it. The nth repeat goes to duplicates/n, and is never checked.
   On some disks, a power cut during a move leaves a spare copy, which goes there too.
+- Anything directly in duplicates/ that isn't a folder is left alone and not counted. If it's named n,
+  repeats pass over that number.
 - What a worker has to say of a turn is logged after that turn's check, so a kill can lose the lines.
 - If the checker can't be started, the worker puts its comment back and exits with 1.
 - `--until-idle` waits for other workers' checks and for files that are being written, but not for

@@ -119,11 +119,11 @@ pub fn Spool.hidden_count(self) -> Size {
   @top.list_names(Place.inbox.folder).count(comment.is_hidden)
 }
 
-// Their paths below the spool.
+// Their paths below the spool. Only the folders in duplicates/ are ours.
 pub fn Spool.duplicates(self) -> List<Text> {
   if not @top.exists(duplicates_folder) { return [] }
-  @top.list_names(duplicates_folder).flat_map(repeat => {
-    folder = "{duplicates_folder}/{repeat}"
+  @top.list(duplicates_folder).filter(entry => entry.stat.kind == :folder).flat_map(repeat => {
+    folder = "{duplicates_folder}/{repeat.name}"
     @top.list_names(folder).map(id => "{folder}/{id}")
   })
 }
@@ -305,8 +305,8 @@ fn Spool.rename(self, id: Str, from: Str, to: Str) -> Bool {
   true
 }
 
-// The first repeat of an ID goes to duplicates/1, the second to duplicates/2, and so on. Returns
-// that folder.
+// The first repeat of an ID goes to duplicates/1, the second to duplicates/2, and so on, passing
+// over any name that something else has. Returns that folder.
 pub fn Spool.set_aside_duplicate(self, _lock: Lock, id: Str, from: Place) -> Text {
   claim never uses files except [files.read, io.Folder.make_folders, io.Folder.sync, Spool.rename]
   claim before io.Folder.make_folders(_, path) { safety.is_for_duplicates(path) }
@@ -315,11 +315,16 @@ pub fn Spool.set_aside_duplicate(self, _lock: Lock, id: Str, from: Place) -> Tex
   }
 
   var repeat = 1
-  while @top.exists("{duplicates_folder}/{repeat}/{id}") { repeat += 1 }
+  while not @has_room("{duplicates_folder}/{repeat}", id) { repeat += 1 }
   folder = "{duplicates_folder}/{repeat}"
   @top.make_folders(folder)
   if @rename(id, from.folder, folder) { @sync_move(from.folder, folder) }
   folder
+}
+
+fn Spool.has_room(self, folder: Str, id: Str) -> Bool {
+  details = @top.stat(folder) else return true
+  details.kind == :folder and not @top.exists("{folder}/{id}")
 }
 
 // An flock on a file in checking/. One that nobody holds was left by a worker that has died.
