@@ -134,7 +134,9 @@ backlog.
 
 ## What isn't promised
 - Anything about what the checker or other programs do to the spool. A sender that keeps a file open
-  can still change it after that last comparison, even once it's released.
+  can still change it after that last comparison, even once it's released. A checker that replaces its
+  comment's file, as `sed -i` does, leaves it unlocked, so another worker may take it and the first
+  then exits with 1.
 - A comment's arrival, once it has left the inbox, if the worker can't set its file's `mtime`. Linux
   only lets the file's owner or root do that, so run senders and workers as one user. Such a comment is
   still checked, but in catch-up it counts from its sender's date, so it may go before others and its
