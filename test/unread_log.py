@@ -129,7 +129,8 @@ def a_line_of_the_runtimes():
             wait_for(lambda: os.path.exists("started"))
             fcntl.flock(state, fcntl.LOCK_EX)
             write("go", "")
-            time.sleep(13)
+            wait_for(lambda: '"checked"' in open("slow/history.jsonl").read())
+            time.sleep(15)
             fcntl.flock(state, fcntl.LOCK_UN)
             others_go_on("slow")
 
