@@ -1,7 +1,12 @@
 # Notes
 
 ## Open questions
-There are none.
+- Which comment does a trial take when all that are ready have had 75 in this outage? Picking as usual
+  would take the oldest every time, and if that one always gets 75, it would break rule 11. So they go
+  in rounds: each is picked as usual, but not again until the others that are ready have been.
+- Does an outage keep `--until-idle` from a comment that's also resting? It's taken to, so the worker
+  exits with 4 if any comment is ready or resting while no check may start. Once a trial is due, it
+  waits for a rest to end, and makes the trial.
 
 ## Rules that must always hold
 1. Every comment is checked, waiting or set aside. None is silently dropped, even if a worker is
@@ -17,6 +22,9 @@ There are none.
 7. A worker whose log nobody reads never holds up another.
 8. A comment whose bytes changed during a check isn't released by that check, and isn't checked for
    ever.
+9. However long the checker answers 75, no comment or reply is set aside for that.
+10. During an outage, at most one trial runs at a time, however many workers there are.
+11. One comment that always fails, or always gets 75, never stops the others from being checked.
 
 ## Other rules
 - A burst is a short spell of long waits, or of arrivals. So one spike of comments with nothing after
@@ -28,7 +36,22 @@ There are none.
 - Senders are trusted to sync a file and then leave it alone. README.md lists the exceptions to rules
   1 and 6 for those that don't.
 - An article's wait has no limit beyond the rotation.
-- A check that fails sets its comment aside until `retry`, even if every check does.
+- A check that fails uses one of its comment's tries, even if every check does. After the last, the
+  comment is set aside until `retry`. Only 75 begins an outage.
+- A comment's pause doubles with each of its rests, whether that followed a failure or a 75. `resume`
+  doesn't start that again. A new comment that reuses an ID starts afresh.
+- A pause keeps the length that it began with, whatever `init` sets later. A check goes by the
+  settings of the turn that claimed it.
+- Setting the date never lengthens a pause, and setting it forward may end one early. Time counts
+  while the machine is off, as far as the date shows it.
+- Once its rest is over, a comment is late by its original arrival, like one that's retried, even if
+  trials are passing it over. Calm that no turn saw during the rest doesn't count.
+- A 75 begins an outage whenever there's none, even if its check began before the last one ended.
+- A trial that's running at `resume` has no say in a later outage, whose first trial waits for it.
+- A trial whose checker can't be started leaves another trial due.
+- An outage lasts until a trial or `resume` ends it, even if no comment is waiting.
+- In a report, having rested outranks every other reason for a wait, except a parent that's still
+  awaited. The reason for being put back outranks outages and "no worker was running".
 - A comment in the inbox arrived when its file was last written or renamed, or its mode or links
   changed. It keeps that arrival however it reaches catch-up, as its file's modification time. A file
   that's put there by hand arrived when it was last modified, or last renamed if that's earlier.
@@ -57,10 +80,11 @@ There are none.
 - What a worker has to say of a turn is logged after that turn's check, so a kill can lose the lines.
 - If the checker can't be started, the worker puts its comment back and exits with 1.
 - `--until-idle` waits for other workers' checks and for files that are being written, but not for
-  parents that haven't arrived.
+  parents that haven't arrived. With nothing else waiting, it exits with 0 even in an outage.
 - "Why comments waited" counts waiting replies under two causes, "its parent isn't released" and "its
   parent hasn't arrived". "Who waited" names each parent.
 - For a report, a worker runs from its first turn until it exits, even while it's suspended or waits
   for its log. A check that an earlier version recorded keeps its reason. The history's `put_back`
   entries don't show that a worker was running, since `retry` writes them too.
-- A state file that a power cut has damaged starts again from calm.
+- A state file that a power cut has damaged starts again from calm. A damaged file in tries/ gives its
+  comment a fresh start, and a damaged outage.json counts as no outage.
