@@ -10,7 +10,7 @@ import ./held_log { HeldLog, Holds }
 import ./report
 import ./safety
 import ./schedule
-import ./settings { ByteCount, Percent, Settings }
+import ./settings { ByteCount, Percent, Settings, TryCount }
 import ./spool { Spool }
 import ./status { Status }
 import ./worker
@@ -101,6 +101,9 @@ data Init {
   fresh: Span = usual.fresh,  // under overload, an older comment moves to catch-up
   share: Percent = usual.share,  // the least percentage of turns that catch-up gets
   max_bytes: ByteCount = usual.max_bytes,  // a larger comment is set aside unread
+  tries: TryCount = usual.tries,  // a comment is set aside once this many of its checks have failed
+  pause: Span = usual.pause,  // the first pause after a failed check, or when the checker is down
+  max_pause: Span = usual.max_pause,  // each next pause doubles, up to this
 }
 
 data Submit {
@@ -125,6 +128,8 @@ Init is cli.Cli {
   interval as "--interval DURATION"
   fresh as "--fresh DURATION"
   share as "--share PERCENT"
+  pause as "--pause DURATION"
+  max_pause as "--max-pause DURATION"
 }
 
 Work is cli.Cli { check as "--check PROGRAM", timeout as "--timeout DURATION" }
@@ -147,8 +152,17 @@ fn print(text: Str) { io.with_stdout(add => add(text)) }
 
 fn run(command: Command) {
   match command {
-    :init(folder, Init { target, interval, fresh, share, max_bytes }) =>
-      spool.create(folder.path(), Settings { target, interval, fresh, share, max_bytes })
+    :init(folder, Init { target, interval, fresh, share, max_bytes, tries, pause, max_pause }) =>
+      spool.create(folder.path(), Settings {
+        target,
+        interval,
+        fresh,
+        share,
+        max_bytes,
+        tries,
+        pause,
+        max_pause,
+      })
     :submit(folder, id, Submit { article, parent }) => {
       folders = Spool.open(folder.path())
       text = io.read_stdin().into_text() else fail io.error("standard input", :not_utf8)

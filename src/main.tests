@@ -5,7 +5,8 @@ import ./newsroom { with_spool }
 test "init saves the settings, and a second init keeps the comments" with scenarios {
   with_spool("", () => {
     expect read_file("s/settings.json")
-      == `{"target_ms":5000,"interval_ms":30000,"fresh_ms":30000,"share":20,"max_bytes":1048576}`
+      == `{"target_ms":5000,"interval_ms":30000,"fresh_ms":30000,"share":20,"max_bytes":1048576,`
+        + `"tries":5,"pause_ms":2000,"max_pause_ms":60000}`
         + "\n"
     write_file("s/inbox/a", "kept")
     write_file("s/state", "kept")
@@ -21,6 +22,16 @@ test "settings that make no sense are refused" with scenarios {
   with_spool("", () => {
     option = each("--share 0", "--share 100", "--interval 0s", "--target -1s", "--max-bytes 0")
     expect run_command("init s {option}").exit_code == 2
+  })
+}
+
+test "tries and pauses have their limits" with scenarios {
+  with_spool("--tries 100 --pause 1ms --max-pause 1ms", () => {
+    expect (read_file("s/settings.json") else "").contains(`100,"pause_ms":1,"max_pause_ms":1}`)
+    (option, value) =
+      each(("tries", "0"), ("tries", "101"), ("pause", "0s"), ("max-pause", "999us"))
+    result = run_command("init s --{option} {value}")
+    expect result.exit_code == 2 and result.stdout == "" and result.stderr.contains(option)
   })
 }
 

@@ -2,10 +2,10 @@
 // released.
 import io
 import tasks
-import unix { Process }
 import ./changes { Changes, Feed }
 import ./checker { Checker, Verdict }
 import ./history { Cause, Checked, ModeChanged, Started, Stopped }
+import ./pause { Clocks }
 import ./schedule { Pick, Schedule }
 import ./spool { Claim, Found, Lock, Spool }
 import ./survey { Survey }
@@ -108,11 +108,11 @@ fn Worker.take_turn(edit self, lock: Lock) -> Next {
 
   saved = lock.schedule()
   var shared = copy saved
-  now = Clock.now()
-  turn = shared.take_turn(edit @waiting.ready, now, uptime(), rules)
+  now = Clocks.now()
+  turn = shared.take_turn(edit @waiting.ready, now.date, now.uptime, rules)
   if shared.gauge.mode != saved.gauge.mode {
     Log.line("the spool is now {shared.gauge.mode}")
-    @folders.record([:mode_changed(ModeChanged { at: now, mode: shared.gauge.mode })])
+    @folders.record([:mode_changed(ModeChanged { at: now.date, mode: shared.gauge.mode })])
   }
 
   _ = @folders.move_all(lock, turn.stale, :inbox, :catch_up)
@@ -131,9 +131,6 @@ fn Worker.take_turn(edit self, lock: Lock) -> Next {
   if next is :check(_) { lock.sync() }
   next
 }
-
-// Every process on the machine reads the same clock.
-fn uptime() -> Duration { 1us * (Process.read_clock(:since_boot) / 1000) }
 
 // A count ends with any worker's verdict, so a comment that's retried starts again.
 fn Worker.forget_edits(edit self, changed: Changes) {
