@@ -16,7 +16,7 @@ pub fn Absences.note(edit self, entry: Entry) {
     :worker_started(started) => started.at
     :worker_stopped(stopped) => stopped.at
     :checked(checked) => checked.at
-    :set_aside(moved) => moved.at
+    :set_aside(moved) | :rested(moved) => moved.at
     :mode_changed(change) => change.at
     :put_back(_) => @last_seen  // `retry` writes these too.
   }

@@ -15,7 +15,7 @@ fn fail_every_check() {
 }
 
 test "a backdated comment doesn't jump the queue when it's retried" with scenarios {
-  with_spool("", () => {
+  with_spool("--tries 1", () => {
     arrive("first")
     arrive_dated("second", -a_year)
     fail_every_check()
@@ -97,7 +97,7 @@ test "however a comment reaches catch-up, its wait counts from its arrival" with
 }
 
 test "whenever its worker is killed, a backdated comment doesn't get ahead" with scenarios {
-  with_spool("", () => {
+  with_spool("--tries 1", () => {
     write_file("s/set-aside/first", contents("first"))
     wait(1s)
     arrive_dated("second", -a_year, "crash")
@@ -108,7 +108,7 @@ test "whenever its worker is killed, a backdated comment doesn't get ahead" with
 }
 
 test "a comment whose date can't be set is still checked" with scenarios {
-  with_spool("", () => {
+  with_spool("--tries 1", () => {
     arrive_dated("a", -a_year)
     FileControl.set_times_in.answer_next(
       :failed(each(FsError.denied, FsError.unsupported, FsError.other))

@@ -52,7 +52,7 @@ test "each comment has its own three tries, whatever is checked between them" wi
 test "a retry gives three tries with a worker that was busy while another set it aside"
     with scenarios {
   earlier = each(1, 2)
-  with_spool("--share 1 --interval 1h --fresh 1h", () => {
+  with_spool("--tries 1 --share 1 --interval 1h --fresh 1h", () => {
     swamp()
     arrive("a", "edit")
     busy = start_worker()

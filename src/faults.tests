@@ -103,7 +103,7 @@ test "a verdict outlasts a power cut" with scenarios {
 
 test "so do a checked comment's bytes, though its sender didn't sync them" with scenarios {
   (text, place) = each(("ok", Place.released), ("spam", Place.rejected), ("crash", Place.set_aside))
-  with_spool("", () => {
+  with_spool("--tries 1", () => {
     main_host().run_function(() => {
       io.create_new("s/inbox/a", replacing: none).add(contents("a", text))
       io.sync("s/inbox")

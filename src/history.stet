@@ -39,6 +39,7 @@ pub type Entry =
   | checked(Checked)
   | set_aside(Moved)
   | put_back(Moved)  // into catch-up, to be checked again
+  | rested(Moved)    // into catch-up, to be checked after a pause
   | mode_changed(ModeChanged)
   | worker_started(Started)
   | worker_stopped(Stopped)  // One that fails or is killed leaves none.
@@ -53,3 +54,5 @@ pub fn set_aside(id: Str, reason: Str) -> Entry {
 }
 
 pub fn put_back(id: Str, reason: Str) -> Entry { :put_back(Moved { at: Clock.now(), id, reason }) }
+
+pub fn rested(id: Str, reason: Str) -> Entry { :rested(Moved { at: Clock.now(), id, reason }) }

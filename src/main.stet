@@ -27,6 +27,8 @@ claim never uses files except [
   spool.Spool.attend,
   spool.Spool.has_worker,
   spool.Lock.save,
+  spool.Spool.save_tries,
+  spool.Spool.forget_tries,
   spool.Spool.keep_arrival,
   spool.Spool.rename,
   spool.Spool.set_aside_duplicate,

@@ -12,7 +12,8 @@ import ./main
 import ./spool { Place }
 
 // Prints the comment's ID, and takes $SECONDS over it, or one. If the text is "edit", it adds a
-// space to the comment's file, unless that has $EDITS of them.
+// space to the comment's file, unless that has $EDITS of them. If there's a file exit/ID, or
+// else exit/all, it exits with the code in that.
 fn checker() -> u8 {
   input = io.read_stdin() catch _ { return 1 }
   given = json.decode<Comment>(input) catch e { panic("the checker was given junk: {e}") }
@@ -26,6 +27,11 @@ fn checker() -> u8 {
   _ = tasks.sleep(
     if given.text == "hang" { 24h } else { 1s * (Env.get("SECONDS")?.to_int() else 1) }
   )
+  for name in ["{id}", "all"] {
+    code = io.read_text("exit/{name}") catch _ { continue }
+    return u8(code.to_int() else panic("that isn't an exit code"))
+  }
+
   match given.text {
     "spam" => 10
     "crash" => 1
@@ -59,6 +65,8 @@ pub fn arrive_dated(id: Str, from_now: Duration, text: Str = "", parent: Str? = 
 
   wait(10ms)
 }
+
+pub fn answer(id: Str, code: Int) { write_file("exit/{id}", "{code}") }
 
 pub fn swamp() { write_file("s/state", `{"gauge":{"mode":"swamped"}}`) }
 

@@ -10,6 +10,7 @@ import ./history { Entry }
 import ./safety
 import ./schedule { Schedule }
 import ./settings { Settings }
+import ./tries { Tries }
 
 // These are in the order that a comment goes through them.
 pub table Place | folder: Str {
@@ -27,6 +28,7 @@ const settings_file = "settings.json"
 const state_file = "state"
 const history_file = "history.jsonl"
 const duplicates_folder = "duplicates"
+const tries_folder = "tries"
 
 // What a disk writes whole or not at all.
 const sector_bytes = 512
@@ -247,6 +249,30 @@ pub spec fn is_state_synced(lock: Lock) -> Bool {
   any io.File.sync(file) returned _ { file.name == lock.state.name }
 }
 
+// Returns none if the comment hasn't rested. A damaged record only gives it a fresh start.
+pub fn Spool.tries(self, id: Str) -> Tries? {
+  saved = @top.read("{tries_folder}/{id}") catch io.Error { reason: :missing, .. } { return none }
+  json.decode_saved<Tries>(saved) catch _ { none }
+}
+
+// The record is on the disk when this returns.
+pub fn Spool.save_tries(self, _lock: Lock, id: Str, latest: Tries) {
+  claim never uses files except [io.Folder.make_folders, io.Folder.save]
+  claim before io.Folder.make_folders(_, path) { path == "tries" }
+  claim before io.Folder.save(_, path) { path == "tries/{id}" }
+
+  @top.make_folders(tries_folder)
+  @top.save("{tries_folder}/{id}", "{json.encode(latest)}\n")
+}
+
+pub fn Spool.forget_tries(self, id: Str) {
+  claim never uses files except [files.read, io.Folder.remove]
+  claim before io.Folder.remove(_, path) { path == "tries/{id}" }
+
+  path = "{tries_folder}/{id}"
+  if @top.exists(path) { @top.remove(path) }
+}
+
 // Returns false if someone has taken the comment away.
 pub fn Spool.move(self, lock: Lock, id: Str, from: Place, to: Place) -> Bool {
   @move_all(lock, [id], from, to) == 1
@@ -261,6 +287,8 @@ pub fn Spool.move_all(self, _lock: Lock, ids: [Text], from: Place, to: Place) ->
       @keep_arrival(from, id, details.changed.moment())
     }
 
+    // It's new or retried, so any record is left from a comment that has ended.
+    if from is :inbox | :set_aside { @forget_tries(id) }
     if @rename(id, from.folder, to.folder) { moved += 1 }
   }
 
@@ -406,10 +434,27 @@ pub fn Spool.release(self, held: Claim, id: Str, passed: Found) -> Release {
   :released
 }
 
+// Sends a claimed comment to rest in catch-up. Its record comes first, so that no worker finds it
+// there without one.
+pub fn Spool.rest(self, lock: Lock, held: Claim, id: Str, latest: Tries) {
+  held.file.sync()
+  @save_tries(lock, id, latest)
+  @move_back(lock, id)
+}
+
+// It goes to catch-up, since a sender may have used its name in the inbox again.
+pub fn Spool.move_back(self, lock: Lock, id: Str) {
+  // On some disks, a power cut during a move leaves both names.
+  if @has(:catch_up, id) { _ = @set_aside_duplicate(lock, id, :catch_up) }
+  _ = @move(lock, id, :checking, :catch_up)
+}
+
 // Files a claimed comment by its verdict. Its sender may not have synced it.
 pub fn Spool.settle(self, held: Claim, id: Str, to: Place) {
   held.file.sync()
-  if not @move(@lock(), id, :checking, to) { fail @top.error(Place.checking.file(id), :missing) }
+  lock = @lock()
+  if not @move(lock, id, :checking, to) { fail @top.error(Place.checking.file(id), :missing) }
+  @forget_tries(id)
 }
 
 // Sends set-aside comments back to be checked: those with these IDs, or all if there are none. They

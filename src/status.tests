@@ -8,7 +8,7 @@ fn total(printed: Str) -> Int {
 }
 
 test "status counts what's in each folder" with scenarios {
-  with_spool("", () => {
+  with_spool("--tries 1", () => {
     arrive("a")
     arrive("b", "spam")
     arrive("c", "crash")

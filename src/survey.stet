@@ -1,13 +1,16 @@
 // One worker's picture of the waiting comments. It's only a cache of the folders, and is brought up
 // to date under the lock at the start of each turn.
-import ./backlog { Backlog, Lane, Ticket }
+import ./backlog { Lane, Ticket }
 import ./changes { Changes }
 import ./history
+import ./lineup { Lineup }
+import ./pause { Clocks }
 import ./settings { Settings }
 import ./spool { Lock, Place, Spool }
+import ./tries { Tries }
 
 type Standing =
-  | ready(Ticket)
+  | in_line(Ticket)            // It's ready, unless it's resting.
   | held(parent: Text)         // It's a reply, and its parent isn't released yet.
   | unfit(Lane, reason: Text)  // It has to be set aside.
   | duplicate(Lane)            // Another comment has its ID.
@@ -38,16 +41,21 @@ fn examine(folders: Spool, id: Str, rules: Settings) -> Standing {
   }
 
   ticket = Ticket { id, article: found.comment.article, arrived: found.arrived, lane }
-  parent = found.comment.parent else return :ready(ticket)
+  parent = found.comment.parent else return :in_line(ticket)
   if parent == id { return :unfit(lane, "it's a reply to itself") }
-  if folders.has(:released, parent) { return :ready(ticket) }
+  if folders.has(:released, parent) { return :in_line(ticket) }
   if folders.has(:rejected, parent) { return :unfit(lane, "its parent {parent} was rejected") }
   if folders.has(:set_aside, parent) { return :unfit(lane, "its parent {parent} was set aside") }
   :held(parent)
 }
 
+// Only a comment in catch-up can have rested.
+pub fn tries_of(folders: Spool, ticket: Ticket) -> Tries? {
+  if ticket.lane == :catch_up { folders.tries(ticket.id) } else { none }
+}
+
 pub type Survey {
-  pub ready: Backlog,
+  pub line: Lineup,
   // These are examined again at every turn.
   pub readonly arriving: Set<Text> = Set(),
   // The IDs of the replies that each comment has held up. They're examined again when it moves on.
@@ -58,25 +66,27 @@ pub type Survey {
 // Start the Feed first, and the first update will put right whatever moves meanwhile.
 pub fn Survey.of(folders: Spool) -> Survey {
   rules = folders.settings()
-  var ready = Backlog.new()
+  var line = Lineup()
   for id in Lane.all.flat_map(lane => folders.ids(lane.place)) {
-    if examine(folders, id, rules) is :ready(ticket) { ready.put(ticket) }
+    if examine(folders, id, rules) is :in_line(ticket) {
+      line.put(ticket, tries_of(folders, ticket), Clocks.now())
+    }
   }
 
-  Survey { ready }
+  Survey { line }
 }
 
-// The IDs that aren't where this has them, along with every waiting comment that isn't ready.
+// The IDs that aren't where this has them, along with every waiting comment that isn't in line.
 fn Survey.differences(self, folders: Spool) -> Set<Text> {
   var listed = Set<Text>(), changed = Set<Text>()
   for lane in Lane.all {
     for id in folders.ids(lane.place) {
-      if @ready.tickets.get(id)?.lane != lane { changed.add(id) }
+      if @line.lane_of(id) != lane { changed.add(id) }
       listed.add(id)
     }
   }
 
-  for id, _ in @ready.tickets {
+  for id in @line.ids() {
     if not listed.has(id) { changed.add(id) }
   }
 
@@ -126,9 +136,9 @@ fn Survey.review(
 ) -> Set<Text> {
   var unfit = Map<Lane, List<Text>>(), entries = List<history.Entry>(), affected = Set<Text>()
   for id in ids {
-    @ready.remove(id)
+    @line.remove(id)
     match examine(folders, id, rules) {
-      :ready(ticket) => @ready.put(ticket)
+      :in_line(ticket) => @line.put(ticket, tries_of(folders, ticket), Clocks.now())
       :held(parent) => @replies.get_or_insert(parent, Set()).add(id)
       :unfit(lane, reason) => {
         Log.line("{id} is set aside: {reason}")

@@ -7,8 +7,10 @@ import ./checker { Checker, Verdict }
 import ./history { Cause, Checked, ModeChanged, Started, Stopped }
 import ./pause { Clocks }
 import ./schedule { Pick, Schedule }
+import ./settings { Settings }
 import ./spool { Claim, Found, Lock, Spool }
 import ./survey { Survey }
+import ./tries { Tries }
 
 // An idle worker still takes turns, to see that calm has lasted and that nobody has died.
 const idle_turn = 1s
@@ -23,12 +25,20 @@ type Worker {
   edits: Map<Text, Int> = Map(),  // how often this worker has found that of each comment, by ID
 }
 
-data Job { id: Text, held: Claim, found: Found, waited: Duration, cause: Cause }
+data Job {
+  id: Text,
+  held: Claim,
+  found: Found,
+  waited: Duration,
+  cause: Cause,
+  record: Tries?,
+  rules: Settings,
+}
 
 type Next =
   | check(Job)
-  | try_again  // The comment that was picked had changed.
-  | wait       // More may become ready with no new arrival.
+  | try_again       // The comment that was picked had changed.
+  | wait(Duration)  // More may become ready with no new arrival.
   | idle
 
 // Works until the task is canceled, or with `until_idle`, until there's nothing to do.
@@ -44,7 +54,8 @@ pub fn run(path: Path, program: Checker, until_idle: Bool) {
       :check(job) => worker.check(job, program)
       :try_again => {}
       :idle if until_idle => break
-      :idle | :wait => worker.feed.wait(idle_turn)
+      :idle => worker.feed.wait(idle_turn)
+      :wait(time) => worker.feed.wait(time)
     }
   }
 
@@ -109,7 +120,8 @@ fn Worker.take_turn(edit self, lock: Lock) -> Next {
   saved = lock.schedule()
   var shared = copy saved
   now = Clocks.now()
-  turn = shared.take_turn(edit @waiting.ready, now.date, now.uptime, rules)
+  @waiting.line.wake(now.uptime)
+  turn = shared.take_turn(edit @waiting.line.ready, now.date, now.uptime, rules)
   if shared.gauge.mode != saved.gauge.mode {
     Log.line("the spool is now {shared.gauge.mode}")
     @folders.record([:mode_changed(ModeChanged { at: now.date, mode: shared.gauge.mode })])
@@ -117,12 +129,8 @@ fn Worker.take_turn(edit self, lock: Lock) -> Next {
 
   _ = @folders.move_all(lock, turn.stale, :inbox, :catch_up)
   next: Next = match turn.pick {
-    some(pick) => if @claim(lock, pick, rules.max_bytes) is some(job) {
-      :check(job)
-    } else {
-      :try_again
-    }
-    none => if others_are_checking or not @waiting.arriving.is_empty() { :wait } else { :idle }
+    some(pick) => if @claim(lock, pick, rules) is some(job) { :check(job) } else { :try_again }
+    none => @without_pick(others_are_checking, now)
   }
 
   // This comes last, so that catch-up is never charged for a comment that wasn't claimed.
@@ -130,6 +138,11 @@ fn Worker.take_turn(edit self, lock: Lock) -> Next {
   lock.save(shared)
   if next is :check(_) { lock.sync() }
   next
+}
+
+fn Worker.without_pick(self, others_are_checking: Bool, now: Clocks) -> Next {
+  if @waiting.line.next_waking() is some(until) { return :wait(min(until - now.uptime, idle_turn)) }
+  if others_are_checking or not @waiting.arriving.is_empty() { :wait(idle_turn) } else { :idle }
 }
 
 // A count ends with any worker's verdict, so a comment that's retried starts again.
@@ -156,13 +169,22 @@ fn Worker.recover_abandoned(self, lock: Lock) -> Bool {
 }
 
 // Returns none if the comment turns out not to be ready after all.
-fn Worker.claim(self, lock: Lock, pick: Pick, max_bytes: Size) -> Job? {
+fn Worker.claim(edit self, lock: Lock, pick: Pick, rules: Settings) -> Job? {
   claim if succeeds and result is some(claimed) { claimed.id == pick.ticket.id }
 
   id = pick.ticket.id
   if survey.set_aside_if_repeat(@folders, lock, pick.ticket) { return none }
+
+  // While events were lost, another worker may have checked it and sent it back.
+  record = survey.tries_of(@folders, pick.ticket)
+  now = Clocks.now()
+  if not @waiting.line.may_go(record, now) {
+    @waiting.line.put(pick.ticket, record, now)
+    return none
+  }
+
   if not @folders.move(lock, id, pick.ticket.lane.place, :checking) { return none }
-  job = @prepare(lock, pick, max_bytes)
+  job = @prepare(lock, pick, record, rules)
 
   // If its sender still has a lock on it, it stays until that ends. Put back now, it would be
   // picked again at once, ahead of everything else.
@@ -174,26 +196,22 @@ fn Worker.claim(self, lock: Lock, pick: Pick, max_bytes: Size) -> Job? {
 }
 
 // A sender can replace a file until it has left the inbox, so this reads it again.
-fn Worker.prepare(self, lock: Lock, pick: Pick, max_bytes: Size) -> Job? {
+fn Worker.prepare(self, lock: Lock, pick: Pick, record: Tries?, rules: Settings) -> Job? {
   id = pick.ticket.id
-  :found(found) = @folders.read(:checking, id, max_bytes) else return none
+  :found(found) = @folders.read(:checking, id, rules.max_bytes) else return none
   var for_parent = 0s
   if found.comment.parent is some(parent) {
     for_parent = (try @folders.released_at(parent)) - pick.ticket.arrived
   }
 
   cause = history.cause_of_wait(for_parent > pick.waited / 2, pick.ticket.lane, pick.mode)
-  Job { id, held: try @folders.claim(lock, id), found, waited: pick.waited, cause }
+  Job { id, held: try @folders.claim(lock, id), found, waited: pick.waited, cause, record, rules }
 }
 
-// It goes to catch-up, since a sender may have used its name in the inbox again.
 fn Worker.unclaim(self, lock: Lock, id: Str, reason: Str) {
   Log.line("{id} is put back: {reason}")
   @folders.record([history.put_back(id, reason)])
-
-  // On some disks, a power cut during a move leaves both names.
-  if @folders.has(:catch_up, id) { _ = @folders.set_aside_duplicate(lock, id, :catch_up) }
-  _ = @folders.move(lock, id, :checking, :catch_up)
+  @folders.move_back(lock, id)
 }
 
 fn Worker.check(edit self, take job: Job, program: Checker) {
@@ -236,9 +254,26 @@ fn Worker.finish(edit self, job: Job, verdict: Verdict) {
       @folders.record([checked])
       @folders.settle(job.held, job.id, :rejected)
     }
-    :failed(reason) => @set_aside(job, reason)
+    :failed(reason) => @use_a_try(job, reason)
     :interrupted => @put_back(job, "its worker was stopped")
   }
+}
+
+fn Worker.use_a_try(self, job: Job, reason: Str) {
+  used = tries.used_after_failure(job.record)
+  if used >= job.rules.tries {
+    return @set_aside(job, if used > 1 { "{reason} ({used} tries)" } else { "{reason}" })
+  }
+
+  lock = @folders.lock()
+  @rest(lock, job, Tries.after_failure(job.record, Clocks.now(), job.rules), reason)
+}
+
+fn Worker.rest(self, lock: Lock, job: Job, latest: Tries, reason: Str) {
+  Log.line("{job.id} rests for {latest.rest.length}: {reason}")
+  @folders.record([history.rested(job.id, reason)])
+  @restore_arrival(job)
+  @folders.rest(lock, job.held, job.id, latest)
 }
 
 fn Worker.set_aside(self, job: Job, reason: Str) {

@@ -10,7 +10,7 @@ import ./newsroom {
 import ./spool { Place }
 
 test "comments are checked in arrival order, and filed by the verdict" with scenarios {
-  with_spool("", () => {
+  with_spool("--tries 1", () => {
     arrive("c")
     arrive("a", "spam")
     arrive("d", "crash")

@@ -32,7 +32,7 @@ echo "$COMMENT_ID" >> passed
 END
 chmod +x check
 
-"$PROGRAM" init s
+"$PROGRAM" init s --pause 1ms
 submit reply Yes --parent first
 submit first Hello
 submit 'a b' spam
@@ -68,7 +68,7 @@ worker=
 trap 'kill $worker 2> /dev/null || true' EXIT
 
 # A backdated comment keeps its place when it's retried.
-"$PROGRAM" init dates
+"$PROGRAM" init dates --tries 1
 echo Hello | "$PROGRAM" submit dates first --article vote
 echo '{"article":"vote"}' > new
 touch -d '1 year ago' new

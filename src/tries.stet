@@ -1,0 +1,18 @@
+// What workers share about a comment that has rested.
+import json { Json }
+import ./pause { Clocks, Pause }
+import ./settings { Settings }
+
+pub data Tries {
+  used: Size,
+  rest: Pause,  // its latest, which may be over
+}
+
+pub Tries is Json { is_saved = true }
+
+// Counts a failed check, and begins the next rest.
+pub fn Tries.after_failure(earlier: Tries?, now: Clocks, rules: Settings) -> Tries {
+  Tries { used: used_after_failure(earlier), rest: Pause.after(earlier?.rest, now, rules) }
+}
+
+pub fn used_after_failure(earlier: Tries?) -> Size { (earlier?.used else 0) + 1 }
