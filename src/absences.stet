@@ -18,7 +18,7 @@ pub fn Absences.note(edit self, entry: Entry) {
     :checked(checked) => checked.at
     :set_aside(moved) | :rested(moved) => moved.at
     :mode_changed(change) => change.at
-    :put_back(_) => @last_seen  // `retry` writes these too.
+    :put_back(_) | :outage_ended(_) => @last_seen  // Other commands write these too.
   }
 }
 

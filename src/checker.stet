@@ -7,7 +7,10 @@ pub data Checker { program: cli.Setting, timeout: Duration }
 // Most programs exit with 1 when they crash, and that mustn't pass for a rejection.
 const reject_code = 10
 
-pub type Verdict = passed | rejected | failed(reason: Text) | interrupted
+// EX_TEMPFAIL, in sysexits.h.
+const down_code = 75
+
+pub type Verdict = passed | rejected | down | failed(reason: Text) | interrupted
 
 // That's no fault of the comment's, and the next one would fare no better.
 pub data CannotRun { cause: exec.RunError }
@@ -24,6 +27,12 @@ pub fn Checker.check(self, id: Str, contents: [u8]) -> Verdict {
   claim if succeeds and result == :rejected {
     (any exec.run returned ran { ran.status == :exited(10) })
       or any exec.run failed problem { problem.result.status == :exited(10) }
+  }
+
+  // Exiting with 75 is never taken for a failure.
+  claim if succeeds and result != :down {
+    (any exec.run returned ran { ran.status != :exited(75) })
+      or any exec.run failed problem { problem.result.status != :exited(75) }
   }
 
   options = exec.Start {
@@ -47,10 +56,12 @@ pub fn Checker.check(self, id: Str, contents: [u8]) -> Verdict {
 fn verdict_of(status: exec.ExitStatus) -> Verdict {
   claim (result == :passed) == (status == :exited(0))
   claim (result == :rejected) == (status == :exited(10))
+  claim (result == :down) == (status == :exited(75))
 
   match status {
     :exited(0) => :passed
     :exited(code) if code == reject_code => :rejected
+    :exited(code) if code == down_code => :down
     :exited(code) => :failed("the checker exited with {code}")
     :killed(signal) => :failed("the checker was killed by signal {signal}")
     :timed_out => :failed("the checker took too long")

@@ -10,6 +10,7 @@ pub data Situation {
   now: Moment,
   uptime: Duration,
   rules: Settings,
+  may_pick: Bool,   // whether a check may start
   can_claim: Bool,  // whether the comment that's picked can be claimed
 }
 
@@ -17,7 +18,7 @@ pub data Situation {
 inline fn play(edit shared: Schedule, given: Situation) -> (Pick?, Backlog) {
   saved = copy shared
   var left = copy given.ready
-  turn = shared.take_turn(edit left, given.now, given.uptime, given.rules)
+  turn = shared.take_turn(edit left, given.now, given.uptime, given.rules, given.may_pick)
   if not given.can_claim { shared = shared.refunded(saved) }
   (turn.pick, left)
 }

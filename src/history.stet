@@ -34,6 +34,7 @@ pub data Moved { at: Moment, id: Text, reason: Text }
 pub data ModeChanged { at: Moment, mode: Mode }
 pub data Started { at: Moment, is_alone: Bool }
 pub data Stopped { at: Moment }
+pub data OutageEnded { at: Moment, began: Moment }
 
 pub type Entry =
   | checked(Checked)
@@ -42,7 +43,8 @@ pub type Entry =
   | rested(Moved)    // into catch-up, to be checked after a pause
   | mode_changed(ModeChanged)
   | worker_started(Started)
-  | worker_stopped(Stopped)  // One that fails or is killed leaves none.
+  | worker_stopped(Stopped)    // One that fails or is killed leaves none.
+  | outage_ended(OutageEnded)  // Until then, it's in outage.json.
 
 pub Entry is Json {
   is_saved = true

@@ -38,6 +38,8 @@ pub fn Lineup.lane_of(self, id: Str) -> Lane? {
 
 pub fn Lineup.ids(self) -> List<Text> { @ready.tickets.keys() + @resting.keys() }
 
+pub fn Lineup.is_empty(self) -> Bool { @ready.tickets.is_empty() and @resting.is_empty() }
+
 // The uptime at which the next rest ends, or none if no comment is resting.
 pub fn Lineup.next_waking(self) -> Duration? { @wakings.first()?.0 }
 

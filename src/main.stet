@@ -29,6 +29,8 @@ claim never uses files except [
   spool.Lock.save,
   spool.Spool.save_tries,
   spool.Spool.forget_tries,
+  spool.Spool.save_health,
+  spool.Spool.begin_trial,
   spool.Spool.keep_arrival,
   spool.Spool.rename,
   spool.Spool.set_aside_duplicate,
@@ -192,6 +194,7 @@ fn main() -> u8 {
       checker.CannotRun(why) => io.report(1, "spool: can't run the checker: {why.cause}")
       spool.NotSetAside(wrong) => io.report(1, "spool: {wrong.id} isn't set aside")
       spool.IdTaken(taken) => io.report(3, "spool: there's already a comment {taken.id}")
+      worker.CheckerDown(_) => io.report(4, "spool: the checker is down")
     }
   }
 

@@ -77,6 +77,19 @@ pub const slow_worker = "SECONDS=20 work s --check checker"
 
 pub fn start_worker() -> HostProcess { start_command("work s --check checker") }
 
+pub fn stop(worker: HostProcess) {
+  worker.signal(:term)
+  expect worker.wait_for_exit(5s) == 0
+}
+
+// Returns the IDs that a worker checked in that time.
+pub fn work_for(time: Duration) -> Text {
+  worker = start_worker()
+  wait(time)
+  stop(worker)
+  worker.stdout()
+}
+
 pub fn ids_in(place: Place) -> Text {
   prefix = "s/{place.folder}/"
   paths = main_host().edit_disk(disk => disk.files.keys())

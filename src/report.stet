@@ -35,7 +35,7 @@ fn Past.of(folders: Spool) -> Past {
       :set_aside(moved) => past.set_aside[moved.id] = moved.reason
       :put_back(moved) => past.put_back[moved.id] = moved.reason
       :mode_changed(change) => past.mode_changes.push(change)
-      :rested(_) | :worker_started(_) | :worker_stopped(_) => {}
+      :rested(_) | :outage_ended(_) | :worker_started(_) | :worker_stopped(_) => {}
     }
   })
 

@@ -1,24 +1,11 @@
 // A comment whose check fails rests, and is tried again.
 import tasks
 import server/scenarios {
-  HostProcess, main_host, power_loss, read_file, remove_file, run_command, start_command, wait,
-  wait_for, write_file,
+  main_host, power_loss, read_file, remove_file, run_command, start_command, wait, write_file,
 }
 import ./newsroom {
-  answer, arrive, contents, history_has, ids_in, start_worker, swamp, with_spool, work_until_idle,
-}
-
-fn stop(worker: HostProcess) {
-  worker.signal(:term)
-  expect worker.wait_for_exit(5s) == 0
-}
-
-// Returns the IDs that a worker checked in that time.
-fn work_for(time: Duration) -> Text {
-  worker = start_worker()
-  wait(time)
-  stop(worker)
-  worker.stdout()
+  answer, arrive, contents, history_has, ids_in, start_worker, swamp, with_spool, work_for,
+  work_until_idle,
 }
 
 test "other comments go on while one rests, and its replies wait" with scenarios {

@@ -75,13 +75,15 @@ pub fn Schedule.last_article(self, lane: Lane) -> edit Text {
   }
 }
 
-// Takes the next comment out of the backlog, and records what's left in the gauge.
+// Takes the next comment out of the backlog, and records what's left in the gauge. While an outage
+// keeps checks from starting, it picks none.
 pub fn Schedule.take_turn(
   edit self,
   edit ready: Backlog,
   now: Moment,
   uptime: Duration,
   rules: Settings,
+  may_pick: Bool = true,
 ) -> Turn {
   spec first_gauge =
     (old @gauge).after_pause(Reading { now, uptime, queue: (old ready).arrivals() }, rules)
@@ -89,12 +91,13 @@ pub fn Schedule.take_turn(
   spec waiting = old ready.tickets
   spec cutoff = now - rules.fresh
 
-  // The pick is a comment that was waiting, and there's one unless none was.
+  // The pick is a comment that was waiting, and there's one unless none was or none may start.
   claim match result.pick {
-    some(pick) => waiting.get(pick.ticket.id) is some(ticket)
+    some(pick) => may_pick
+      and waiting.get(pick.ticket.id) is some(ticket)
       and pick.ticket == aged(ticket, mode, cutoff)
       and pick.mode == mode
-    none => every id: Text { not waiting.has(id) }
+    none => not may_pick or every id: Text { not waiting.has(id) }
   }
 
   // Every other comment goes on waiting.
@@ -149,10 +152,10 @@ pub fn Schedule.take_turn(
   }
 
   // While catch-up has work, it earns its share at every turn, and only pays for those that it
-  // gets.
+  // gets. Waiting out an outage changes nothing.
   claim if result.pick?.ticket.lane == :catch_up {
     @owed + 100 >= old @owed + rules.share
-  } else if any _, other in ready.tickets { other.lane == :catch_up } {
+  } else if may_pick and any _, other in ready.tickets { other.lane == :catch_up } {
     @owed == old @owed + rules.share
   } else {
     @owed == old @owed
@@ -163,8 +166,9 @@ pub fn Schedule.take_turn(
 
   @gauge = @gauge.after_pause(Reading { now, uptime, queue: ready.arrivals() }, rules)
   stale = if @gauge.mode == :swamped { demote_stale(edit ready, now - rules.fresh) } else { [] }
-  pick = @next_ticket(ready, rules.share)
-    .map(ticket => Pick { ticket, mode: @gauge.mode, waited: wait_since(ticket.arrived, now) })
+  next = if may_pick { @next_ticket(ready, rules.share) } else { none }
+  pick =
+    next.map(ticket => Pick { ticket, mode: @gauge.mode, waited: wait_since(ticket.arrived, now) })
   if pick is some(picked) {
     ready.remove(picked.ticket.id)
     @waits_ms = @waits_ms.last_items(kept_waits - 1) + [picked.waited]

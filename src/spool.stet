@@ -6,7 +6,8 @@ import json
 import system { FileTime }
 import ./comment { Comment, Id }
 import ./held_log { Hold }
-import ./history { Entry }
+import ./history { Entry, OutageEnded }
+import ./outage { Health }
 import ./safety
 import ./schedule { Schedule }
 import ./settings { Settings }
@@ -29,6 +30,8 @@ const state_file = "state"
 const history_file = "history.jsonl"
 const duplicates_folder = "duplicates"
 const tries_folder = "tries"
+const outage_file = "outage.json"
+const trial_file = "trial"
 
 // What a disk writes whole or not at all.
 const sector_bytes = 512
@@ -271,6 +274,47 @@ pub fn Spool.forget_tries(self, id: Str) {
 
   path = "{tries_folder}/{id}"
   if @top.exists(path) { @top.remove(path) }
+}
+
+// If the file is damaged, the next 75 begins the outage again.
+pub fn Spool.health(self) -> Health {
+  saved = @top.read(outage_file) catch io.Error { reason: :missing, .. } { return Health {} }
+  json.decode_saved<Health>(saved) catch _ { Health {} }
+}
+
+// It's on the disk when this returns.
+pub fn Spool.save_health(self, _lock: Lock, latest: Health) {
+  claim never uses files except [io.Folder.save]
+  claim before io.Folder.save(_, name) { name == "outage.json" }
+
+  @top.save(outage_file, "{json.encode(latest)}\n")
+}
+
+pub fn Spool.end_outage(self, lock: Lock, health: Health) {
+  if health.outage is some(ended) {
+    @record([:outage_ended(OutageEnded { at: Clock.now(), began: ended.began })])
+  }
+
+  @save_health(lock, Health { ..health, outage: none })
+}
+
+// The right to make a trial check in the outage with this number. It's an flock, so another trial
+// is due as soon as its worker dies.
+pub type Trial { pub readonly outage: Size, _file: io.File, _log: Hold }
+
+// Returns none if another trial is running.
+pub fn Spool.begin_trial(self, _lock: Lock, number: Size) -> Trial? {
+  claim never uses files except [io.Folder.open_to_write, io.File.lock]
+  claim before io.Folder.open_to_write(_, name) { name == "trial" }
+  claim if succeeds and result is not none {
+    any io.Folder.open_to_write returned opened {
+      any io.File.lock(file, _, is_shared) returned _ { file.name == opened.name and not is_shared }
+    }
+  }
+
+  file = @top.open_to_write(trial_file, durable: false)
+  file.lock(0s) catch io.Error { reason: :busy, .. } { return none }
+  Trial { outage: number, _file: file, _log: Hold() }
 }
 
 // Returns false if someone has taken the comment away.

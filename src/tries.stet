@@ -15,4 +15,11 @@ pub fn Tries.after_failure(earlier: Tries?, now: Clocks, rules: Settings) -> Tri
   Tries { used: used_after_failure(earlier), rest: Pause.after(earlier?.rest, now, rules) }
 }
 
+// Begins the next rest, after a check that had 75.
+pub fn Tries.after_down(earlier: Tries?, now: Clocks, rules: Settings) -> Tries {
+  claim result.used == (earlier?.used else 0)
+
+  Tries { used: earlier?.used else 0, rest: Pause.after(earlier?.rest, now, rules) }
+}
+
 pub fn used_after_failure(earlier: Tries?) -> Size { (earlier?.used else 0) + 1 }

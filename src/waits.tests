@@ -1,6 +1,6 @@
 // What a report says of waits while no worker was running.
 import server/scenarios { HostProcess, remove_file, run_command, start_command, wait, write_file }
-import ./newsroom { arrive, contents, swamp, with_spool, work_until_idle }
+import ./newsroom { arrive, contents, stop, swamp, with_spool, work_until_idle }
 
 const no_worker = "no worker was running"
 const queue = "earlier comments came first"
@@ -24,11 +24,6 @@ test "a wait for the first worker isn't blamed on other comments" with scenarios
 
 // It stays in one check for as long as a comment hangs.
 fn start_patient_worker() -> HostProcess { start_command("work s --check checker --timeout 1h") }
-
-fn stop(worker: HostProcess) {
-  worker.signal(:term)
-  expect worker.wait_for_exit(5s) == 0
-}
 
 test "workers come and go, and just a wait that's mostly without one is put down to that"
     with scenarios {

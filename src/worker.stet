@@ -5,10 +5,11 @@ import tasks
 import ./changes { Changes, Feed }
 import ./checker { Checker, Verdict }
 import ./history { Cause, Checked, ModeChanged, Started, Stopped }
+import ./outage { Health }
 import ./pause { Clocks }
 import ./schedule { Pick, Schedule }
 import ./settings { Settings }
-import ./spool { Claim, Found, Lock, Spool }
+import ./spool { Claim, Found, Lock, Spool, Trial }
 import ./survey { Survey }
 import ./tries { Tries }
 
@@ -33,13 +34,21 @@ data Job {
   cause: Cause,
   record: Tries?,
   rules: Settings,
+  trial: Trial? = none,
 }
+
+// Whether a check may start.
+type Gate = open | trial(Trial) | shut(wait: Duration)
 
 type Next =
   | check(Job)
-  | try_again       // The comment that was picked had changed.
-  | wait(Duration)  // More may become ready with no new arrival.
+  | try_again           // The comment that was picked had changed.
+  | wait(Duration)      // More may become ready with no new arrival.
+  | shut_out(Duration)  // An outage keeps the worker from a waiting comment.
   | idle
+
+// With `until_idle`, a worker doesn't wait for an outage to end.
+pub data CheckerDown {}
 
 // Works until the task is canceled, or with `until_idle`, until there's nothing to do.
 pub fn run(path: Path, program: Checker, until_idle: Bool) {
@@ -47,21 +56,23 @@ pub fn run(path: Path, program: Checker, until_idle: Bool) {
   feed = Feed.start(path)
   waiting = tasks.uncanceled(forever, () => Survey.of(folders))
   _attendance = join(folders) else return
-  var worker = Worker { folders, feed, waiting }
-  while not tasks.is_canceled() {
+  var worker = Worker { folders, feed, waiting }, gives_up = false
+  while not gives_up and not tasks.is_canceled() {
     next = worker.wait_for_turn() else break
     match take next {
-      :check(job) => worker.check(job, program)
+      :check(job) => gives_up = worker.check(job, program) == :down and until_idle
       :try_again => {}
       :idle if until_idle => break
       :idle => worker.feed.wait(idle_turn)
-      :wait(time) => worker.feed.wait(time)
+      :shut_out(_) if until_idle => gives_up = true
+      :wait(time) | :shut_out(time) => worker.feed.wait(time)
     }
   }
 
   tasks.uncanceled(forever, () => worker.folders.record([
     :worker_stopped(Stopped { at: Clock.now() }),
   ]))
+  if gives_up { fail CheckerDown {} }
 }
 
 // Lets reports know that this worker is running. Returns none if the task is canceled first.
@@ -121,7 +132,9 @@ fn Worker.take_turn(edit self, lock: Lock) -> Next {
   var shared = copy saved
   now = Clocks.now()
   @waiting.line.wake(now.uptime)
-  turn = shared.take_turn(edit @waiting.line.ready, now.date, now.uptime, rules)
+  gate = @gate(lock, @folders.health(), now)
+  may_pick = gate is not :shut(_)
+  turn = shared.take_turn(edit @waiting.line.ready, now.date, now.uptime, rules, may_pick)
   if shared.gauge.mode != saved.gauge.mode {
     Log.line("the spool is now {shared.gauge.mode}")
     @folders.record([:mode_changed(ModeChanged { at: now.date, mode: shared.gauge.mode })])
@@ -129,8 +142,12 @@ fn Worker.take_turn(edit self, lock: Lock) -> Next {
 
   _ = @folders.move_all(lock, turn.stale, :inbox, :catch_up)
   next: Next = match turn.pick {
-    some(pick) => if @claim(lock, pick, rules) is some(job) { :check(job) } else { :try_again }
-    none => @without_pick(others_are_checking, now)
+    some(pick) => if @claim(lock, pick, rules) is some(job) {
+      :check(job.through(gate))
+    } else {
+      :try_again
+    }
+    none => @without_pick(gate, others_are_checking, now)
   }
 
   // This comes last, so that catch-up is never charged for a comment that wasn't claimed.
@@ -140,7 +157,25 @@ fn Worker.take_turn(edit self, lock: Lock) -> Next {
   next
 }
 
-fn Worker.without_pick(self, others_are_checking: Bool, now: Clocks) -> Next {
+fn Worker.gate(self, lock: Lock, health: Health, now: Clocks) -> Gate {
+  current = health.outage else return :open
+  left = current.pause.left(now)
+  if left > 0s { return :shut(min(left, idle_turn)) }
+  trial = @folders.begin_trial(lock, current.number) else return :shut(idle_turn)
+  :trial(trial)
+}
+
+fn Job.through(take self, take gate: Gate) -> Job {
+  match take gate {
+    :trial(trial) => @trial = trial
+    :open | :shut(_) => {}
+  }
+
+  self
+}
+
+fn Worker.without_pick(self, gate: Gate, others_are_checking: Bool, now: Clocks) -> Next {
+  if gate is :shut(time) and not @waiting.line.is_empty() { return :shut_out(time) }
   if @waiting.line.next_waking() is some(until) { return :wait(min(until - now.uptime, idle_turn)) }
   if others_are_checking or not @waiting.arriving.is_empty() { :wait(idle_turn) } else { :idle }
 }
@@ -214,16 +249,28 @@ fn Worker.unclaim(self, lock: Lock, id: Str, reason: Str) {
   @folders.move_back(lock, id)
 }
 
-fn Worker.check(edit self, take job: Job, program: Checker) {
+fn Worker.check(edit self, take job: Job, program: Checker) -> Verdict {
   verdict = program.check(job.id, job.found.bytes) catch e {
+    job.trial = none
     tasks.uncanceled(forever, () => @put_back(job, "the checker couldn't be started"))
     fail e
   }
 
-  tasks.uncanceled(forever, () => @finish(job, verdict))
+  tasks.uncanceled(forever, () => @finish(edit job, verdict))
+  verdict
 }
 
-fn Worker.finish(edit self, job: Job, verdict: Verdict) {
+fn Worker.finish(edit self, edit job: Job, verdict: Verdict) {
+  // However long the checker is down, that only sends a comment to catch-up.
+  claim if verdict == :down { Spool.settle never called }
+
+  // A trial is given up before its comment moves, since that wakes the other workers.
+  match verdict {
+    :passed | :rejected | :failed(_) => if job.trial.take() is some(trial) { @end_outage(trial) }
+    :interrupted => job.trial = none
+    :down => {}
+  }
+
   checked = history.Entry.checked(Checked {
     at: Clock.now(),
     id: job.id,
@@ -255,8 +302,26 @@ fn Worker.finish(edit self, job: Job, verdict: Verdict) {
       @folders.settle(job.held, job.id, :rejected)
     }
     :failed(reason) => @use_a_try(job, reason)
+    :down => @ride_out(edit job)
     :interrupted => @put_back(job, "its worker was stopped")
   }
+}
+
+// After `resume`, there may be another outage, in which this trial has no say.
+fn Worker.end_outage(self, trial: Trial) {
+  lock = @folders.lock()
+  health = @folders.health()
+  if health.outage?.number != trial.outage { return }
+  Log.line("the checker is up again")
+  @folders.end_outage(lock, health)
+}
+
+fn Worker.ride_out(self, edit job: Job) {
+  lock = @folders.lock()
+  now = Clocks.now()
+  health = @folders.health().after_down(job.trial.take()?.outage, now, job.rules)
+  @folders.save_health(lock, health)
+  @rest(lock, job, Tries.after_down(job.record, now, job.rules), "the checker is down")
 }
 
 fn Worker.use_a_try(self, job: Job, reason: Str) {

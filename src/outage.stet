@@ -1,0 +1,33 @@
+// What workers share about the checker being down.
+import json { Json }
+import ./pause { Clocks, Pause }
+import ./settings { Settings }
+
+pub data Outage {
+  number: Size,  // It tells this outage from those before it.
+  began: Moment,
+  pause: Pause,  // its latest, after which a trial is due
+}
+
+pub data Health { outage: Outage? = none, outages: Size = 0 }
+
+pub Health is Json { is_saved = true }
+
+// After a check has had 75. `trial_of` is the outage whose trial that was, if any.
+pub fn Health.after_down(self, trial_of: Size?, now: Clocks, rules: Settings) -> Health {
+  // No check starts for a pause, unless this one was already running when the outage began.
+  claim result.outage is some(outage) and match @outage {
+    none => outage.pause == Pause.after(none, now, rules)
+    some(current) if current.number == trial_of =>
+      outage.pause == Pause.after(current.pause, now, rules) and outage.began == current.began
+    some(current) => outage.pause == current.pause and outage.began == current.began
+  }
+
+  var outage = @outage
+    else Outage { number: @outages + 1, began: now.date, pause: Pause.after(none, now, rules) }
+  if @outage is not none and outage.number == trial_of {
+    outage.pause = Pause.after(outage.pause, now, rules)
+  }
+
+  Health { ..self, outage, outages: outage.number }
+}

@@ -1,0 +1,187 @@
+// A checker that exits with 75 is down, and all the workers wait for it together.
+import exec
+import unix
+import server/scenarios {
+  HostProcess, power_loss, read_file, remove_file, run_command, start_command, wait, write_file,
+}
+import ./newsroom {
+  answer, arrive, contents, history_has, ids_in, start_worker, swamp, with_spool, work_for,
+  work_until_idle,
+}
+
+import ./spool { Place }
+
+fn checks(workers: [HostProcess]) -> Int { workers.sum(worker => worker.stdout().words().count()) }
+
+fn is_down() -> Bool { (read_file("s/outage.json") else "").contains(`"outage":`) }
+
+// The comment "a" has had 75.
+fn begin_outage() {
+  arrive("a")
+  answer("a", 75)
+  expect work_until_idle().exit_code == 4
+  remove_file("exit/a")
+}
+
+test "each pause is followed by one trial, however many workers there are" with scenarios {
+  with_spool("--pause 10s --max-pause 50s", () => {
+    begin_outage()
+    answer("all", 75)
+    for n in 1..=9 { arrive("b{n}") }
+    workers = List.filled_by(each(1, 3), _ => start_worker())
+    wait(300ms)
+
+    // A check takes a second.
+    for done, pause in [10s, 20s, 40s, 50s, 50s] {
+      wait(pause - 1s)
+      expect checks(workers) == done
+      wait(1s)
+      expect checks(workers) == done + 1
+      wait(1s)
+    }
+
+    remove_file("exit/all")
+    wait(70s)
+    expect ids_in(:released).words().count() == 10 and not is_down()
+  })
+}
+
+test "however long it's down, nothing is set aside and no try is used" with scenarios {
+  with_spool("--tries 2 --max-pause 3s", () => {
+    answer("all", 75)
+    arrive("a")
+    arrive("r", parent: "a")
+    worker = start_worker()
+    wait(2m)
+    expect checks([worker]) > 25 and ids_in(:set_aside) == "" and ids_in(:inbox) == "r"
+    answer("all", 1)
+    wait(20s)
+    expect history_has("exited with 1 (2 tries)")
+  })
+}
+
+test "any other result of a trial ends the outage, and has its usual effect" with scenarios {
+  (text, place) = each(
+    ("", Place.released),
+    ("spam", Place.rejected),
+    ("crash", Place.set_aside),
+    ("hang", Place.set_aside),
+    ("edit", Place.set_aside),
+  )
+
+  with_spool("--tries 1", () => {
+    begin_outage()
+    remove_file("s/catch-up/a")
+    arrive("b", text)
+    wait(2s)
+    expect work_until_idle().exit_code == 0 and ids_in(place) == "b" and not is_down()
+  })
+}
+
+test "the others wait for a trial, and another is due if it's cut short" with scenarios {
+  with_spool("", () => {
+    begin_outage()
+    remove_file("s/catch-up/a")
+    for id in ["b", "c"] { arrive(id, "hang") }
+    first = start_worker()
+    wait(3s)
+    others = [start_worker(), start_worker()]
+    wait(20s)
+    expect first.stdout() == "b " and checks(others) == 0
+
+    first.signal(each(unix.SignalKind.term, unix.SignalKind.kill))
+    wait(1.5s)
+    expect checks(others) == 1
+    wait(20s)
+    expect checks(others) == 1 and is_down()
+  })
+}
+
+test "a trial whose checker can't be started leaves another due" with scenarios {
+  with_spool("", () => {
+    begin_outage()
+    wait(2s)
+    Exec.register("broken", exec.Script { runnable: false })
+    expect run_command("work s --check broken").exit_code == 1 and is_down()
+    expect work_until_idle().stdout == "a " and not is_down()
+  })
+}
+
+test "a check that was already running neither ends nor lengthens the outage" with scenarios {
+  (code, place) =
+    each((0, Place.released), (10, Place.rejected), (1, Place.set_aside), (75, Place.catch_up))
+
+  with_spool("--tries 1 --pause 30s", () => {
+    arrive("slow")
+    answer("slow", code)
+    slow = start_command("SECONDS=20 work s --check checker")
+    wait(1s)
+    arrive("a")
+    answer("a", 75)
+    quick = start_worker()
+    wait(2s)
+    arrive("b")
+    wait(28s)
+    expect ids_in(place).words().has("slow") and checks([slow, quick]) == 2
+    wait(1.5s)
+    expect checks([slow, quick]) == 3
+  })
+}
+
+test "an outage outlasts a power cut, and setting the date doesn't lengthen it" with scenarios {
+  with_spool("--pause 1m", () => {
+    begin_outage()
+    if each(true, false) { power_loss() } else { scenarios.move_clock(-1h) }
+    remove_file("s/catch-up/a")
+    arrive("b")
+    expect work_for(55s) == "" and work_for(10s) == "b "
+  })
+}
+
+test "the mode changes and stale comments move meanwhile" with scenarios {
+  with_spool("--pause 1h --max-pause 1h --target 1s --interval 5s --fresh 5s", () => {
+    begin_outage()
+    worker = start_worker()
+    for n in 1..=9 {
+      arrive("b{n}")
+      wait(1s)
+    }
+
+    wait(10s)
+    expect worker.stdout() == "" and history_has(`"mode":"swamped"`) and ids_in(:inbox) == ""
+  })
+}
+
+test "waiting costs no article its turn, and changes nothing that catch-up is owed" with scenarios {
+  with_spool("--pause {each(5..=8)}s --share 30 --interval 1h --fresh 1h", () => {
+    swamp()
+    begin_outage()
+    remove_file("s/catch-up/a")
+    write_file("s/catch-up/z", contents("z"))
+    for id in ["a1", "b1", "c1", "d1"] { arrive(id) }
+    expect work_for(20s) == "b1 c1 d1 z a1 "
+  })
+}
+
+test "--until-idle exits with 4 if the outage keeps it from a waiting comment" with scenarios {
+  with_spool("--pause 1m", () => {
+    begin_outage()
+    expect work_until_idle().exit_code == 4
+
+    // A reply whose parent hasn't arrived would wait anyway.
+    remove_file("s/catch-up/a")
+    arrive("r", parent: "gone")
+    expect work_until_idle().exit_code == 0
+
+    arrive("b", "hang")
+    expect work_until_idle().exit_code == 4 and history_has("worker_stopped")
+
+    // It waits for another worker's trial as it does for any check, unless more are waiting.
+    first = start_worker()
+    wait(1m)
+    second = start_command("work s --check checker --until-idle")
+    expect second.wait_for_exit(5s) is none
+    arrive("c")
+    expect second.wait_for_exit(1s) == 4 and second.stdout() == "" and first.stdout() == "b "
+  })
+}
