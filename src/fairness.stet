@@ -1,12 +1,14 @@
 // What holds over any run of turns. The program doesn't call these functions. Each plays a run on
 // the real Schedule, and is proved to return true.
 import ./backlog { Backlog, Lane, comes_sooner }
+import ./gauge { Arrivals }
 import ./schedule { Pick, Schedule }
 import ./settings { Settings }
 
 // What a turn finds. Anything may have changed since the one before, apart from the schedule.
 pub data Situation {
   ready: Backlog,
+  behind: Arrivals?,
   now: Moment,
   uptime: Duration,
   rules: Settings,
@@ -18,7 +20,8 @@ pub data Situation {
 inline fn play(edit shared: Schedule, given: Situation) -> (Pick?, Backlog) {
   saved = copy shared
   var left = copy given.ready
-  turn = shared.take_turn(edit left, given.now, given.uptime, given.rules, given.may_pick)
+  turn =
+    shared.take_turn(edit left, given.now, given.uptime, given.rules, given.may_pick, given.behind)
   if not given.can_claim { shared = shared.refunded(saved) }
   (turn.pick, left)
 }

@@ -12,6 +12,12 @@ pub type Mode = calm | swamped
 // When the first and the last of the comments that are ready to be checked arrived.
 pub data Arrivals { oldest: Moment, newest: Moment }
 
+pub fn spanning(one: Arrivals?, other: Arrivals?) -> Arrivals? {
+  first = one else return other
+  second = other else return one
+  Arrivals { oldest: min(first.oldest, second.oldest), newest: max(first.newest, second.newest) }
+}
+
 pub data Reading {
   now: Moment,
   // The interval is timed by this, since setting the date mustn't make a burst look long.

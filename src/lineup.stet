@@ -2,43 +2,73 @@
 // the order that they wake, so that a turn costs no more however many there are.
 import sorted { SortedSet }
 import ./backlog { Backlog, Lane, Ticket }
+import ./gauge { Arrivals }
+import ./outage { Health }
 import ./pause { Clocks }
 import ./tries { Tries }
 
 // `until` is an uptime.
-data Resting { ticket: Ticket, until: Duration }
+data Resting { ticket: Ticket, record: Tries, until: Duration }
 
 pub type Lineup {
-  pub ready: Backlog = Backlog.new(),
+  health: Health = Health {},
+  // The comments that are ready, by the round in which they last had 75 in this outage, or else 0.
+  // A turn only picks from the earliest.
+  rounds: Map<Size, Backlog> = Map(),
   resting: Map<Text, Resting> = Map(),
   wakings: SortedSet<(Duration, Text)> = SortedSet.new(),
 }
 
 pub fn Lineup.new() -> Lineup { Lineup {} }
 
+// Call this before anything else in a turn.
+pub fn Lineup.follow(edit self, take latest: Health) {
+  if latest.outage?.number != @health.outage?.number {
+    for round in @rounds.keys().filter(round => round > 0) {
+      for _, ticket in replace(edit @rounds[round], Backlog.new()).tickets { @add_ready(ticket, 0) }
+    }
+  }
+
+  @rounds.retain((round, ready) => round == 0 or not ready.tickets.is_empty())
+  @health = latest
+}
+
+fn Lineup.add_ready(edit self, take ticket: Ticket, round: Size) {
+  @rounds.get_or_insert_by(round, () => Backlog.new()).put(ticket)
+}
+
 // Replaces any ticket with the same ID.
 pub fn Lineup.put(edit self, take ticket: Ticket, record: Tries?, now: Clocks) {
   @remove(ticket.id)
-  left = record?.rest.left(now) else 0s
-  if left == 0s { return @ready.put(ticket) }
+  rested = record else return @add_ready(ticket, 0)
+  left = rested.rest.left(now)
+  if left == 0s { return @add_ready(ticket, rested.round_in(@health)) }
 
   until = now.uptime + left
   _ = @wakings.add((until, ticket.id))
-  @resting[ticket.id] = Resting { ticket, until }
+  @resting[ticket.id] = Resting { ticket, record: rested, until }
 }
 
 pub fn Lineup.remove(edit self, id: Str) {
-  @ready.remove(id)
+  for round in @rounds.keys() { @rounds[round].remove(id) }
   if @resting.swap_remove(id) is some(rest) { _ = @wakings.remove((rest.until, rest.ticket.id)) }
 }
 
 pub fn Lineup.lane_of(self, id: Str) -> Lane? {
-  @ready.tickets.get(id)?.lane else @resting.get(id)?.ticket.lane
+  for _, ready in @rounds {
+    if ready.tickets.get(id) is some(ticket) { return ticket.lane }
+  }
+
+  @resting.get(id)?.ticket.lane
 }
 
-pub fn Lineup.ids(self) -> List<Text> { @ready.tickets.keys() + @resting.keys() }
+pub fn Lineup.ids(self) -> List<Text> {
+  var ids = @resting.keys()
+  for _, ready in @rounds { ids.append(ready.tickets.keys()) }
+  ids
+}
 
-pub fn Lineup.is_empty(self) -> Bool { @ready.tickets.is_empty() and @resting.is_empty() }
+pub fn Lineup.is_empty(self) -> Bool { @first_round() is none and @resting.is_empty() }
 
 // The uptime at which the next rest ends, or none if no comment is resting.
 pub fn Lineup.next_waking(self) -> Duration? { @wakings.first()?.0 }
@@ -48,11 +78,34 @@ pub fn Lineup.wake(edit self, uptime: Duration) {
   while @next_waking() is some(until) and until <= uptime {
     (_, id) = @wakings.pop_first() else panic("it was just seen")
     rest = @resting.swap_remove(id) else panic("every waking is a resting comment's")
-    @ready.put(rest.ticket)
+    @add_ready(rest.ticket, rest.record.round_in(@health))
   }
+}
+
+// Returns none if no comment is ready.
+fn Lineup.first_round(self) -> Size? {
+  @rounds.keys().filter(round => not @rounds[round].tickets.is_empty()).min()
+}
+
+// The comments that a turn may pick from.
+pub fn Lineup.front(edit self) -> edit Backlog {
+  @rounds.get_or_insert_by(@first_round() else 0, () => Backlog.new())
+}
+
+// When the other comments that are ready arrived.
+pub fn Lineup.behind_front(self) -> Arrivals? {
+  first = try @first_round()
+  var span: Arrivals? = none
+  for round, ready in @rounds {
+    if round != first { span = gauge.spanning(span, ready.arrivals()) }
+  }
+
+  span
 }
 
 // Whether a comment with this record may be checked now.
 pub fn Lineup.may_go(self, record: Tries?, now: Clocks) -> Bool {
-  (record?.rest.left(now) else 0s) == 0s
+  rested = record else return true
+  is_behind = @first_round() is some(first) and rested.round_in(@health) > first
+  rested.rest.left(now) == 0s and not is_behind
 }

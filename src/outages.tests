@@ -185,3 +185,48 @@ test "--until-idle exits with 4 if the outage keeps it from a waiting comment" w
     expect second.wait_for_exit(1s) == 4 and second.stdout() == "" and first.stdout() == "b "
   })
 }
+
+test "a trial only takes a comment that has had 75 if no other is ready" with scenarios {
+  with_spool("--pause 5s --max-pause 5s --share 99", () => {
+    answer("all", 75)
+    for id in ["a", "b", "c"] { arrive(id) }
+    worker = start_worker()
+    wait(20s)
+    arrive("d")
+    wait(30s)
+    expect worker.stdout() == "a b c a d b c a b "
+  })
+}
+
+test "a comment that trials pass over may be late, but earns catch-up nothing" with scenarios {
+  with_spool("--pause 3s --max-pause 3s --share 7 --target 20s --interval 10s", () => {
+    answer("all", 75)
+    arrive("a")
+    wait(1m)
+    _ = start_worker()
+    for n in 1..=4 {
+      arrive("b{n}")
+      wait(4s)
+    }
+
+    expect (read_file("s/state") else "").contains(`"owed":0`)
+
+    // Its rest ends as the first trial begins, and no other comment is late.
+    expect history_has(`"mode":"swamped"`)
+  })
+}
+
+test "a comment that always gets 75, or fails, never stops the others" with scenarios {
+  (bad, code) = (each("a1", "a2", "a3"), each(75, 1))
+  (down_for, max_pause, crew) = (each(0s, 5s, 40s), each("2s", "8s"), each(1, 3))
+  with_spool("--max-pause {max_pause} --interval 1h", () => {
+    if each(false, true) { swamp() }
+    answer(bad, code)
+    answer("all", 75)
+    for id in ["a1", "a2", "a3", "b1"] { arrive(id) }
+    for _ in 0..crew { _ = start_worker() }
+    wait(down_for)
+    remove_file("exit/all")
+    expect scenarios.becomes_true(1m, () => ids_in(:released).words().count() == 3)
+  })
+}

@@ -2,7 +2,7 @@
 import json { Json }
 import time
 import ./backlog { Backlog, Lane, Rank, Ticket, is_in_turn }
-import ./gauge { Gauge, Mode, Reading }
+import ./gauge { Arrivals, Gauge, Mode, Reading, spanning }
 import ./settings { Percent, Settings }
 
 // The part of a turn that catch-up has earned and not yet had, in hundredths.
@@ -76,7 +76,8 @@ pub fn Schedule.last_article(self, lane: Lane) -> edit Text {
 }
 
 // Takes the next comment out of the backlog, and records what's left in the gauge. While an outage
-// keeps checks from starting, it picks none.
+// keeps checks from starting, it picks none. The comments that a trial passes over are `behind`:
+// they may be late, but aren't owed a turn.
 pub fn Schedule.take_turn(
   edit self,
   edit ready: Backlog,
@@ -84,9 +85,12 @@ pub fn Schedule.take_turn(
   uptime: Duration,
   rules: Settings,
   may_pick: Bool = true,
+  behind: Arrivals? = none,
 ) -> Turn {
-  spec first_gauge =
-    (old @gauge).after_pause(Reading { now, uptime, queue: (old ready).arrivals() }, rules)
+  spec first_gauge = (old @gauge).after_pause(
+    Reading { now, uptime, queue: spanning((old ready).arrivals(), behind) },
+    rules,
+  )
   spec mode = first_gauge.mode
   spec waiting = old ready.tickets
   spec cutoff = now - rules.fresh
@@ -162,9 +166,11 @@ pub fn Schedule.take_turn(
   }
 
   // The gauge reads the comments that are left.
-  claim @gauge == first_gauge.after(Reading { now, uptime, queue: ready.arrivals() }, rules)
+  claim @gauge
+    == first_gauge.after(Reading { now, uptime, queue: spanning(ready.arrivals(), behind) }, rules)
 
-  @gauge = @gauge.after_pause(Reading { now, uptime, queue: ready.arrivals() }, rules)
+  @gauge =
+    @gauge.after_pause(Reading { now, uptime, queue: spanning(ready.arrivals(), behind) }, rules)
   stale = if @gauge.mode == :swamped { demote_stale(edit ready, now - rules.fresh) } else { [] }
   next = if may_pick { @next_ticket(ready, rules.share) } else { none }
   pick =
@@ -174,7 +180,7 @@ pub fn Schedule.take_turn(
     @waits_ms = @waits_ms.last_items(kept_waits - 1) + [picked.waited]
   }
 
-  @gauge = @gauge.after(Reading { now, uptime, queue: ready.arrivals() }, rules)
+  @gauge = @gauge.after(Reading { now, uptime, queue: spanning(ready.arrivals(), behind) }, rules)
   Turn { stale, pick }
 }
 

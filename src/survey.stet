@@ -67,6 +67,7 @@ pub type Survey {
 pub fn Survey.of(folders: Spool) -> Survey {
   rules = folders.settings()
   var line = Lineup()
+  line.follow(folders.health())
   for id in Lane.all.flat_map(lane => folders.ids(lane.place)) {
     if examine(folders, id, rules) is :in_line(ticket) {
       line.put(ticket, tries_of(folders, ticket), Clocks.now())

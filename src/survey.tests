@@ -81,13 +81,15 @@ fn play(steps: [Step]) {
         ids.clear()
         if has_lost_events {
           // A worker does this for each ticket when it picks it, and then hears of any move.
-          repeats = waiting.line.ready.tickets.values()
+          repeats = waiting.line.front().tickets
+            .values()
             .filter(ticket => set_aside_if_repeat(folders, folders.lock(), ticket))
           moved = Changes { ids: Set.of(repeats.map(ticket => copy ticket.id)) }
           waiting.update(folders, folders.lock(), moved, Settings {})
         }
 
-        known = Map.of(waiting.line.ready.tickets.values(), ticket => (copy ticket.id, ticket.lane))
+        known =
+          Map.of(waiting.line.front().tickets.values(), ticket => (copy ticket.id, ticket.lane))
         expect known == ready_in(folders)
         expect Place.all.sum(place => folders.ids(place).size) + folders.duplicates().size
           == delivered

@@ -1,11 +1,16 @@
 // What workers share about a comment that has rested.
 import json { Json }
+import ./outage { Health }
 import ./pause { Clocks, Pause }
 import ./settings { Settings }
 
+// The outage in which a comment had 75, and the round of its trials.
+pub data Down { outage: Size, round: Size }
+
 pub data Tries {
   used: Size,
-  rest: Pause,  // its latest, which may be over
+  rest: Pause,         // its latest, which may be over
+  down: Down? = none,  // if that rest followed a 75
 }
 
 pub Tries is Json { is_saved = true }
@@ -15,11 +20,17 @@ pub fn Tries.after_failure(earlier: Tries?, now: Clocks, rules: Settings) -> Tri
   Tries { used: used_after_failure(earlier), rest: Pause.after(earlier?.rest, now, rules) }
 }
 
-// Begins the next rest, after a check that had 75.
-pub fn Tries.after_down(earlier: Tries?, now: Clocks, rules: Settings) -> Tries {
+// Begins the next rest, after a check that had 75. `health` has counted that already.
+pub fn Tries.after_down(earlier: Tries?, health: Health, now: Clocks, rules: Settings) -> Tries {
   claim result.used == (earlier?.used else 0)
 
-  Tries { used: earlier?.used else 0, rest: Pause.after(earlier?.rest, now, rules) }
+  down = health.outage.map(outage => Down { outage: outage.number, round: outage.round })
+  Tries { used: earlier?.used else 0, rest: Pause.after(earlier?.rest, now, rules), down }
+}
+
+// The round in which it last had 75 in the present outage, or else 0.
+pub fn Tries.round_in(self, health: Health) -> Size {
+  if @down is some(down) and down.outage == health.outage?.number { down.round } else { 0 }
 }
 
 pub fn used_after_failure(earlier: Tries?) -> Size { (earlier?.used else 0) + 1 }

@@ -126,15 +126,18 @@ fn Worker.take_turn(edit self, lock: Lock) -> Next {
   others_are_checking = @recover_abandoned(lock)
   changed = @feed.collect(lock)
   @forget_edits(changed)
+  health = @folders.health()
+  @waiting.line.follow(health)
   @waiting.update(@folders, lock, changed, rules)
 
   saved = lock.schedule()
   var shared = copy saved
   now = Clocks.now()
   @waiting.line.wake(now.uptime)
-  gate = @gate(lock, @folders.health(), now)
+  gate = @gate(lock, health, now)
   may_pick = gate is not :shut(_)
-  turn = shared.take_turn(edit @waiting.line.ready, now.date, now.uptime, rules, may_pick)
+  behind = @waiting.line.behind_front()
+  turn = shared.take_turn(edit @waiting.line.front(), now.date, now.uptime, rules, may_pick, behind)
   if shared.gauge.mode != saved.gauge.mode {
     Log.line("the spool is now {shared.gauge.mode}")
     @folders.record([:mode_changed(ModeChanged { at: now.date, mode: shared.gauge.mode })])
@@ -319,9 +322,11 @@ fn Worker.end_outage(self, trial: Trial) {
 fn Worker.ride_out(self, edit job: Job) {
   lock = @folders.lock()
   now = Clocks.now()
-  health = @folders.health().after_down(job.trial.take()?.outage, now, job.rules)
+  earlier = @folders.health()
+  round = job.record?.round_in(earlier) else 0
+  health = earlier.after_down(job.trial.take()?.outage, round, now, job.rules)
   @folders.save_health(lock, health)
-  @rest(lock, job, Tries.after_down(job.record, now, job.rules), "the checker is down")
+  @rest(lock, job, Tries.after_down(job.record, health, now, job.rules), "the checker is down")
 }
 
 fn Worker.use_a_try(self, job: Job, reason: Str) {
