@@ -30,7 +30,9 @@ pub fn Lineup.follow(edit self, take latest: Health) {
   }
 
   @rounds.retain((round, ready) => round == 0 or not ready.tickets.is_empty())
+  has_resumed = latest.resumes != @health.resumes
   @health = latest
+  if has_resumed { @wake(forever) }
 }
 
 fn Lineup.add_ready(edit self, take ticket: Ticket, round: Size) {
@@ -41,7 +43,7 @@ fn Lineup.add_ready(edit self, take ticket: Ticket, round: Size) {
 pub fn Lineup.put(edit self, take ticket: Ticket, record: Tries?, now: Clocks) {
   @remove(ticket.id)
   rested = record else return @add_ready(ticket, 0)
-  left = rested.rest.left(now)
+  left = rested.rest_left(@health, now)
   if left == 0s { return @add_ready(ticket, rested.round_in(@health)) }
 
   until = now.uptime + left
@@ -107,5 +109,5 @@ pub fn Lineup.behind_front(self) -> Arrivals? {
 pub fn Lineup.may_go(self, record: Tries?, now: Clocks) -> Bool {
   rested = record else return true
   is_behind = @first_round() is some(first) and rested.round_in(@health) > first
-  rested.rest.left(now) == 0s and not is_behind
+  rested.rest_left(@health, now) == 0s and not is_behind
 }

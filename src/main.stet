@@ -94,6 +94,7 @@ type Command =
   | status(spool: cli.File)  // show the mode, and how many comments are in each folder
   | report(spool: cli.File, Report)  // show who waited, and why
   | retry(spool: cli.File, ids: List<Id>)  // check set-aside comments again: these, or else all
+  | resume(spool: cli.File)  // end any outage and every rest
 
 type Span = Duration where it >= 1ms, "has to be at least 1ms"
 
@@ -178,6 +179,10 @@ fn run(command: Command) {
     :retry(folder, ids) => {
       count = Spool.open(folder.path()).retry(ids)
       print("moved {count.with_noun("comment", "comments")} to catch-up\n")
+    }
+    :resume(folder) => {
+      count = Spool.open(folder.path()).resume()
+      print("woke {count.with_noun("comment", "comments")}\n")
     }
   }
 }

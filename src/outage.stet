@@ -12,7 +12,11 @@ pub data Outage {
   round: Size,
 }
 
-pub data Health { outage: Outage? = none, outages: Size = 0 }
+pub data Health {
+  outage: Outage? = none,
+  outages: Size = 0,
+  resumes: Size = 0,  // Adding one ends every rest at once.
+}
 
 pub Health is Json { is_saved = true }
 

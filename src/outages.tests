@@ -2,7 +2,8 @@
 import exec
 import unix
 import server/scenarios {
-  HostProcess, power_loss, read_file, remove_file, run_command, start_command, wait, write_file,
+  CommandResult, HostProcess, power_loss, read_file, remove_file, run_command, start_command, wait,
+  write_file,
 }
 import ./newsroom {
   answer, arrive, contents, history_has, ids_in, start_worker, swamp, with_spool, work_for,
@@ -228,5 +229,68 @@ test "a comment that always gets 75, or fails, never stops the others" with scen
     wait(down_for)
     remove_file("exit/all")
     expect scenarios.becomes_true(1m, () => ids_in(:released).words().count() == 3)
+  })
+}
+
+test "resume ends the outage and wakes its comment" with scenarios {
+  with_spool("--tries 1 --pause 1h --max-pause 1h", () => {
+    for id in ["c1", "g2"] { arrive(id) }
+    arrive("r1", parent: "c1")
+    answer("c1", 75)
+    expect work_until_idle() is CommandResult { exit_code: 4, stdout: "c1 ", .. }
+    remove_file("exit/c1")
+    expect work_until_idle() is CommandResult { exit_code: 4, stdout: "", .. }
+    expect run_command("resume s") == CommandResult { stdout: "woke 1 comment\n" }
+    expect work_until_idle() is CommandResult { exit_code: 0, stdout: "c1 g2 r1 ", .. }
+  })
+}
+
+test "a running worker follows resume, and the tries are kept" with scenarios {
+  with_spool("--tries 2 --pause 1h --max-pause 1h", () => {
+    for id in ["a", "b"] { arrive(id, "crash") }
+    arrive("c")
+    answer("c", 75)
+    worker = start_worker()
+    wait(10s)
+    answer("c", 1)
+    expect run_command("resume s").stdout == "woke 3 comments\n"
+    wait(10s)
+    expect worker.stdout() == "a b c a b c " and ids_in(:set_aside) == "a b"
+
+    // A later rest is a rest like any other.
+    expect run_command("resume s").stdout == "woke 1 comment\n"
+  })
+}
+
+test "a trial from before resume has no say in the next outage" with scenarios {
+  with_spool("--pause 1m --max-pause 1h", () => {
+    begin_outage()
+    arrive("slow")
+    answer("slow", each(0, 75))
+    wait(1m)
+    slow = start_command("SECONDS=20 work s --check checker")
+    wait(1s)
+    expect run_command("resume s").exit_code == 0
+    answer("a", 75)
+    expect work_until_idle().stdout == "a "
+
+    arrive("b")
+    wait(59s)
+    expect slow.stdout() == "slow " and is_down()
+    wait(2s)
+    expect slow.stdout() == "slow b "
+  })
+}
+
+test "whatever fails, resume ends all or nothing" with scenarios {
+  with_spool("--pause 1h --max-pause 1h", () => {
+    arrive("b", "crash")
+    begin_outage()
+    expect ids_in(:catch_up) == "a b" and history_has("exited with 1")
+    result = simulate(() => run_command("resume s"))
+    power_loss()
+    printed = run_command("status s").stdout
+    expect printed.ends_with("duplicates    0\n")
+      or (printed.ends_with("resting       2\nchecker       down\n") and result.exit_code != 0)
   })
 }

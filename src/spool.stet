@@ -8,6 +8,7 @@ import ./comment { Comment, Id }
 import ./held_log { Hold }
 import ./history { Entry, OutageEnded }
 import ./outage { Health }
+import ./pause { Clocks }
 import ./safety
 import ./schedule { Schedule }
 import ./settings { Settings }
@@ -256,6 +257,18 @@ pub spec fn is_state_synced(lock: Lock) -> Bool {
 pub fn Spool.tries(self, id: Str) -> Tries? {
   saved = @top.read("{tries_folder}/{id}") catch io.Error { reason: :missing, .. } { return none }
   json.decode_saved<Tries>(saved) catch _ { none }
+}
+
+// The records of those of these comments that have rested.
+pub fn Spool.tries_among(self, ids: [Text]) -> Map<Text, Tries> {
+  var records = Map<Text, Tries>()
+  if not @top.exists(tries_folder) { return records }
+  rested = Set.of(@top.list_names(tries_folder))
+  for id in ids {
+    if rested.has(id) and @tries(id) is some(record) { records[id] = record }
+  }
+
+  records
 }
 
 // The record is on the disk when this returns.
@@ -509,4 +522,13 @@ pub fn Spool.retry(self, chosen: [Id]) -> Size {
   ids = if chosen.is_empty() { @ids(:set_aside) } else { chosen.map(id => Text(id)) }
   @record(ids.map(id => history.put_back(id, "it was set aside, and then retried")))
   @move_all(lock, ids, :set_aside, :catch_up)
+}
+
+// Ends any outage and every rest. Returns how many rests that was.
+pub fn Spool.resume(self) -> Size {
+  lock = @lock()
+  health = @health()
+  woken = tries.count_resting(@tries_among(@ids(:catch_up)), health, Clocks.now())
+  @end_outage(lock, Health { ..health, resumes: health.resumes + 1 })
+  woken
 }

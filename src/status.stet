@@ -1,18 +1,28 @@
 // The mode, and where every comment is.
 import unicode
+import ./outage { Health }
+import ./pause { Clocks }
 import ./schedule { Schedule }
 import ./spool { Place, Spool }
+import ./tries { Tries }
 
 pub data Status {
   shared: Schedule,
   ids: Map<Place, List<Text>>,
   duplicates: List<Text>,  // their paths below the spool
   hidden: Size,            // files in the inbox that haven't been given their names yet
+  health: Health,
+  records: Map<Text, Tries> = Map(),  // of the comments in catch-up that have rested
+  resting: Size = 0,
 }
 
 // Counts each comment once, even while workers move them.
 pub fn Status.of(folders: Spool) -> Status {
   var status = Status.of_unfinished(folders)
+
+  // There may be many, so these are read without the lock.
+  status.records = folders.tries_among(status.ids[:catch_up])
+  status.resting = tries.count_resting(status.records, status.health, Clocks.now())
 
   // These two keep growing, so they're listed without the lock. A comment that has reached one
   // since then is already counted, unless what was counted is a duplicate of it.
@@ -35,6 +45,7 @@ fn Status.of_unfinished(folders: Spool) -> Status {
     ids,
     duplicates: folders.duplicates(),
     hidden: folders.hidden_count(),
+    health: folders.health(),
   }
 }
 
@@ -48,6 +59,8 @@ pub fn Status.text(self) -> Text {
   for place in Place.all { rows.push([place.folder, "{@ids[place].size}"]) }
   rows.push(["duplicates", "{@duplicates.size}"])
   if @hidden > 0 { rows.push(["being delivered", "{@hidden}"]) }
+  if @resting > 0 { rows.push(["resting", "{@resting}"]) }
+  if @health.outage is not none { rows.push(["checker", "down"]) }
   unicode.format_table(rows, [])
 }
 

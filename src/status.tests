@@ -1,6 +1,6 @@
 import sim
 import server/scenarios { run_command, wait, write_file }
-import ./newsroom { arrive, ids_in, slow_worker, start_worker, with_spool, work_until_idle }
+import ./newsroom { answer, arrive, ids_in, slow_worker, start_worker, with_spool, work_until_idle }
 
 // The sum of the counts that status prints.
 fn total(printed: Str) -> Int {
@@ -63,3 +63,21 @@ test "retry brings back a whole thread, or just the comments that it's given" wi
 }
 
 expect seconds(0s) == "0.0s" and seconds(9.99s) == "9.9s" and seconds(1h) == "3600s"
+
+test "status ends with the resting comments and the outage, while there are any" with scenarios {
+  with_spool("--pause 1m", () => {
+    for id in ["a", "b"] { arrive(id, "crash") }
+    arrive("c")
+    answer("c", 75)
+    write_file("s/inbox/.new", "")
+    expect work_until_idle().exit_code == 4
+    printed = run_command("status s").stdout
+    expect printed.contains("catch-up         3\n")
+    expect printed.ends_with("being delivered  1\nresting          3\nchecker          down\n")
+
+    wait(1m)
+    expect run_command("status s").stdout.ends_with("being delivered  1\nchecker          down\n")
+    expect run_command("resume s").stdout == "woke 0 comments\n"
+    expect run_command("status s").stdout.ends_with("being delivered  1\n")
+  })
+}

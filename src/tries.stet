@@ -10,14 +10,19 @@ pub data Down { outage: Size, round: Size }
 pub data Tries {
   used: Size,
   rest: Pause,         // its latest, which may be over
+  resumes: Size,       // how many there had been when that began
   down: Down? = none,  // if that rest followed a 75
 }
 
 pub Tries is Json { is_saved = true }
 
 // Counts a failed check, and begins the next rest.
-pub fn Tries.after_failure(earlier: Tries?, now: Clocks, rules: Settings) -> Tries {
-  Tries { used: used_after_failure(earlier), rest: Pause.after(earlier?.rest, now, rules) }
+pub fn Tries.after_failure(earlier: Tries?, health: Health, now: Clocks, rules: Settings) -> Tries {
+  Tries {
+    used: used_after_failure(earlier),
+    rest: Pause.after(earlier?.rest, now, rules),
+    resumes: health.resumes,
+  }
 }
 
 // Begins the next rest, after a check that had 75. `health` has counted that already.
@@ -25,7 +30,16 @@ pub fn Tries.after_down(earlier: Tries?, health: Health, now: Clocks, rules: Set
   claim result.used == (earlier?.used else 0)
 
   down = health.outage.map(outage => Down { outage: outage.number, round: outage.round })
-  Tries { used: earlier?.used else 0, rest: Pause.after(earlier?.rest, now, rules), down }
+  Tries {
+    used: earlier?.used else 0,
+    rest: Pause.after(earlier?.rest, now, rules),
+    resumes: health.resumes,
+    down,
+  }
+}
+
+pub fn Tries.rest_left(self, health: Health, now: Clocks) -> Duration {
+  if @resumes == health.resumes { @rest.left(now) } else { 0s }
 }
 
 // The round in which it last had 75 in the present outage, or else 0.
@@ -34,3 +48,7 @@ pub fn Tries.round_in(self, health: Health) -> Size {
 }
 
 pub fn used_after_failure(earlier: Tries?) -> Size { (earlier?.used else 0) + 1 }
+
+pub fn count_resting(records: Map<Text, Tries>, health: Health, now: Clocks) -> Size {
+  records.count((_, record) => record.rest_left(health, now) > 0s)
+}

@@ -336,7 +336,12 @@ fn Worker.use_a_try(self, job: Job, reason: Str) {
   }
 
   lock = @folders.lock()
-  @rest(lock, job, Tries.after_failure(job.record, Clocks.now(), job.rules), reason)
+  @rest(
+    lock,
+    job,
+    Tries.after_failure(job.record, @folders.health(), Clocks.now(), job.rules),
+    reason,
+  )
 }
 
 fn Worker.rest(self, lock: Lock, job: Job, latest: Tries, reason: Str) {
