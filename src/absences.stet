@@ -1,11 +1,8 @@
 // When no worker was running, as far as the history shows.
 import ./history { Entry }
+import ./spells { Spells }
 
-// `earlier` is the length of all the spells before this one, so that no question has to add them
-// up.
-data Spell { from: Moment, to: Moment, earlier: Duration }
-
-pub type Absences { spells: List<Spell> = [], last_seen: Moment = Moment.epoch() }
+pub type Absences { spells: Spells = Spells(), last_seen: Moment = Moment.epoch() }
 
 pub fn Absences.new() -> Absences { Absences {} }
 
@@ -23,20 +20,8 @@ pub fn Absences.note(edit self, entry: Entry) {
 }
 
 // No worker was running just before `time`, so none is taken to have run since one was last seen.
-pub fn Absences.add_until(edit self, time: Moment) {
-  if time <= @last_seen { return }
-
-  // The spells have to stay in order, even if the date has been set back.
-  while @spells.last() is some(spell) and spell.to > @last_seen { _ = @spells.pop() }
-  @spells.push(Spell { from: @last_seen, to: time, earlier: @total_before(@last_seen) })
-}
-
-fn Absences.total_before(self, time: Moment) -> Duration {
-  begun = @spells.partition_point(spell => spell.from < time)
-  spell = @spells[..begun].last() else return 0s
-  spell.earlier + (min(spell.to, time) - spell.from)
-}
+pub fn Absences.add_until(edit self, time: Moment) { @spells.add(@last_seen, time) }
 
 pub fn Absences.fill_most_of(self, arrived: Moment, waited: Duration) -> Bool {
-  @total_before(arrived + waited) - @total_before(arrived) > waited / 2
+  @spells.fill_most_of(arrived, waited)
 }

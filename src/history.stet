@@ -5,6 +5,7 @@ import json { Json }
 import time
 import ./backlog { Lane }
 import ./gauge { Mode }
+import ./tries { Tries }
 
 // What a comment mainly waited for.
 pub table Cause | why: Str {
@@ -12,6 +13,8 @@ pub table Cause | why: Str {
   queue         | "earlier comments came first"
   rotation      | "articles and newer comments took their turns"
   catch_up      | "it was moved to catch-up under overload"
+  failed        | "an earlier check failed"
+  down          | "the checker was down"
 }
 
 pub table cause_of_wait(is_mostly_for_parent: Bool, lane: Lane, mode: Mode) -> Cause {
@@ -19,6 +22,11 @@ pub table cause_of_wait(is_mostly_for_parent: Bool, lane: Lane, mode: Mode) -> C
   _    | :catch_up | _        => :catch_up
   _    | :inbox    | :calm    => :queue
   _    | :inbox    | :swamped => :rotation
+}
+
+// A record lasts until its comment is set aside or has a verdict. This outranks the causes above.
+pub fn cause_of_rest(record: Tries) -> Cause {
+  if record.down is none { :failed } else { :down }
 }
 
 pub data Checked {

@@ -3,9 +3,9 @@ import json
 import unicode
 import ./absences { Absences }
 import ./backlog { Lane }
-import ./gauge { Mode }
 import ./history { Cause, Checked, Entry, ModeChanged }
 import ./schedule
+import ./spells { Spells }
 import ./spool { Found, Place, Spool }
 import ./status { Status, seconds }
 
@@ -17,10 +17,12 @@ type Past {
   set_aside: Map<Text, Text> = Map(),  // the reasons, by ID
   put_back: Map<Text, Text> = Map(),
   mode_changes: List<ModeChanged> = [],
+  outages: Map<Moment, Moment?> = Map(),  // when each began, and when it ended
+  down: Spells = Spells(),
   damaged_lines: Int = 0,
 }
 
-fn Past.of(folders: Spool) -> Past {
+fn Past.of(folders: Spool, current: Status) -> Past {
   has_worker = folders.has_worker(folders.lock())
   var past = Past { now: Clock.now() }
   folders.each_history_line(line => {
@@ -35,11 +37,14 @@ fn Past.of(folders: Spool) -> Past {
       :set_aside(moved) => past.set_aside[moved.id] = moved.reason
       :put_back(moved) => past.put_back[moved.id] = moved.reason
       :mode_changed(change) => past.mode_changes.push(change)
-      :rested(_) | :outage_ended(_) | :worker_started(_) | :worker_stopped(_) => {}
+      :outage_ended(ended) => past.outages[ended.began] = ended.at
+      :rested(_) | :worker_started(_) | :worker_stopped(_) => {}
     }
   })
 
   if not has_worker { past.absences.add_until(past.now) }
+  if current.health.outage is some(lasting) { past.outages[lasting.began] = none }
+  for began, ended in past.outages { past.down.add(began, ended else past.now) }
   past
 }
 
@@ -66,9 +71,14 @@ fn Why.in_general(self) -> Text {
 const no_history = "the history doesn't say"
 
 fn Past.why_waited(self, id: Str, cause: Cause, arrived: Moment?, waited: Duration) -> Why {
+  if cause is :failed | :down { return :other(cause.why) }
   if @put_back.get(id) is some(reason) { return :other(reason) }
-  is_unattended = arrived is some(start) and @absences.fill_most_of(start, waited)
-  :other(if is_unattended and cause != :parent { "no worker was running" } else { cause.why })
+  if cause != :parent and arrived is some(start) {
+    if @absences.fill_most_of(start, waited) { return :other("no worker was running") }
+    if @down.fill_most_of(start, waited) { return :other(Cause.down.why) }
+  }
+
+  :other(cause.why)
 }
 
 fn Past.checked_row(self, id: Str, place: Place) -> Row {
@@ -95,18 +105,26 @@ fn find(folders: Spool, id: Str, listed: Place, max_bytes: Size) -> Found? {
   none
 }
 
-fn Past.why_waiting(self, folders: Spool, id: Str, lane: Lane, found: Found?, mode: Mode) -> Why {
+fn Past.why_waiting(
+  self,
+  folders: Spool,
+  id: Str,
+  lane: Lane,
+  found: Found?,
+  current: Status,
+) -> Why {
   file = found else return :other("it's incomplete, or isn't a comment")
   if file.comment.parent is some(parent) and not folders.has(:released, parent) {
     has_arrived = Place.all.any(place => folders.has(place, parent))
     return :parent(parent, if has_arrived { "isn't released" } else { "hasn't arrived" })
   }
 
-  cause = history.cause_of_wait(false, lane, mode)
+  cause = current.records.get(id).map(history.cause_of_rest)
+    else history.cause_of_wait(false, lane, current.shared.gauge.mode)
   @why_waited(id, cause, file.arrived, schedule.wait_since(file.arrived, @now))
 }
 
-fn Past.row(self, folders: Spool, id: Str, place: Place, mode: Mode, max_bytes: Size) -> Row {
+fn Past.row(self, folders: Spool, id: Str, place: Place, current: Status, max_bytes: Size) -> Row {
   if place is :released | :rejected { return @checked_row(id, place) }
 
   found = find(folders, id, place, max_bytes)
@@ -118,18 +136,18 @@ fn Past.row(self, folders: Spool, id: Str, place: Place, mode: Mode, max_bytes: 
   lane = Lane.all.first_where(lane => lane.place == place)
     else return Row { id, place, article, why: :other("it's being checked") }
   waited = found.map(file => schedule.wait_since(file.arrived, @now))
-  Row { id, place, article, waited, why: @why_waiting(folders, id, lane, found, mode) }
+  Row { id, place, article, waited, why: @why_waiting(folders, id, lane, found, current) }
 }
 
 // `top` is the most rows that a table may have.
 pub fn text(folders: Spool, top: Size) -> Text {
   rules = folders.settings()
   current = Status.of(folders)
-  past = Past.of(folders)  // This is read second, so it covers every comment that was listed.
+
+  // This is read second, so it covers every comment that was listed.
+  past = Past.of(folders, current)
   rows = Place.all.flat_map(
-    place => current.ids[place].map(
-      id => past.row(folders, id, place, current.shared.gauge.mode, rules.max_bytes)
-    )
+    place => current.ids[place].map(id => past.row(folders, id, place, current, rules.max_bytes))
   )
   late = rows
     .filter(row => row.waited is some(wait) and wait > rules.target)
@@ -160,6 +178,7 @@ pub fn text(folders: Spool, top: Size) -> Text {
   )
   out += section("Set aside", ["ID", "ARTICLE", "WHY"], set_aside, top)
   out += section("Changes of mode", ["AT", "TO"], past.mode_changes.reversed().map(mode_cells), top)
+  out += section("Outages", ["FROM", "TO"], past.outages.map(outage_cells).reversed(), top)
   if past.damaged_lines > 0 {
     out += "\nLeft out {past.damaged_lines.with_noun("damaged line", "damaged lines")} of the history.\n"
   }
@@ -173,9 +192,13 @@ fn late_cells(row: Row) -> List<Text> {
   [row.id, row.article else "?", wait_cell(row.waited), row.place.folder, row.why.in_full()]
 }
 
-fn mode_cells(change: ModeChanged) -> List<Text> {
-  ["{change.at.round_down(1ms)}", "{change.mode}"]
+fn mode_cells(change: ModeChanged) -> List<Text> { [time_cell(change.at), "{change.mode}"] }
+
+fn outage_cells(began: Moment, ended: Moment?) -> List<Text> {
+  [time_cell(began), ended.map(time_cell) else "-"]
 }
+
+fn time_cell(time: Moment) -> Text { "{time.round_down(1ms)}" }
 
 fn wait_cell(wait: Duration?) -> Text { wait.map(seconds) else "-" }
 

@@ -1,5 +1,5 @@
 import server/scenarios { run_command, start_command, wait, write_file }
-import ./newsroom { arrive, slow_worker, start_worker, with_spool, work_until_idle }
+import ./newsroom { answer, arrive, slow_worker, start_worker, swamp, with_spool, work_until_idle }
 
 // What a report prints after the status.
 fn tables(options: Str = "") -> Text {
@@ -146,5 +146,28 @@ test "each cause has one row, and the largest is first, whoever the parents are"
     ]
     expect causes()
       == counts.filter(row => row.0 > 0).sorted().reversed().map(row => "{row.0} {row.1}")
+  })
+}
+
+test "outages come last, with the newest first" with scenarios {
+  with_spool("--pause 1h --max-pause 1h", () => {
+    swamp()
+    answer("a", 75)
+    arrive("a")
+    var times = List<Text>()
+    for _ in 0..2 {
+      expect run_command("resume s").exit_code == 0 and work_until_idle().exit_code == 4
+      times.push("{Clock.now()}".first_bytes(16))
+      wait(1m)
+    }
+
+    (earlier, rows) = tables().cut_text("\nOutages\n")
+    expect earlier.contains("Changes of mode")
+    cells = (rows else "").lines().map(row => row.words().map(cell => copy cell.first_bytes(16)))
+    expect cells == [["FROM", "TO"], [times[1], "-"], [times[0], times[1]]]
+
+    // One that lasts is shown whatever has become of the history.
+    write_file("s/history.jsonl", "")
+    expect tables().ends_with("Z  -\n")
   })
 }

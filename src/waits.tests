@@ -1,9 +1,11 @@
-// What a report says of waits while no worker was running.
+// What a report says of waits while no worker was running, or the checker failed or was down.
 import server/scenarios { HostProcess, remove_file, run_command, start_command, wait, write_file }
-import ./newsroom { arrive, contents, stop, swamp, with_spool, work_until_idle }
+import ./newsroom { answer, arrive, contents, stop, swamp, with_spool, work_for, work_until_idle }
 
 const no_worker = "no worker was running"
 const queue = "earlier comments came first"
+const failed = "an earlier check failed"
+const down = "the checker was down"
 
 // The last column of this comment's row in "Who waited".
 fn why(id: Str) -> Text {
@@ -113,5 +115,78 @@ test "a check that an earlier version recorded keeps its reason" with scenarios 
         + `"waited_ms":9000,"cause":"queue"}`,
     )
     expect why("a") == queue
+  })
+}
+
+test "a comment that has rested goes by its latest rest, until it's set aside" with scenarios {
+  (first, latest) = (each(1, 75), each(1, 75))
+  with_spool("--tries 3 --pause 1h --max-pause 1h", () => {
+    arrive("a")
+    for code in [first, latest] {
+      answer("a", code)
+      expect work_for(10s) == "a " and why("a") == if code == 75 { down } else { failed }
+      expect run_command("resume s").exit_code == 0
+    }
+
+    // Neither an interruption nor a long time with no worker changes that.
+    expect work_for(500ms) == "a "
+    wait(1h)
+    expected = if latest == 75 { down } else { failed }
+    expect why("a") == expected
+
+    is_set_aside = each(false, true)
+    if is_set_aside {
+      answer("a", 1)
+      expect run_command("init s --tries 1").exit_code == 0 and work_until_idle().stdout == "a "
+      expect run_command("retry s").exit_code == 0
+    }
+
+    answer("a", 0)
+    expect work_until_idle().stdout == "a "
+    expect why("a") == if is_set_aside { "it was set aside, and then retried" } else { expected }
+  })
+}
+
+test "just a wait that outages mostly cover is put down to them" with scenarios {
+  (busy_for, expected) = each((35s, down), (45s, queue))
+  with_spool("--pause 1h --max-pause 1h --interval 1h", () => {
+    answer("d", 75)
+    for id in ["d", "h"] {
+      arrive(id, if id == "h" { "hang" } else { "" })
+    }
+
+    arrive("a")
+    arrive("reply", parent: "a")
+    worker = start_patient_worker()
+    for _ in 0..2 {
+      wait(21s)
+      expect run_command("resume s").exit_code == 0
+      if worker.stdout() == "d d " { remove_file("s/catch-up/d") }
+    }
+
+    wait(busy_for)
+    expect why("a") == expected and why("reply") == "its parent a isn't released"
+
+    // The answer is the same after its check.
+    stop(worker)
+    remove_file("s/catch-up/h")
+    expect work_until_idle().stdout == "a reply "
+    wait(10m)
+    expect why("a") == expected and why("reply") == "its parent had to be released first"
+  })
+}
+
+test "an outage replaces the reasons about turns and catch-up, unless no worker was running"
+    with scenarios {
+  with_spool("--pause 1h --max-pause 1h --interval 1h --fresh 1h", () => {
+    swamp()
+    answer("d", 75)
+    arrive("d")
+    expect work_until_idle().exit_code == 4
+    arrive("turn")
+    write_file("s/catch-up/behind", contents("behind"))
+    expect work_for(1m) == "" and why("turn") == down and why("behind") == down
+    wait(2m)
+    expect why("turn") == no_worker and why("behind") == no_worker and why("d") == down
   })
 }

@@ -242,7 +242,8 @@ fn Worker.prepare(self, lock: Lock, pick: Pick, record: Tries?, rules: Settings)
     for_parent = (try @folders.released_at(parent)) - pick.ticket.arrived
   }
 
-  cause = history.cause_of_wait(for_parent > pick.waited / 2, pick.ticket.lane, pick.mode)
+  cause = record.map(history.cause_of_rest)
+    else history.cause_of_wait(for_parent > pick.waited / 2, pick.ticket.lane, pick.mode)
   Job { id, held: try @folders.claim(lock, id), found, waited: pick.waited, cause, record, rules }
 }
 
