@@ -2,7 +2,9 @@
 import io
 import tasks
 import server/scenarios { main_host, power_loss, read_file, run_command, wait, write_file }
-import ./newsroom { arrive, contents, ids_in, swamp, with_spool, work_until_idle }
+import ./newsroom {
+  answer, arrive, contents, history_has, ids_in, swamp, with_spool, work_until_idle,
+}
 import ./spool { Place }
 
 // Every ID that's in a folder, once for each folder that has it. A submit that fails may leave a
@@ -135,6 +137,51 @@ test "whatever fails, nothing is set aside without its reason" with scenarios {
     for id in ids_in(:set_aside).words() {
       expect (read_file("s/history.jsonl") else "").lines()
         .any(line => line.contains("set_aside") and line.contains("\"id\":\"{id}\""))
+    }
+  })
+}
+
+test "whatever fails while the checker is down, no comment is lost or held for ever"
+    with scenarios {
+  set_time_limit(300s)
+  with_spool("--tries 1", () => {
+    submit_thread()
+    answer("all", 75)
+    _ = simulate(() => {
+      _ = tasks.map_index(2, _ => work_until_idle())
+      wait(3s)
+      work_until_idle()
+    })
+
+    power_loss()
+    expect somewhere() == "first reply spam to-spam"
+
+    // A checker that's killed, hangs or can't do its own I/O doesn't answer 75, and uses the one
+    // try.
+    for id in ids_in(:set_aside).words() {
+      top = if id.ends_with("spam") { "spam" } else { "first" }
+      expect ["was killed", "took too long", "exited with 1"].any(
+        how => history_has("\"id\":\"{top}\",\"reason\":\"the checker {how}")
+      )
+    }
+
+    expect run_command("retry s").exit_code == 0
+    answer("all", 0)
+    wait(1m)
+    expect work_until_idle().exit_code == 0
+    expect everywhere() == "first reply spam to-spam" and ids_in(:released) == everywhere()
+  })
+}
+
+test "whatever fails, a comment that has gone to rest has used its try" with scenarios {
+  with_spool("--tries 2 --pause 1m", () => {
+    submit("a", "crash")
+    answer("b", 75)
+    submit("b")
+    _ = simulate(work_until_idle)
+    power_loss()
+    if ids_in(:catch_up).starts_with("a") and not history_has("put_back") {
+      expect read_file("s/tries/a")?.contains(`"used":1`) == true
     }
   })
 }

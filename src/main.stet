@@ -182,7 +182,7 @@ fn run(command: Command) {
     }
     :resume(folder) => {
       count = Spool.open(folder.path()).resume()
-      print("woke {count.with_noun("comment", "comments")}\n")
+      print(if count == 1 { "woke 1 comment\n" } else { "woke {count} comments\n" })
     }
   }
 }

@@ -28,7 +28,11 @@ fn checker() -> u8 {
     if given.text == "hang" { 24h } else { 1s * (Env.get("SECONDS")?.to_int() else 1) }
   )
   for name in ["{id}", "all"] {
-    code = io.read_text("exit/{name}") catch _ { continue }
+    code = io.read_text("exit/{name}") catch e {
+      if e.reason is :missing { continue }
+      return 1
+    }
+
     return u8(code.to_int() else panic("that isn't an exit code"))
   }
 

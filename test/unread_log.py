@@ -87,6 +87,7 @@ CAUSES = [
     ({"inbox/a": comment(), "released/a": comment()}, "true", "its ID is taken"),
     ({"checking/a": comment()}, "true", "whoever held it has gone"),
     ({"inbox/a": comment()}, "false", "the checker exited with 1"),
+    ({"inbox/a": comment()}, "./down", "the checker is down"),
     ({"inbox/a": comment()}, "./edit", "it changed during its check"),
     ({"inbox/a": comment()}, "./missing", "the checker couldn't be started"),
     ({"state": CALM_FOR_LONG}, "true", "the spool is now calm"),
@@ -102,12 +103,16 @@ def any_line_of_a_workers(folder, files, checker, line, has_next_comment):
     # The turn that has something to say may also claim a comment.
     if has_next_comment:
         write(f"{folder}/inbox/next", comment())
+    write_script("down", "exit 75")
     write_script("edit", f"printf ' ' >> {folder}/checking/$COMMENT_ID")
 
     # Every turn writes the state file, so its date shows when the first has been taken.
     os.utime(f"{folder}/state", (0, 0))
     with with_full_log(["work", folder, "--check", checker, "--until-idle"], line):
         wait_for(lambda: os.stat(f"{folder}/state").st_mtime > 0)
+        if checker == "./down":
+            wait_for(lambda: os.path.exists(f"{folder}/catch-up/a") or os.path.exists(f"{folder}/catch-up/next"))
+            spool("resume", folder)
         others_go_on(folder)
 
 
