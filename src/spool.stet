@@ -399,6 +399,11 @@ pub fn Spool.set_aside_duplicate(self, _lock: Lock, id: Str, from: Place) -> Tex
     source == from.folder and safety.is_for_duplicates(target)
   }
 
+  // The claim on releases relies on this.
+  claim before io.Folder.rename_new(_, _, to, _, _) {
+    every name: Text { to != "released/{name}" }
+  }
+
   var repeat = 1
   while not @has_room("{duplicates_folder}/{repeat}", id) { repeat += 1 }
   folder = "{duplicates_folder}/{repeat}"

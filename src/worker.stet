@@ -24,6 +24,7 @@ type Worker {
   feed: Feed,
   waiting: Survey,
   edits: Map<Text, Int> = Map(),  // how often this worker has found that of each comment, by ID
+  trial: Trial? = none,           // if that's what its check is
 }
 
 data Job {
@@ -34,7 +35,13 @@ data Job {
   cause: Cause,
   record: Tries?,
   rules: Settings,
-  trial: Trial? = none,
+}
+
+// The claim on releases in main.stet relies on this.
+spec fn was_read(job: Job) -> Bool {
+  (any Spool.read(_, place, name, _) returned contents {
+    place == :checking and name == job.id and contents is :found(found) and found == job.found
+  })
 }
 
 // Whether a check may start.
@@ -122,6 +129,23 @@ fn Worker.take_turn(edit self, lock: Lock) -> Next {
     last Schedule.take_turn returned taken and taken.pick?.ticket.id == job.id
   }
 
+  // A turn releases nothing, and its job has what was read from the claimed file.
+  claim before io.Folder.rename_new(_, _, to, _, _) {
+    every id: Text { to != "released/{id}" }
+  }
+
+  claim if succeeds and result is :check(job) { was_read(job) }
+
+  // In an outage, that's a trial. The pause is over, and the worker has the lock on trials.
+  claim if succeeds and result is :check(_) {
+    last Spool.health returned latest
+      and if latest.outage is some(current) {
+        @trial is not none
+          and Spool.begin_trial returned some(_)
+          and any Clocks.now returned time { current.pause.left(time) == 0s }
+      }
+  }
+
   rules = @folders.settings()
   others_are_checking = @recover_abandoned(lock)
   changed = @feed.collect(lock)
@@ -145,13 +169,11 @@ fn Worker.take_turn(edit self, lock: Lock) -> Next {
 
   _ = @folders.move_all(lock, turn.stale, :inbox, :catch_up)
   next: Next = match turn.pick {
-    some(pick) => if @claim(lock, pick, rules) is some(job) {
-      :check(job.through(gate))
-    } else {
-      :try_again
-    }
+    some(pick) => if @claim(lock, pick, rules) is some(job) { :check(job) } else { :try_again }
     none => @without_pick(gate, others_are_checking, now)
   }
+
+  if next is :check(_) and take gate is :trial(trial) { @trial = trial }
 
   // This comes last, so that catch-up is never charged for a comment that wasn't claimed.
   if next is :try_again { shared = shared.refunded(saved) }
@@ -166,15 +188,6 @@ fn Worker.gate(self, lock: Lock, health: Health, now: Clocks) -> Gate {
   if left > 0s { return :shut(min(left, idle_turn)) }
   trial = @folders.begin_trial(lock, current.number) else return :shut(idle_turn)
   :trial(trial)
-}
-
-fn Job.through(take self, take gate: Gate) -> Job {
-  match take gate {
-    :trial(trial) => @trial = trial
-    :open | :shut(_) => {}
-  }
-
-  self
 }
 
 fn Worker.without_pick(self, gate: Gate, others_are_checking: Bool, now: Clocks) -> Next {
@@ -208,7 +221,9 @@ fn Worker.recover_abandoned(self, lock: Lock) -> Bool {
 
 // Returns none if the comment turns out not to be ready after all.
 fn Worker.claim(edit self, lock: Lock, pick: Pick, rules: Settings) -> Job? {
-  claim if succeeds and result is some(claimed) { claimed.id == pick.ticket.id }
+  claim if succeeds and result is some(claimed) {
+    claimed.id == pick.ticket.id and was_read(claimed)
+  }
 
   id = pick.ticket.id
   if survey.set_aside_if_repeat(@folders, lock, pick.ticket) { return none }
@@ -255,23 +270,31 @@ fn Worker.unclaim(self, lock: Lock, id: Str, reason: Str) {
 
 fn Worker.check(edit self, take job: Job, program: Checker) -> Verdict {
   verdict = program.check(job.id, job.found.bytes) catch e {
-    job.trial = none
+    @trial = none
     tasks.uncanceled(forever, () => @put_back(job, "the checker couldn't be started"))
     fail e
   }
 
-  tasks.uncanceled(forever, () => @finish(edit job, verdict))
+  tasks.uncanceled(forever, () => @finish(job, verdict))
   verdict
 }
 
-fn Worker.finish(edit self, edit job: Job, verdict: Verdict) {
+fn Worker.finish(edit self, job: Job, verdict: Verdict) {
   // However long the checker is down, that only sends a comment to catch-up.
   claim if verdict == :down { Spool.settle never called }
 
+  // Only a failed check uses a try, and it only sets its comment aside if that was the last.
+  spec used = job.record?.used else 0
+  claim before Spool.save_tries(_, _, _, latest) {
+    if verdict is :failed(_) { latest.used == used + 1 } else { latest.used == used }
+  }
+
+  claim if verdict is :failed(_) and used + 1 < job.rules.tries { Spool.settle never called }
+
   // A trial is given up before its comment moves, since that wakes the other workers.
   match verdict {
-    :passed | :rejected | :failed(_) => if job.trial.take() is some(trial) { @end_outage(trial) }
-    :interrupted => job.trial = none
+    :passed | :rejected | :failed(_) => if @trial.take() is some(trial) { @end_outage(trial) }
+    :interrupted => @trial = none
     :down => {}
   }
 
@@ -306,7 +329,7 @@ fn Worker.finish(edit self, edit job: Job, verdict: Verdict) {
       @folders.settle(job.held, job.id, :rejected)
     }
     :failed(reason) => @use_a_try(job, reason)
-    :down => @ride_out(edit job)
+    :down => @ride_out(job)
     :interrupted => @put_back(job, "its worker was stopped")
   }
 }
@@ -320,12 +343,12 @@ fn Worker.end_outage(self, trial: Trial) {
   @folders.end_outage(lock, health)
 }
 
-fn Worker.ride_out(self, edit job: Job) {
+fn Worker.ride_out(edit self, job: Job) {
   lock = @folders.lock()
   now = Clocks.now()
   earlier = @folders.health()
   round = job.record?.round_in(earlier) else 0
-  health = earlier.after_down(job.trial.take()?.outage, round, now, job.rules)
+  health = earlier.after_down(@trial.take()?.outage, round, now, job.rules)
   @folders.save_health(lock, health)
   @rest(lock, job, Tries.after_down(job.record, health, now, job.rules), "the checker is down")
 }
