@@ -49,7 +49,7 @@ def workers(folder, crew, script):
     command = [PROGRAM, "work", folder, "--check", f"./{folder}.sh"]
     started = [subprocess.Popen(command, stderr=subprocess.DEVNULL) for _ in range(crew)]
     try:
-        yield
+        yield started
     finally:
         for worker in started:
             worker.terminate()
@@ -104,16 +104,21 @@ def a_rest_begins_while_events_are_lost():
         wait_for(lambda: os.path.exists("lost/released/a"))
 
 
+def processor_time(process):
+    user, system = words(f"/proc/{process.pid}/stat")[13:15]
+    return (int(user) + int(system)) / os.sysconf("SC_CLK_TCK")
+
+
 def time_checks(folder):
-    """The time that a worker takes over 500 comments, once it has started."""
-    with workers(folder, 1, "true"):
+    """A worker's processor time for 500 comments, once it has started. Its waits vary with the disk."""
+    with workers(folder, 1, "true") as [worker]:
         deliver(folder, "first")
         wait_for(lambda: os.path.exists(f"{folder}/released/first"))
-        began = time.monotonic()
+        began = processor_time(worker)
         for n in range(500):
             deliver(folder, f"new{n}")
         wait_for(lambda: count(f"{folder}/released") == 501)
-        return time.monotonic() - began
+        return processor_time(worker) - began
 
 
 def many_comments_rest():
@@ -132,8 +137,8 @@ def many_comments_rest():
     os.sync()
 
     usual, crowded = time_checks("none"), time_checks("many")
-    print(f"500 checks took {usual:.1f}s, and {crowded:.1f}s with {RESTING} resting")
-    assert crowded < 3 * usual + 5
+    print(f"500 checks took {usual:.1f}s of processor time, and {crowded:.1f}s with {RESTING} resting")
+    assert crowded < 3 * usual + 1
 
     for command, line in [
         ("status", f"resting       {RESTING}\n"),
