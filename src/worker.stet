@@ -24,7 +24,7 @@ type Worker {
   feed: Feed,
   waiting: Survey,
   edits: Map<Text, Int> = Map(),  // how often this worker has found that of each comment, by ID
-  trial: Trial? = none,           // if that's what its check is
+  trial: Trial? = none,           // held while this worker's check is a trial
 }
 
 data Job {
@@ -39,9 +39,9 @@ data Job {
 
 // The claim on releases in main.stet relies on this.
 spec fn was_read(job: Job) -> Bool {
-  (any Spool.read(_, place, name, _) returned contents {
+  any Spool.read(_, place, name, _) returned contents {
     place == :checking and name == job.id and contents is :found(found) and found == job.found
-  })
+  }
 }
 
 // Whether a check may start.
@@ -136,7 +136,7 @@ fn Worker.take_turn(edit self, lock: Lock) -> Next {
 
   claim if succeeds and result is :check(job) { was_read(job) }
 
-  // In an outage, that's a trial. The pause is over, and the worker has the lock on trials.
+  // In an outage, a check is a trial. The pause is over, and the worker has the lock on trials.
   claim if succeeds and result is :check(_) {
     last Spool.health returned latest
       and if latest.outage is some(current) {
@@ -290,6 +290,11 @@ fn Worker.finish(edit self, job: Job, verdict: Verdict) {
   }
 
   claim if verdict is :failed(_) and used + 1 < job.rules.tries { Spool.settle never called }
+  claim before Spool.rename(_, _, _, to) {
+    if to == "set-aside" {
+      verdict == :passed or (verdict is :failed(_) and used + 1 >= job.rules.tries)
+    }
+  }
 
   // A trial is given up before its comment moves, since that wakes the other workers.
   match verdict {
@@ -360,12 +365,8 @@ fn Worker.use_a_try(self, job: Job, reason: Str) {
   }
 
   lock = @folders.lock()
-  @rest(
-    lock,
-    job,
-    Tries.after_failure(job.record, @folders.health(), Clocks.now(), job.rules),
-    reason,
-  )
+  latest = Tries.after_failure(job.record, @folders.health(), Clocks.now(), job.rules)
+  @rest(lock, job, latest, reason)
 }
 
 fn Worker.rest(self, lock: Lock, job: Job, latest: Tries, reason: Str) {
