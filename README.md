@@ -23,17 +23,25 @@ spool report news
 | `init SPOOL` | Makes a spool, or replaces all its settings. Running workers follow at their next turn |
 | `submit SPOOL ID --article NAME [--parent ID]` | Adds a comment, whose text is on standard input |
 | `work SPOOL --check PROGRAM [--timeout 1m] [--until-idle]` | Checks one comment at a time. Start as many as you like, and stop one with SIGTERM |
-| `status SPOOL` | Shows the mode, the latest waits, and how many comments are in each folder |
-| `report SPOOL [--top 20]` | Also shows the waits by article, who waited and why, what was set aside, and the changes of mode |
-| `retry SPOOL [ID...]` | Sends these set-aside comments, or all of them, back to be checked |
+| `status SPOOL` | Shows the mode, the latest waits, how many comments are in each folder, and any rests and outage |
+| `report SPOOL [--top 20]` | Also shows the waits by article, who waited and why, what was set aside, the changes of mode and the outages |
+| `retry SPOOL [ID...]` | Sends these set-aside comments, or all of them, back to be checked, with all their tries |
+| `resume SPOOL` | Ends any outage and every rest, and keeps the counts of tries. Idle workers notice within a second |
 
 The exit code is 1 for a failure, 2 for a wrong command line, and 3 if `submit` finds its ID taken.
+`--until-idle` waits for resting comments, but exits with 4 if one of its checks gets 75, or an outage
+keeps it from a waiting comment.
 
 **The checker** gets a comment's file on standard input, and its ID in `COMMENT_ID`. It exits with 0
-to release the comment, or with 10 to reject it. Any other end, or a timeout, sets the comment aside.
+to release the comment, or with 10 to reject it. **Exit with 75 when the checker is down:** when it
+couldn't check any comment just now, as when a service that it needs doesn't answer. All the workers
+then wait for it, and no comment is ever set aside for that. Don't use 75 for a fault in one comment,
+which would come back for ever and pause the rest each time. Any other end, or a timeout, is a failed
+check, so give up on a silent service before `--timeout` does.
+
 A check that's interrupted is run again, so it has to be safe to repeat. So is one that passes a
-comment whose file has changed meanwhile. The third time that one worker finds that of a comment, it
-sets the comment aside, and `retry` gives it three more tries.
+comment whose file has changed meanwhile. Neither uses a try. But the third time that one worker finds
+a comment changed, it sets the comment aside, and `retry` starts that count again.
 
 **Other programs can deliver** a file such as `{"article":"budget","parent":"c1","text":"I agree"}`.
 Its name is its ID, only `article` is required, and other fields reach the checker untouched. Write
@@ -49,16 +57,33 @@ its `mtime` to that arrival, so that it keeps its place in catch-up.
 | `--fresh` | 30s | While it's swamped, an older comment moves to catch-up |
 | `--share` | 20 | The least percentage of turns that catch-up gets while it has work. It also gets any turn that nothing else wants |
 | `--max-bytes` | 1048576 | A larger file is set aside unread |
+| `--tries` | 5 | A comment is set aside once this many of its checks have failed, from 1 to 100 |
+| `--pause` | 2s | The first pause of a comment or an outage. Each next one doubles |
+| `--max-pause` | 1m | No pause is longer. Setting the date never lengthens one |
 
 While it's swamped, articles take turns in both folders: with their newest comment in the inbox, and
 their oldest in catch-up.
 
+**After a failed check** that wasn't its last try, a comment *rests* in catch-up for its own next
+pause, and then is ordinary catch-up work, with its original arrival. Meanwhile it isn't ready, late or
+owed a turn, and its replies wait. Workers share its tries and rests, which outlast restarts.
+
+**After a 75,** the comment rests too, but uses no try, and an *outage* begins. No check starts for a
+pause, and then one worker makes one *trial* check. Another 75 starts the next pause, and any other
+result ends the outage. Checks that were already running neither end nor lengthen it. A trial only
+takes a comment that has had 75 in this outage if no other is ready, and goes round such comments, so
+that one can't take every trial. The mode follows its usual rules meanwhile.
+
+**A report says "an earlier check failed"** of a comment that has rested and not been set aside since,
+or "the checker was down" if its latest rest followed a 75. It also says the latter if outages cover
+more than half of a wait, in place of a reason about earlier comments, turns or catch-up.
+
 **A report says "no worker was running"** if that was so for more than half of a wait, in place of a
-reason about earlier comments, turns or catch-up. Workers record when they start and stop. Where a
-kill, a failure or a rotation has left that out, there's one rule: *a spell with no worker reaches
-back to the last entry that any worker left in the history, or for ever if there's none.* Such a spell
-ends at a recorded start that found no other worker, or lasts until now if none is running. All other
-time counts as having had a worker.
+reason about earlier comments, turns or catch-up, even in an outage. Workers record when they start
+and stop. Where a kill, a failure or a rotation has left that out, there's one rule: *a spell with no
+worker reaches back to the last entry that any worker left in the history, or for ever if there's
+none.* Such a spell ends at a recorded start that found no other worker, or lasts until now if none
+is running. All other time counts as having had a worker.
 
 ## What's in a spool
 | Name | Holds |
@@ -68,13 +93,16 @@ time counts as having had a worker.
 | released/, rejected/ | Checked comments. Publish by copying or linking from released/, and leave the names there, since a reply waits for its parent's |
 | set-aside/, duplicates/ | Comments that couldn't be checked, and ones whose ID was taken |
 | state | The small locked file: the mode, the latest waits, and whose turn it is |
+| tries/ | For each comment that has rested, its count of tries and its latest rest |
+| outage.json, trial | Any outage, and the file on which a trial's worker holds an flock |
 | settings.json, history.jsonl | The settings, and the record that reports are made from. You may rotate the history |
 
 Keep it on a local disk with a journal, such as ext4. Workers follow it by inotify, so a turn costs
 the same however long the queue is. With 300,000 comments waiting, two workers checked 500 a second,
 and a report took 3 s. Taking in all those at once, and moving them to catch-up, took 30 s, during
 which little was checked. A worker that's stuck during its turn holds up the rest, as when it's
-suspended, or a sender won't give up a lease on a file (45 s, by default).
+suspended, or a sender won't give up a lease on a file (45 s, by default). With 100,000 comments
+resting, a turn cost no more, and `status` and `resume` took a second each.
 
 A worker only writes its log between checks, when it holds no lock and no comment. So if nobody reads
 the log, that worker waits and the others go on. The checker shares the worker's output, and one that
@@ -89,7 +117,8 @@ and what a turn does if it finishes. That the work gets done is only tested.
 - **The program never removes, replaces or hides a comment.** A move keeps its ID, and goes to a
   folder that may come next. Nothing leaves released/, rejected/ or duplicates/, and `submit` only
   adds to the inbox. Of a comment's file it changes only the times. The only other files that it
-  writes are the settings, the state and the history.
+  writes are the settings, the state, the history, outage.json, trial and those in tries/, and it
+  only removes the last.
 - **A comment is only renamed into released/ after a checker was given all its bytes and exited with
   0,** and a reply only after its parent was seen there. The bytes are read again and compared at
   every release. Reading the parent's ID out of them is only tested.
@@ -99,9 +128,20 @@ and what a turn does if it finishes. That the work gets done is only tested.
 - **A comment in the inbox is dated by the kernel's stamp on its file,** so a sender can't date it.
   Anywhere else it's never dated later than that stamp. That it keeps its arrival there is only tested.
 
-**Which comment goes next,** of those that a worker knows to be ready
-- **A turn picks one if there is one,** and the rest go on waiting. Just those in the inbox that have
-  gone stale under overload are marked to move to catch-up.
+**Failed checks and outages**
+- **A check that gets 75 doesn't set its comment aside, and uses no try.** A failed check adds one to
+  the count that its comment was claimed with, and doesn't set it aside while it has tries left. That
+  the count is read back, and that the last try does set it aside, are only tested.
+- **If a turn finds an outage, it only starts a check once the pause is over and it has locked the
+  trial file.** A turn that may not pick costs no article its turn, and changes nothing that catch-up
+  is owed. That the lock is kept until the trial ends, and keeps trials apart, is only tested.
+- **A pause is worked out to be no longer than `--max-pause`,** and counts as over once the machine has
+  run for its length without a restart, whatever the date. That each doubles, and that workers wake
+  on time, are only tested.
+
+**Which comment goes next,** of those that a worker knows to be ready, and that no trial passes over
+- **A turn picks one if there is one and a check may start,** and the rest go on waiting. Just those in
+  the inbox that have gone stale under overload are marked to move to catch-up.
 - **In calm it's the one that arrived first,** unless catch-up has earned a turn. Then it's the first
   in catch-up.
 - **Under overload the articles take turns** in each folder, in the order of their names, and no
@@ -123,14 +163,16 @@ and what a turn does if it finishes. That the work gets done is only tested.
 - That a worker's picture of the folders is right: which comments are ready, which are repeats, and
   which have to be set aside. It's compared with the folders after generated moves and lost events.
 - That no two workers check a comment at once, and that one that keeps changing is set aside.
+- That a resting comment isn't checked or late, when an outage ends, which comments a trial passes
+  over, and that one that always fails or gets 75 doesn't stop the others.
 - That odd files, folders and IDs in the inbox don't stop the other comments from being checked.
 - That no comment is lost, no reply is left without its parent, and nothing is set aside without its
   reason, when a worker is killed, the disk fails or the power is cut. Those faults are simulated.
 - That a log that nobody reads holds up no other worker or command.
 - The status and the reports.
 
-The scripts in test/ run real workers through signals, lost events, full logs, a storm and a large
-backlog.
+The scripts in test/ run real workers through signals, lost events, full logs, a storm, an outage, a
+large backlog and many resting comments.
 
 ## What isn't promised
 - Anything about what the checker or other programs do to the spool. A sender that keeps a file open
@@ -144,6 +186,9 @@ backlog.
   after a power cut on a disk with no journal.
 - That a comment never loses its place. It counts from a later time if its worker dies or fails between
   dating it and moving it, or dies after the checker has written to it, or if it's edited in set-aside/.
+- A pause's exact length, if the machine restarts during it and the date is also set back. It may then
+  run again after the restart.
+- That workers of an earlier version obey rests and outages. Stop them before starting new ones.
 - The mode, the share and the rotation, if the power fails during a save and the state is over 512
   bytes. That takes article names of about 100 bytes. The spool then starts again from calm.
 - A comment's bytes, if its sender didn't sync them and the disk then fails the worker's sync. Linux
