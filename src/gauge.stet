@@ -13,6 +13,18 @@ pub type Mode = calm | swamped
 pub data Arrivals { oldest: Moment, newest: Moment }
 
 pub fn spanning(one: Arrivals?, other: Arrivals?) -> Arrivals? {
+  // It covers both, and no more.
+  claim every part in [one, other] {
+    if part is some(span) {
+      result is some(all) and all.oldest <= span.oldest and span.newest <= all.newest
+    }
+  }
+
+  claim if result is some(all) {
+    (all.oldest == one?.oldest or all.oldest == other?.oldest)
+      and (all.newest == one?.newest or all.newest == other?.newest)
+  }
+
   first = one else return other
   second = other else return one
   Arrivals { oldest: min(first.oldest, second.oldest), newest: max(first.newest, second.newest) }
