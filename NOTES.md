@@ -1,12 +1,10 @@
 # Notes
 
 ## Open questions
-- Which comment does a trial take when all that are ready have had 75 in this outage? Picking as usual
-  would take the oldest every time, and if that one always gets 75, it would break rule 11. So they go
-  in rounds: each is picked as usual, but not again until the others that are ready have been.
-- Does an outage keep `--until-idle` from a comment that's also resting? It's taken to, so the worker
-  exits with 4 if any comment is ready or resting while no check may start. Once a trial is due, it
-  waits for a rest to end, and makes the trial.
+- Does an urgent comment also go ahead of a turn that catch-up has earned? It's taken not to. The
+  ticket makes it an exception to arrival order and to the articles' turns, but not to rule 4, and a
+  run of urgent comments could otherwise starve catch-up. So an urgent check earns catch-up its share
+  like any other, and at a share of up to 50, at most one catch-up check comes before each urgent one.
 
 ## Rules that must always hold
 1. Every comment is checked, waiting or set aside. None is silently dropped, even if a worker is
@@ -16,17 +14,27 @@
 3. A burst shorter than the chosen interval never changes the mode.
 4. Catch-up work always keeps its minimum share, across turns, workers, restarts and power cuts.
 5. Under overload, one furious discussion doesn't bury the others. Otherwise comments are checked in
-   the order that they arrived. A date that a sender puts on a file never moves a comment ahead of
-   others, beyond the limit in README.md.
-6. No comment is released unless its checker passed it, and no two workers check it at once.
+   the order that they arrived. Urgent comments in the inbox are an exception to both. A date that a
+   sender puts on a file never moves a comment ahead of others, beyond the limit in README.md.
+6. No comment is released unless its checker passed it, even if it's urgent, and no two workers check
+   it at once.
 7. A worker whose log nobody reads never holds up another.
 8. A comment whose bytes changed during a check isn't released by that check, and isn't checked for
    ever.
 9. However long the checker answers 75, no comment or reply is set aside for that.
 10. During an outage, at most one trial runs at a time, however many workers there are.
 11. One comment that always fails, or always gets 75, never stops the others from being checked.
+12. Where no comment is urgent, the order of checks is what it was before any could be.
 
 ## Other rules
+- A comment is urgent if its file's own field `urgent` is `true`. No other value there makes it urgent
+  or gets it set aside. If the field is repeated, the last one counts.
+- Urgent comments in the inbox go ahead of ordinary ones, in arrival order, in both modes. They use no
+  article's turn, never go stale, and count towards the mode. In catch-up they're ordinary work.
+- An urgent reply waits for its parent, and doesn't make that urgent. An urgent comment stops no check
+  that's running, and waits out an outage's pause. If it gets 75, it rests in catch-up like any other.
+- A report takes no account of urgency. It gives the usual reason for the folder and the mode, even
+  for a wait by an urgent comment or behind one.
 - A burst is a short spell of long waits, or of arrivals. So one spike of comments with nothing after
   it is worked off in arrival order, however long that takes. If comments keep coming while it stands,
   that's overload. A large `retry` whose queue outlasts the interval may count as overload too.
@@ -47,6 +55,8 @@
 - Once its rest is over, a comment is late by its original arrival, like one that's retried, even if
   trials are passing it over. Calm that no turn saw during the rest doesn't count.
 - A 75 begins an outage whenever there's none, even if its check began before the last one ended.
+- When all the comments that are ready have had 75 in this outage, trials go in rounds: each is picked
+  as usual, but not again until the others that are ready have been.
 - A trial that's running at `resume` has no say in a later outage, whose first trial waits for it.
 - A trial whose checker can't be started leaves another trial due.
 - An outage lasts until a trial or `resume` ends it, even if no comment is waiting.
@@ -80,7 +90,9 @@
 - What a worker has to say of a turn is logged after that turn's check, so a kill can lose the lines.
 - If the checker can't be started, the worker puts its comment back and exits with 1.
 - `--until-idle` waits for other workers' checks and for files that are being written, but not for
-  parents that haven't arrived. With nothing else waiting, it exits with 0 even in an outage.
+  parents that haven't arrived. With nothing else waiting, it exits with 0 even in an outage. It exits
+  with 4 if any comment is ready or resting while no check may start. Once a trial is due, it waits
+  for a rest to end, and makes the trial.
 - "Why comments waited" counts waiting replies under two causes, "its parent isn't released" and "its
   parent hasn't arrived". "Who waited" names each parent.
 - For a report, a worker runs from its first turn until it exits, even while it's suspended or waits
