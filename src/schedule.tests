@@ -15,8 +15,9 @@ fn Desk.add(edit self, id: Str, age: Int = 0, lane: Lane = :inbox) {
   })
 }
 
-fn Desk.turn(edit self) -> Turn {
-  @schedule.take_turn(edit @ready, Moment.from_seconds(@second), 1s * @second, rules)
+fn Desk.turn(edit self, share: Percent = rules.share) -> Turn {
+  chosen = Settings { ..rules, share }
+  @schedule.take_turn(edit @ready, Moment.from_seconds(@second), 1s * @second, chosen)
 }
 
 fn Desk.serve_all(edit self) -> Text {
@@ -136,4 +137,58 @@ test "after a pause, the order depends on how long no comment was late" {
   expect (desk.schedule.gauge.mode == :calm) == has_calm_lasted
   expect turn.pick?.ticket.id == if has_calm_lasted or is_stale { "a1" } else { "a3" }
   expect turn.stale.is_empty() == (has_calm_lasted or not is_stale)
+}
+
+// The order of checks as README.md gives it, on a plain list.
+type Model { waiting: List<Ticket> = [], owed: Int = 0, served: Map<Lane, Text> = Map() }
+
+fn Model.turn(edit self, mode: Mode, now: Moment, share: Int) -> Ticket? {
+  for edit ticket in @waiting {
+    if mode == :swamped and now - ticket.arrived > rules.fresh { ticket.lane = :catch_up }
+  }
+
+  @waiting.sort_by(ticket => (ticket.arrived, ticket.id[..]))
+  var lane = (try @waiting.first()).lane
+  if mode == :swamped and @waiting.any(ticket => ticket.lane == :inbox) { lane = :inbox }
+  if @waiting.any(ticket => ticket.lane == :catch_up) { @owed += share }
+  if @owed >= 100 { lane = :catch_up }
+  if lane == :catch_up { @owed = max(@owed - 100, 0) }
+
+  in_lane = @waiting.filter(ticket => ticket.lane == lane)
+  next = if mode == :calm { in_lane[0] } else { @rotate(in_lane, lane) }
+  @waiting.retain(ticket => ticket.id != next.id)
+  next
+}
+
+fn Model.rotate(edit self, in_lane: [Ticket], lane: Lane) -> Ticket {
+  edit previous = @served.get_or_insert(lane, "")
+  articles = in_lane.map(ticket => copy ticket.article).sorted()
+  previous = articles.first_where(article => article > previous) else articles[0]
+  its_own = in_lane.filter(ticket => ticket.article == previous)
+  its_own[if lane == :inbox { its_own.size - 1 } else { 0 }]
+}
+
+type Topic = a | b | c
+type Age = Int where 0 <= it <= 12
+data Arrival { topic: Topic, age: Age, lane: Lane }
+
+// Each round's comments arrive, and then there's a turn in its mode.
+test "the order of checks agrees with a plain list" (
+  share: Percent,
+  rounds: List<(List<Arrival>, Mode)>,
+) {
+  var desk = Desk {}, model = Model {}, count = 0
+  for (arrivals, mode) in rounds {
+    for new in arrivals {
+      count += 1
+      id = "{new.topic}{count}"
+      desk.add(id, new.age, new.lane)
+      model.waiting.push(desk.ready.tickets[id])
+    }
+
+    desk.second += 1
+    desk.schedule.gauge = Gauge { mode }
+    expect desk.turn(share).pick?.ticket
+      == model.turn(mode, Moment.from_seconds(desk.second), share)
+  }
 }
