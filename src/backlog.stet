@@ -10,7 +10,17 @@ pub table Lane | place: Place {
   catch_up     | :catch_up
 }
 
-pub data Ticket { id: Text, article: Text, arrived: Moment, lane: Lane }
+pub data Ticket { id: Text, article: Text, arrived: Moment, lane: Lane, is_urgent: Bool = false }
+
+// The queues that comments wait in. The inbox has two, and its urgent comments are in the first.
+pub type Track = urgent | inbox | catch_up
+
+pub fn Ticket.track(self) -> Track {
+  match @lane {
+    :inbox => if @is_urgent { :urgent } else { :inbox }
+    :catch_up => :catch_up
+  }
+}
 
 // Comments that arrived at the same moment go by their IDs.
 pub type Rank = (Moment, Text)
@@ -83,27 +93,27 @@ fn Groups.end(self, article: Text, is_last: Bool = false) -> Rank {
   (entry else panic("an article with no comments is removed")).key
 }
 
-// One lane's comments.
+// One track's comments.
 type Queue { by_age: Ranks = SortedMap.new(), by_article: Groups = Groups {} }
 
-spec fn Queue.is_by_age(self, lane: Lane, tickets: Map<Text, Ticket>) -> Bool {
+spec fn Queue.is_by_age(self, track: Track, tickets: Map<Text, Ticket>) -> Bool {
   @by_age.is_valid()
     and (every id, ticket in tickets {
-      if ticket.lane == lane { @by_age.has((ticket.arrived, id)) }
+      if ticket.track() == track { @by_age.has((ticket.arrived, id)) }
     })
     and every entry in @by_age.entries() {
       tickets.get(entry.key.1) is some(ticket)
-        and ticket.lane == lane
+        and ticket.track() == track
         and ticket.arrived == entry.key.0
     }
 }
 
-spec fn Queue.is_by_article(self, lane: Lane, tickets: Map<Text, Ticket>) -> Bool {
+spec fn Queue.is_by_article(self, track: Track, tickets: Map<Text, Ticket>) -> Bool {
   every article: Text {
     every rank: Rank {
       @by_article.has(article, rank)
         == (tickets.get(rank.1) is some(ticket)
-          and ticket.lane == lane
+          and ticket.track() == track
           and ticket.arrived == rank.0
           and ticket.article == article)
     }
@@ -112,20 +122,24 @@ spec fn Queue.is_by_article(self, lane: Lane, tickets: Map<Text, Ticket>) -> Boo
 
 pub type Backlog {
   pub readonly tickets: Map<Text, Ticket> = Map(),
+  urgent: Queue = Queue {},
   inbox: Queue = Queue {},
   catch_up: Queue = Queue {},
 }
   claim every id, ticket in @tickets { ticket.id == id }
   // The indexes have each ticket, and nothing else.
+  claim @urgent.is_by_age(:urgent, @tickets)
   claim @inbox.is_by_age(:inbox, @tickets)
   claim @catch_up.is_by_age(:catch_up, @tickets)
+  claim @urgent.is_by_article(:urgent, @tickets)
   claim @inbox.is_by_article(:inbox, @tickets)
   claim @catch_up.is_by_article(:catch_up, @tickets)
 
 pub fn Backlog.new() -> Backlog { Backlog {} }
 
-fn Backlog.queue(self, lane: Lane) -> edit Queue {
-  match lane {
+fn Backlog.queue(self, track: Track) -> edit Queue {
+  match track {
+    :urgent => @urgent
     :inbox => @inbox
     :catch_up => @catch_up
   }
@@ -138,7 +152,7 @@ pub fn Backlog.put(edit self, take ticket: Ticket) {
   }
 
   @remove(ticket.id)
-  edit queue = @queue(ticket.lane)
+  edit queue = @queue(ticket.track())
   _ = queue.by_age.put(ticket.rank(), ())
   queue.by_article.add(ticket.article, ticket.rank())
   @tickets[ticket.id] = ticket
@@ -151,35 +165,35 @@ pub fn Backlog.remove(edit self, id: Str) {
   }
 
   ticket = @tickets.swap_remove(id) else return
-  edit queue = @queue(ticket.lane)
+  edit queue = @queue(ticket.track())
   _ = queue.by_age.remove(ticket.rank())
   queue.by_article.remove(ticket.article, ticket.rank())
 }
 
-pub fn Backlog.oldest(self, lane: Lane) -> Ticket? {
-  claim if result is some(first) { first.lane == lane and @tickets.get(first.id) == first }
+pub fn Backlog.oldest(self, track: Track) -> Ticket? {
+  claim if result is some(first) { first.track() == track and @tickets.get(first.id) == first }
   claim every _, ticket in @tickets {
-    if ticket.lane == lane { result is some(first) and not ticket.is_before(first) }
+    if ticket.track() == track { result is some(first) and not ticket.is_before(first) }
   }
 
-  @tickets[(try @queue(lane).by_age.first()).key.1]
+  @tickets[(try @queue(track).by_age.first()).key.1]
 }
 
 // A comment of the article that follows `previous`, going round in the order of their names. In the
 // inbox it's that article's newest, whose writer may still be there, and in catch-up its oldest.
-pub fn Backlog.next_in_rotation(self, lane: Lane, previous: Text) -> Ticket? {
-  claim if result is some(next) { next.lane == lane and @tickets.get(next.id) == next }
+pub fn Backlog.next_in_rotation(self, track: Track, previous: Text) -> Ticket? {
+  claim if result is some(next) { next.track() == track and @tickets.get(next.id) == next }
   claim every _, ticket in @tickets {
-    if ticket.lane == lane { result is some(next) and is_in_turn(next, ticket, previous) }
+    if ticket.track() == track { result is some(next) and is_in_turn(next, ticket, previous) }
   }
 
-  groups = @queue(lane).by_article
+  groups = @queue(track).by_article
   article = groups.article_after(previous)
   prove every id, ticket in @tickets {
-    if ticket.lane == lane { groups.has(ticket.article, (ticket.arrived, id)) }
+    if ticket.track() == track { groups.has(ticket.article, (ticket.arrived, id)) }
   }
 
-  @tickets[groups.end(try article, is_last: lane == :inbox).1]
+  @tickets[groups.end(try article, is_last: track != :catch_up).1]
 }
 
 // Whether the rotation lets `next` go before `other`, which is in the same lane.
@@ -204,7 +218,7 @@ pub fn Backlog.arrivals(self) -> Arrivals? {
       and any _, ticket in @tickets { ticket.arrived == span.newest }
   }
 
-  oldest = try Lane.all.filter_map(lane => @queue(lane).by_age.first()?.key.0).min()
-  newest = try Lane.all.filter_map(lane => @queue(lane).by_age.last()?.key.0).max()
+  oldest = try Track.all.filter_map(track => @queue(track).by_age.first()?.key.0).min()
+  newest = try Track.all.filter_map(track => @queue(track).by_age.last()?.key.0).max()
   Arrivals { oldest, newest }
 }

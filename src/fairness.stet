@@ -45,7 +45,8 @@ pub fn keeps_its_share(first: Schedule, run: [Situation]) -> Bool {
   served >= hundredths_due / 100
 }
 
-// Under overload, no article is picked twice from a lane while `quiet` waits there for one turn.
+// Under overload, no article is picked twice from a lane while `quiet` waits there for one turn,
+// apart from its urgent comments in the inbox.
 pub fn buries_no_article(first: Schedule, run: [Situation], lane: Lane, quiet: Text) -> Bool {
   claim result
 
@@ -58,7 +59,7 @@ pub fn buries_no_article(first: Schedule, run: [Situation], lane: Lane, quiet: T
     }
 
     (some(Pick { ticket: picked, mode, .. }), left) = play(edit shared, given) else continue
-    if mode == :calm or picked.lane != lane { continue }
+    if mode == :calm or picked.lane != lane or (picked.is_urgent and lane == :inbox) { continue }
     is_waiting = left.tickets.any((_, ticket) => ticket.lane == lane and ticket.article == quiet)
     if picked.article == quiet or not is_waiting {
       went_ahead.clear()

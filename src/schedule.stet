@@ -1,7 +1,7 @@
 // Which comment goes next. The workers share one Schedule, so they act as one queue.
 import json { Json }
 import time
-import ./backlog { Backlog, Lane, Rank, Ticket, is_in_turn }
+import ./backlog { Backlog, Lane, Rank, Ticket, Track, is_in_turn }
 import ./gauge { Arrivals, Gauge, Mode, Reading, spanning }
 import ./settings { Percent, Settings }
 
@@ -30,28 +30,33 @@ pub data Turn {
   pick: Pick?,
 }
 
-// What the choice of a lane depends on: the mode, and the rank of each lane's oldest comment.
-pub data Choice { mode: Mode, inbox: Rank?, catch_up: Rank? }
+// What the choice of a track depends on: the mode, and the rank of each track's oldest comment.
+pub data Choice { mode: Mode, urgent: Rank?, inbox: Rank?, catch_up: Rank? }
 
-fn choose_lane(choice: Choice, edit owed: Owed, share: Percent) -> Lane? {
-  // No worker is idle while a comment is ready, and none picks an empty lane.
+fn choose_track(choice: Choice, edit owed: Owed, share: Percent) -> Track? {
+  // No worker is idle while a comment is ready, and none picks an empty track.
   claim match result {
-    none => choice.inbox is none and choice.catch_up is none
+    none => choice.urgent is none and choice.inbox is none and choice.catch_up is none
+    some(:urgent) => choice.urgent is not none
     some(:inbox) => choice.inbox is not none
     some(:catch_up) => choice.catch_up is not none
   }
 
   // Under overload, fresh work gets every turn that catch-up hasn't earned.
   claim if choice.mode == :swamped and choice.inbox is not none and old owed + share < 100 {
-    result == :inbox
+    result == if choice.urgent is none { Track.inbox } else { Track.urgent }
   }
 
-  behind = choice.catch_up else return if choice.inbox is none { none } else { :inbox }
-  inbox_is_first = choice.inbox is some(rank) and (choice.mode == :swamped or rank < behind)
+  has_urgent = choice.urgent is not none
+  fresh: Track = if has_urgent { :urgent } else { :inbox }
+  behind = choice.catch_up
+    else return if has_urgent or choice.inbox is not none { fresh } else { none }
+  inbox_is_first =
+    has_urgent or (choice.inbox is some(rank) and (choice.mode == :swamped or rank < behind))
   earned = owed + share
   if inbox_is_first and earned < 100 {
     owed = earned
-    return :inbox
+    return fresh
   }
 
   // An extra turn isn't held against catch-up later.
@@ -60,8 +65,11 @@ fn choose_lane(choice: Choice, edit owed: Owed, share: Percent) -> Lane? {
 }
 
 spec fn is_stale(ticket: Ticket, mode: Mode, cutoff: Moment) -> Bool {
-  mode == :swamped and ticket.lane == :inbox and ticket.arrived < cutoff
+  mode == :swamped and ticket.lane == :inbox and not ticket.is_urgent and ticket.arrived < cutoff
 }
+
+// In catch-up, an urgent comment is ordinary work.
+pub spec fn goes_ahead(ticket: Ticket) -> Bool { ticket.is_urgent and ticket.lane == :inbox }
 
 spec fn aged(ticket: Ticket, mode: Mode, cutoff: Moment) -> Ticket {
   if is_stale(ticket, mode, cutoff) { Ticket { ..ticket, lane: :catch_up } } else { ticket }
@@ -113,14 +121,25 @@ pub fn Schedule.take_turn(
     }
   }
 
-  // Just those that have gone stale under overload move to catch-up.
+  // Just the ordinary ones that have gone stale under overload move to catch-up.
   claim every id: Text {
     result.stale.has(id) == (waiting.get(id) is some(ticket) and is_stale(ticket, mode, cutoff))
   }
 
-  // In calm, no comment is passed over for a later one, except to give catch-up a turn that it has
-  // earned.
-  claim if mode == :calm and result.pick is some(pick) {
+  // In either mode, an urgent comment in the inbox is only passed over for an earlier one, or to
+  // give catch-up a turn that it has earned.
+  claim if result.pick is some(pick) {
+    every _, other in waiting {
+      if goes_ahead(other) {
+        (goes_ahead(pick.ticket) and not other.is_before(pick.ticket))
+          or (pick.ticket.lane == :catch_up and old @owed + rules.share >= 100)
+      }
+    }
+  }
+
+  // Otherwise, in calm, no comment is passed over for a later one, except to give catch-up a turn
+  // that it has earned.
+  claim if mode == :calm and result.pick is some(pick) and not goes_ahead(pick.ticket) {
     every _, other in waiting {
       if other.is_before(pick.ticket) {
         other.lane == :inbox and pick.ticket.lane == :catch_up and old @owed + rules.share >= 100
@@ -130,7 +149,7 @@ pub fn Schedule.take_turn(
 
   // Under overload, it's the turn of the lane's next article. That's served its newest comment in
   // the inbox, or its oldest in catch-up.
-  claim if mode == :swamped and result.pick is some(pick) {
+  claim if mode == :swamped and result.pick is some(pick) and not goes_ahead(pick.ticket) {
     every _, other in ready.tickets {
       if other.lane == pick.ticket.lane {
         is_in_turn(pick.ticket, other, (old self).last_article(other.lane))
@@ -145,14 +164,17 @@ pub fn Schedule.take_turn(
     every _, other in ready.tickets { other.lane == :catch_up }
   }
 
-  // A lane remembers whose turn it was.
+  // A lane remembers whose turn it was, and an urgent comment uses none.
   claim every lane: Lane {
     @last_article(lane)
-      == if mode == :swamped and result.pick is some(pick) and pick.ticket.lane == lane {
-        pick.ticket.article
-      } else {
-        (old self).last_article(lane)
-      }
+      == if mode == :swamped
+          and result.pick is some(pick)
+          and pick.ticket.lane == lane
+          and not goes_ahead(pick.ticket) {
+            pick.ticket.article
+          } else {
+            (old self).last_article(lane)
+          }
   }
 
   // While catch-up has work, it earns its share at every turn, and only pays for those that it
@@ -230,15 +252,16 @@ fn demote_stale(edit ready: Backlog, cutoff: Moment) -> List<Text> {
 fn Schedule.next_ticket(edit self, ready: Backlog, share: Percent) -> Ticket? {
   choice = Choice {
     mode: @gauge.mode,
+    urgent: ready.oldest(:urgent)?.rank(),
     inbox: ready.oldest(:inbox)?.rank(),
     catch_up: ready.oldest(:catch_up)?.rank(),
   }
 
-  lane = try choose_lane(choice, edit @owed, share)
-  if choice.mode == :calm { return ready.oldest(lane) }
+  track = try choose_track(choice, edit @owed, share)
+  if choice.mode == :calm or track == :urgent { return ready.oldest(track) }
 
-  edit previous = @last_article(lane)
-  ticket = ready.next_in_rotation(lane, previous) else panic("the chosen lane has a comment")
+  edit previous = @last_article(if track == :inbox { :inbox } else { :catch_up })
+  ticket = ready.next_in_rotation(track, previous) else panic("the chosen track has a comment")
   previous = ticket.article
   ticket
 }

@@ -5,13 +5,14 @@ type Desk { schedule: Schedule = Schedule {}, ready: Backlog = Backlog.new(), se
 
 fn Desk.in_mode(mode: Mode) -> Desk { Desk { schedule: Schedule { gauge: Gauge { mode } } } }
 
-// The ID's first letter is the article.
+// The ID's first letter is the article, and it's urgent if it ends with !.
 fn Desk.add(edit self, id: Str, age: Int = 0, lane: Lane = :inbox) {
   @ready.put(Ticket {
     id,
     article: id.first_bytes(1),
     arrived: Moment.from_seconds(@second - age),
     lane,
+    is_urgent: id.ends_with("!"),
   })
 }
 
@@ -62,6 +63,61 @@ test "under overload, stale comments move to catch-up, which gets every fourth t
   desk.add("b1", 11)
   expect desk.turn().stale == ["a1", "a2", "b1"]
   expect desk.serve_all() == "f6 f5 a1 f4 f3 f2 b1 f1 a2"
+}
+
+test "urgent comments go first, in arrival order and then by ID, in both modes" {
+  var desk = Desk.in_mode(each(Mode.all))
+  desk.add("a1", 9)
+  desk.add("c1!", 5)
+  desk.add("b2!", 3)
+  desk.add("b1!", 3)
+  desk.add("a2!", 1)
+  expect desk.serve_all() == "c1! b1! b2! a2! a1"
+}
+
+test "an urgent comment doesn't use its article's turn, or move the rotation" {
+  var desk = Desk.in_mode(:swamped)
+  for id in ["a1", "a2", "b1", "c1"] { desk.add(id) }
+  expect desk.turn().pick?.ticket.id == "a2"
+  urgent = each("a3!", "b3!", "c3!")
+  desk.add(urgent)
+  expect desk.serve_all() == "{urgent} b1 c1 a1"
+}
+
+test "an urgent comment never goes stale, and doesn't keep others from it" {
+  var desk = Desk.in_mode(:swamped)
+  desk.add("a1!", 60)
+  desk.add("a2!", 50)
+  desk.add("a3", 40)
+  expect desk.turn().stale == ["a3"] and desk.serve_all() == "a2! a3"
+}
+
+test "in catch-up, an urgent comment is ordinary work" {
+  var desk = Desk.in_mode(each(Mode.all))
+  desk.add("a1", 3)
+  desk.add("b1", 2, :catch_up)
+  desk.add("b2!", 1, :catch_up)
+  expect desk.serve_all() == "a1 b1 b2!"
+}
+
+test "among urgent comments, catch-up gets its share and no more" {
+  var desk = Desk.in_mode(each(Mode.all))
+  for n in 1..=3 { desk.add("a{n}", 50, :catch_up) }
+  for n in 1..=7 { desk.add("b{n}!") }
+  expect desk.serve_all() == "b1! b2! b3! a1 b4! b5! b6! a2 b7! a3"
+}
+
+test "a flood of urgent comments swamps the spool, and doesn't hold others back for ever" {
+  var desk = Desk {}, served = Set<Text>()
+  desk.add("q")
+  for second in 0..20 {
+    desk.second += 1
+    for n in 0..3 { desk.add("a{second}-{n}!") }
+    served.add(desk.turn().pick?.ticket.id else panic("comments are waiting"))
+  }
+
+  // It's the urgent ones alone that keep it swamped.
+  expect served.has("q") and desk.schedule.gauge is Gauge { mode: :swamped, streak: none }
 }
 
 test "a storm doesn't bury a quiet article, and calm comes back after it" {
@@ -144,18 +200,27 @@ type Model { waiting: List<Ticket> = [], owed: Int = 0, served: Map<Lane, Text> 
 
 fn Model.turn(edit self, mode: Mode, now: Moment, share: Int) -> Ticket? {
   for edit ticket in @waiting {
-    if mode == :swamped and now - ticket.arrived > rules.fresh { ticket.lane = :catch_up }
+    is_old = now - ticket.arrived > rules.fresh
+    if mode == :swamped and is_old and not ticket.is_urgent { ticket.lane = :catch_up }
   }
 
   @waiting.sort_by(ticket => (ticket.arrived, ticket.id[..]))
-  var lane = (try @waiting.first()).lane
+  urgent = @waiting.first_where(ticket => ticket.is_urgent and ticket.lane == :inbox)
+  var lane = (try (urgent else @waiting.first())).lane
   if mode == :swamped and @waiting.any(ticket => ticket.lane == :inbox) { lane = :inbox }
   if @waiting.any(ticket => ticket.lane == :catch_up) { @owed += share }
   if @owed >= 100 { lane = :catch_up }
   if lane == :catch_up { @owed = max(@owed - 100, 0) }
 
   in_lane = @waiting.filter(ticket => ticket.lane == lane)
-  next = if mode == :calm { in_lane[0] } else { @rotate(in_lane, lane) }
+  next = if lane == :inbox and urgent is some(first) {
+    first
+  } else if mode == :calm {
+    in_lane[0]
+  } else {
+    @rotate(in_lane, lane)
+  }
+
   @waiting.retain(ticket => ticket.id != next.id)
   next
 }
@@ -170,18 +235,19 @@ fn Model.rotate(edit self, in_lane: [Ticket], lane: Lane) -> Ticket {
 
 type Topic = a | b | c
 type Age = Int where 0 <= it <= 12
-data Arrival { topic: Topic, age: Age, lane: Lane }
+data Arrival { topic: Topic, age: Age, lane: Lane, is_urgent: Bool }
 
 // Each round's comments arrive, and then there's a turn in its mode.
 test "the order of checks agrees with a plain list" (
   share: Percent,
+  allows_urgent: Bool,
   rounds: List<(List<Arrival>, Mode)>,
 ) {
   var desk = Desk {}, model = Model {}, count = 0
   for (arrivals, mode) in rounds {
     for new in arrivals {
       count += 1
-      id = "{new.topic}{count}"
+      id = "{new.topic}{count}{if allows_urgent and new.is_urgent { "!" } else { "" }}"
       desk.add(id, new.age, new.lane)
       model.waiting.push(desk.ready.tickets[id])
     }
