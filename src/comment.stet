@@ -25,6 +25,14 @@ pub type Article = Text where not it.is_empty(), "can't be empty"
 pub data Comment { article: Article, parent: Id? = none, text: Text = "" }
 pub Comment is Json
 
+// This isn't a field of Comment, since a file is a comment whatever it has there, even if it has
+// the name twice.
+pub fn is_urgent(file: [u8]) -> Bool {
+  top_level = json.Options { max_depth: 1, keep_deeper_raw: true, allow_duplicates: true }
+  fields = json.parse_with(file, top_level) catch _ { return false }
+  fields.at("urgent").as_bool() == true
+}
+
 expect is_id("c-17") and is_id("--a b~") and is_id("x".repeat(255))
 expect not is_id(each("", ".", "..", ".new", "a/b", "a\0"))
 expect not is_id("x".repeat(256))

@@ -2,6 +2,7 @@
 // to date under the lock at the start of each turn.
 import ./backlog { Lane, Ticket }
 import ./changes { Changes }
+import ./comment
 import ./history
 import ./lineup { Lineup }
 import ./pause { Clocks }
@@ -40,7 +41,8 @@ fn examine(folders: Spool, id: Str, rules: Settings) -> Standing {
     :unreadable(reason) => return :unfit(lane, reason)
   }
 
-  ticket = Ticket { id, article: found.comment.article, arrived: found.arrived, lane }
+  is_urgent = lane == :inbox and comment.is_urgent(found.bytes)
+  ticket = Ticket { id, article: found.comment.article, arrived: found.arrived, lane, is_urgent }
   parent = found.comment.parent else return :in_line(ticket)
   if parent == id { return :unfit(lane, "it's a reply to itself") }
   if folders.has(:released, parent) { return :in_line(ticket) }
