@@ -1,4 +1,5 @@
 // A comment is a file of JSON, and the file's name is the comment's ID.
+import format { Flat }
 import json { Json }
 import system
 
@@ -25,9 +26,23 @@ pub type Article = Text where not it.is_empty(), "can't be empty"
 pub data Comment { article: Article, parent: Id? = none, text: Text = "" }
 pub Comment is Json
 
-// This isn't a field of Comment, since a file is a comment whatever it has there, even if it has
-// the name twice.
-pub fn is_urgent(file: [u8]) -> Bool {
+data Marked { comment: Flat<Comment>, urgent: Bool }
+Marked is Json
+
+// What `submit` writes.
+pub fn Comment.file(self, is_urgent: Bool) -> Text {
+  fields = if is_urgent {
+    json.encode(Marked { comment: Flat(self), urgent: true })
+  } else {
+    json.encode(self)
+  }
+
+  "{fields}\n"
+}
+
+// The mark isn't a field of Comment, since a file is a comment whatever it has there, even if it
+// has the name twice.
+pub fn is_marked_urgent(file: [u8]) -> Bool {
   top_level = json.Options { max_depth: 1, keep_deeper_raw: true, allow_duplicates: true }
   fields = json.parse_with(file, top_level) catch _ { return false }
   fields.at("urgent").as_bool() == true

@@ -48,3 +48,11 @@ test "it holds at the limit on a name's length" {
   piece = each(Piece.letter, Piece.accented, Piece.bad_byte)
   expect_id_if_listed(piece.text.repeat(each(63, 64, 127, 128, 255, 256)))
 }
+
+test "a submitted file is urgent just if that was asked for, whatever it says" (
+  new: Comment,
+  is_urgent: Bool,
+) {
+  file = new.file(is_urgent)
+  expect is_marked_urgent(file) == is_urgent and json.decode<Comment>(file) == new
+}

@@ -114,6 +114,7 @@ data Init {
 data Submit {
   article: Article,  // the article that it's about
   parent: Id?,       // the comment that it replies to
+  urgent: Bool,      // check it ahead of the ordinary comments
 }
 
 data Work {
@@ -168,10 +169,10 @@ fn run(command: Command) {
         pause,
         max_pause,
       })
-    :submit(folder, id, Submit { article, parent }) => {
+    :submit(folder, id, Submit { article, parent, urgent }) => {
       folders = Spool.open(folder.path())
       text = io.read_stdin().into_text() else fail io.error("standard input", :not_utf8)
-      folders.deliver(id, Comment { article, parent, text })
+      folders.deliver(id, Comment { article, parent, text }, urgent)
     }
     :work(folder, options) => work(folder.path(), options)
     :status(folder) => print(Status.of(Spool.open(folder.path())).text())

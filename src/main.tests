@@ -42,6 +42,14 @@ test "submit puts a comment in the inbox" with scenarios {
   })
 }
 
+test "with --urgent, the mark is the file's last field" with scenarios {
+  with_spool("", () => {
+    expect run_command("submit s b --urgent --article vote --parent a") == CommandResult {}
+    expect read_file("s/inbox/b")
+      == `{"article":"vote","parent":"a","text":"","urgent":true}` + "\n"
+  })
+}
+
 test "submit refuses an ID that's taken, wherever that comment is" with scenarios {
   with_spool("", () => {
     file = "s/{each(spool.Place.all).file("a")}"

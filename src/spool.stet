@@ -102,16 +102,13 @@ pub fn Spool.is_waiting(self, place: Place, id: Str) -> Bool {
 }
 
 // Puts a comment in the inbox. It's on the disk when this returns.
-pub fn Spool.deliver(self, id: Id, new: Comment) {
+pub fn Spool.deliver(self, id: Id, new: Comment, is_urgent: Bool = false) {
   claim never uses files except [files.read, io.Folder.save_new]
   claim before io.Folder.save_new(_, path) { path == "inbox/{id}" and not id.starts_with(".") }
   claim if succeeds { io.Folder.save_new(durable: true) returned _ }
 
   if Place.all.any(place => @has(place, id)) { fail IdTaken { id } }
-  @top.save_new(
-    Place.inbox.file(id),
-    "{json.encode(new)}\n",
-  ) catch io.Error { reason: :exists, .. } {
+  @top.save_new(Place.inbox.file(id), new.file(is_urgent)) catch io.Error { reason: :exists, .. } {
     fail IdTaken { id }
   }
 }

@@ -41,7 +41,7 @@ fn examine(folders: Spool, id: Str, rules: Settings) -> Standing {
     :unreadable(reason) => return :unfit(lane, reason)
   }
 
-  is_urgent = lane == :inbox and comment.is_urgent(found.bytes)
+  is_urgent = lane == :inbox and comment.is_marked_urgent(found.bytes)
   ticket = Ticket { id, article: found.comment.article, arrived: found.arrived, lane, is_urgent }
   parent = found.comment.parent else return :in_line(ticket)
   if parent == id { return :unfit(lane, "it's a reply to itself") }

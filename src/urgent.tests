@@ -1,6 +1,6 @@
 // Urgent comments, in what real workers give to their checkers.
 import tasks
-import server/scenarios { remove_file, run_command, wait, write_file }
+import server/scenarios { read_file, remove_file, run_command, wait, write_file }
 import ./newsroom {
   answer, arrive, contents, history_has, ids_in, start_worker, swamp, with_spool, work_for,
   work_until_idle,
@@ -132,5 +132,50 @@ test "workers at once claim the urgent comments first, and each just once" with 
     orders = results.map(result => result.stdout.words().map(id => Text(id)))
     expect orders.flat_map(ids => ids).sorted().join(" ") == "a b c u1 u2 u3"
     for ids in orders { expect ids.map(id => not id.starts_with("u")).is_sorted() }
+  })
+}
+
+// Its text is its ID, and `mark` is the value of any field "urgent".
+fn place(folder: Str, id: Str, article: Str, mark: Str? = none) {
+  last = if mark is some(value) { ",\"urgent\":{value}" } else { "" }
+  write_file("s/{folder}/{id}", "\{\"article\":\"{article}\",\"text\":\"{id}\"{last}}\n")
+  wait(10ms)
+}
+
+test "in calm, a correction goes ahead of both folders" with scenarios {
+  with_spool("", () => {
+    place("catch-up", "c0", "budget")
+    place("inbox", "c1", "budget", "false")
+    place("inbox", "c2", "garden", `"yes"`)
+    place("inbox", "c3", "garden", "true")
+    expect run_command("submit s c4 --article budget", input: "Too much tax").exit_code == 0
+    expect run_command("submit s c5 --article budget --urgent", input: "A correction").exit_code
+      == 0
+    expect work_until_idle().stdout == "c3 c5 c0 c1 c2 c4 "
+    expect read_file("s/released/c4") == `{"article":"budget","text":"Too much tax"}` + "\n"
+    expect read_file("s/released/c5")
+      == `{"article":"budget","text":"A correction","urgent":true}` + "\n"
+  })
+}
+
+test "under overload, urgent comments go in arrival order, and use no turn" with scenarios {
+  with_spool("--interval 1h --fresh 1h", () => {
+    swamp()
+    for id in ["c1", "c2"] { place("inbox", id, "arts") }
+    place("inbox", "c3", "budget")
+    place("inbox", "c4", "garden", "true")
+    for id in ["c5", "c6"] { place("inbox", id, "budget", "true") }
+    place("inbox", "c7", "garden")
+    expect work_until_idle().stdout == "c4 c5 c6 c2 c3 c7 c1 "
+  })
+}
+
+test "an urgent comment doesn't go stale, and one in catch-up waits its turn" with scenarios {
+  with_spool("--interval 1h --fresh 1ms", () => {
+    swamp()
+    place("catch-up", "c0", "budget", "true")
+    for id in ["c1", "c2"] { place("inbox", id, "arts") }
+    place("inbox", "c3", "garden", "true")
+    expect work_until_idle().stdout == "c3 c1 c0 c2 "
   })
 }
