@@ -69,7 +69,7 @@ spec fn is_stale(ticket: Ticket, mode: Mode, cutoff: Moment) -> Bool {
 }
 
 // In catch-up, an urgent comment is ordinary work.
-pub spec fn goes_ahead(ticket: Ticket) -> Bool { ticket.is_urgent and ticket.lane == :inbox }
+spec fn goes_ahead(ticket: Ticket) -> Bool { ticket.is_urgent and ticket.lane == :inbox }
 
 spec fn aged(ticket: Ticket, mode: Mode, cutoff: Moment) -> Ticket {
   if is_stale(ticket, mode, cutoff) { Ticket { ..ticket, lane: :catch_up } } else { ticket }
@@ -124,6 +124,11 @@ pub fn Schedule.take_turn(
   // Just the ordinary ones that have gone stale under overload move to catch-up.
   claim every id: Text {
     result.stale.has(id) == (waiting.get(id) is some(ticket) and is_stale(ticket, mode, cutoff))
+  }
+
+  // However long an urgent comment waits, a turn never takes its urgency away by moving it.
+  claim every id, ticket in waiting {
+    if ticket.is_urgent { not result.stale.has(id) }
   }
 
   // In either mode, an urgent comment in the inbox is only passed over for an earlier one, or to
@@ -250,6 +255,60 @@ fn demote_stale(edit ready: Backlog, cutoff: Moment) -> List<Text> {
 }
 
 fn Schedule.next_ticket(edit self, ready: Backlog, share: Percent) -> Ticket? {
+  // These are the parts of `take_turn`'s claims that concern the pick.
+  spec is_earned = old @owed + share >= 100
+  claim @gauge == old @gauge
+  claim match result {
+    some(next) => ready.tickets.get(next.id) == next
+    none => every id: Text { not ready.tickets.has(id) }
+  }
+
+  claim if result is some(next) {
+    every _, other in ready.tickets {
+      if goes_ahead(other) {
+        (goes_ahead(next) and not other.is_before(next)) or (next.lane == :catch_up and is_earned)
+      }
+    }
+  }
+
+  claim if @gauge.mode == :calm and result is some(next) and not goes_ahead(next) {
+    every _, other in ready.tickets {
+      if other.is_before(next) {
+        other.lane == :inbox and next.lane == :catch_up and is_earned
+      }
+    }
+  }
+
+  claim if @gauge.mode == :swamped and result is some(next) and not goes_ahead(next) {
+    every _, other in ready.tickets {
+      if other.lane == next.lane {
+        is_in_turn(next, other, (old self).last_article(other.lane))
+      } else {
+        next.lane == :inbox or is_earned
+      }
+    }
+  }
+
+  claim every lane: Lane {
+    @last_article(lane)
+      == if @gauge.mode == :swamped
+          and result is some(next)
+          and next.lane == lane
+          and not goes_ahead(next) {
+            next.article
+          } else {
+            (old self).last_article(lane)
+          }
+  }
+
+  claim if result?.lane == :catch_up {
+    @owed + 100 >= old @owed + share
+  } else if any _, other in ready.tickets { other.lane == :catch_up } {
+    @owed == old @owed + share
+  } else {
+    @owed == old @owed
+  }
+
   choice = Choice {
     mode: @gauge.mode,
     urgent: ready.oldest(:urgent)?.rank(),
