@@ -1,5 +1,6 @@
 #!/usr/bin/env python3
 # Runs real workers of the built program, $PROGRAM, through lost events, a storm and a large backlog.
+import fcntl
 import json
 import os
 import signal
@@ -8,6 +9,7 @@ import time
 
 PROGRAM = os.environ["PROGRAM"]
 BACKLOG = int(os.environ.get("BACKLOG", 40_000))
+CORRECTIONS = [f"u{n}" for n in range(5)]
 
 
 def spool(*arguments):
@@ -73,6 +75,24 @@ def storm(_workers):
     print(spool("report", "storm", "--top", "3"))
 
 
+def corrections_skip_the_backlog():
+    # While this holds the lock, no worker takes a turn.
+    with open("large/state") as state:
+        fcntl.flock(state, fcntl.LOCK_EX)
+        for name in CORRECTIONS:
+            command = [PROGRAM, "submit", "large", name, "--article", "furious-0", "--urgent"]
+            subprocess.run(command, check=True, input=b"x" * 1_000_000)
+        time.sleep(1.1)
+
+    began = time.monotonic()
+    wait_for(lambda: all(os.path.exists(f"large/released/{name}") for name in CORRECTIONS))
+    print(f"corrections took {time.monotonic() - began:.2f}s")
+
+    # They were older than --fresh, but none went to catch-up.
+    entries = [entry for entry in history("large", "checked") if entry["id"] in CORRECTIONS]
+    assert [entry["cause"] for entry in entries] == ["rotation"] * len(CORRECTIONS), entries
+
+
 def large_backlog(workers):
     # While the workers are stopped, far more happens than the kernel will queue events for.
     deliver("large", "first", "furious")
@@ -101,11 +121,12 @@ def large_backlog(workers):
     assert checked < BACKLOG / 10
     wait_for(lambda: len(os.listdir("large/released")) > checked + 1000)
     print(f"1,000 more took {time.monotonic() - began:.1f}s")
+    corrections_skip_the_backlog()
 
     began = time.monotonic()
     lines = spool("report", "large", "--top", "3").split("\n\n")[0].splitlines()
     print(f"a report took {time.monotonic() - began:.1f}s")
-    assert sum(int(line.split()[-1]) for line in lines[2:]) == BACKLOG + trickle + 3
+    assert sum(int(line.split()[-1]) for line in lines[2:]) == BACKLOG + trickle + 3 + len(CORRECTIONS)
 
 
 def repeat_while_events_are_lost(_workers):
