@@ -28,7 +28,8 @@
 
 ## Other rules
 - A comment is urgent if its file's own field `urgent` is `true`. No other value there makes it urgent
-  or gets it set aside. If the field is repeated, the last one counts.
+  or gets it set aside. If the field is repeated, the last one counts. A file of 1 GiB or more, which
+  only a raised `--max-bytes` lets in, is too large for the JSON library to search, and is ordinary.
 - Urgent comments in the inbox go ahead of ordinary ones, in arrival order, in both modes. They use no
   article's turn, never go stale, and count towards the mode. In catch-up they're ordinary work.
 - An urgent reply waits for its parent, and doesn't make that urgent. An urgent comment stops no check

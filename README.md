@@ -21,7 +21,7 @@ spool report news
 | Command | What it does |
 |-|-|
 | `init SPOOL` | Makes a spool, or replaces all its settings. Running workers follow at their next turn |
-| `submit SPOOL ID --article NAME [--parent ID]` | Adds a comment, whose text is on standard input |
+| `submit SPOOL ID --article NAME [--parent ID] [--urgent]` | Adds a comment, whose text is on standard input |
 | `work SPOOL --check PROGRAM [--timeout 1m] [--until-idle]` | Checks one comment at a time. Start as many as you like, and stop one with SIGTERM |
 | `status SPOOL` | Shows the mode, the latest waits, how many comments are in each folder, and any rests and outage |
 | `report SPOOL [--top 20]` | Also shows the waits by article, who waited and why, what was set aside, the changes of mode and the outages |
@@ -49,12 +49,21 @@ it in inbox/ under a name that begins with a dot, sync it, and rename it without
 as `mv -n` does. It arrives at that moment, whatever its date. When it leaves the inbox, a worker sets
 its `mtime` to that arrival, so that it keeps its place in catch-up.
 
+**To send a correction first,** mark it as *urgent*:
+
+```sh
+echo 'The rise is 2%, not 20%' | spool submit news fix1 --article budget --urgent
+```
+
+Another program does that by putting `"urgent":true` in the file. With any other value, the comment is
+ordinary. Any sender may set the field, so don't copy it from what a reader posts.
+
 ## How it decides
 | Option of `init` | Default | Meaning |
 |-|-|-|
 | `--target` | 5s | A comment that has waited longer is late |
 | `--interval` | 30s | The spool is *swamped* once late comments have been left waiting at every turn for longer than this, and comments have been arriving for that long too. It's *calm* again once none has been for as long |
-| `--fresh` | 30s | While it's swamped, an older comment moves to catch-up |
+| `--fresh` | 30s | While it's swamped, an older comment moves to catch-up, unless it's urgent |
 | `--share` | 20 | The least percentage of turns that catch-up gets while it has work. It also gets any turn that nothing else wants |
 | `--max-bytes` | 1048576 | A larger file is set aside unread |
 | `--tries` | 5 | A comment is set aside once this many of its checks have failed, from 1 to 100 |
@@ -63,6 +72,12 @@ its `mtime` to that arrival, so that it keeps its place in catch-up.
 
 While it's swamped, articles take turns in both folders: with their newest comment in the inbox, and
 their oldest in catch-up.
+
+**Urgent comments in the inbox go ahead of the ordinary ones,** in both modes and in the order that
+they arrived. They use no article's turn, and count towards the mode like any others. Catch-up still
+keeps its share, so a turn that it has earned comes first. An urgent comment also waits for its parent
+and for an outage's pause. If it reaches catch-up, as after a failed check, a 75 or `retry`, it's
+ordinary work there.
 
 **After a failed check** that wasn't its last try, a comment *rests* in catch-up for its own next
 pause, and then is ordinary catch-up work, with its original arrival. Meanwhile it isn't ready, late or
@@ -140,13 +155,15 @@ and what a turn does if it finishes. That the work gets done is only tested.
   on time, are only tested.
 
 **Which comment goes next,** of those that a worker knows to be ready, and that no trial passes over
-- **A turn picks one if there is one and a check may start,** and the rest go on waiting. Just those in
-  the inbox that have gone stale under overload are marked to move to catch-up.
-- **In calm it's the one that arrived first,** unless catch-up has earned a turn. Then it's the first
-  in catch-up.
+- **A turn picks one if there is one and a check may start,** and the rest go on waiting. Just the
+  ordinary ones in the inbox that have gone stale under overload are marked to move to catch-up.
+- **If the inbox has urgent comments, it's the first of them to arrive,** unless catch-up has earned a
+  turn. That pick leaves the rotation where it was. Reading the mark from a file is only tested.
+- **Otherwise, in calm it's the one that arrived first,** unless catch-up has earned a turn. Then it's
+  the first in catch-up.
 - **Under overload the articles take turns** in each folder, in the order of their names, and no
-  article is picked twice from a folder while another waits there for one turn. That doesn't limit
-  the wait if new articles keep appearing.
+  article is picked twice from a folder while another waits there for one turn. Urgent comments in the
+  inbox are left out of both. That doesn't limit the wait if new articles keep appearing.
 - **Catch-up keeps its share.** Over any run of turns, it gets at least its percentage, rounded down,
   of the comments that are claimed while it has work.
 - **A burst never changes the mode.** The mode changes only after every turn, for longer than the
@@ -162,6 +179,7 @@ and what a turn does if it finishes. That the work gets done is only tested.
 ## What's only tested
 - That a worker's picture of the folders is right: which comments are ready, which are repeats, and
   which have to be set aside. It's compared with the folders after generated moves and lost events.
+- That the whole order of checks, with urgent comments or none, agrees with a plain model.
 - That no two workers check a comment at once, and that one that keeps changing is set aside.
 - That a resting comment isn't checked or late, when an outage ends, which comments a trial passes
   over, and that one that always fails or gets 75 doesn't stop the others.
@@ -172,7 +190,7 @@ and what a turn does if it finishes. That the work gets done is only tested.
 - The status and the reports.
 
 The scripts in test/ run real workers through signals, lost events, full logs, a storm, an outage, a
-large backlog and many resting comments.
+large backlog with corrections, and many resting comments.
 
 ## What isn't promised
 - Anything about what the checker or other programs do to the spool. A sender that keeps a file open
@@ -188,7 +206,8 @@ large backlog and many resting comments.
   dating it and moving it, or dies after the checker has written to it, or if it's edited in set-aside/.
 - A pause's exact length, if the machine restarts during it and the date is also set back. It may then
   run again after the restart.
-- That workers of an earlier version obey rests and outages. Stop them before starting new ones.
+- That workers of an earlier version obey rests, outages and urgency. Stop them before starting new
+  ones.
 - The mode, the share and the rotation, if the power fails during a save and the state is over 512
   bytes. That takes article names of about 100 bytes. The spool then starts again from calm.
 - A comment's bytes, if its sender didn't sync them and the disk then fails the worker's sync. Linux
