@@ -158,7 +158,7 @@ and what a turn does if it finishes. That the work gets done is only tested.
 - **A turn picks one if there is one and a check may start,** and the rest go on waiting. Just the
   ordinary ones in the inbox that have gone stale under overload are marked to move to catch-up.
 - **If the inbox has urgent comments, it's the first of them to arrive,** unless catch-up has earned a
-  turn. That pick leaves the rotation where it was. Reading the mark from a file is only tested.
+  turn. Picking one leaves the rotation where it was. Reading the mark from a file is only tested.
 - **Otherwise, in calm it's the one that arrived first,** unless catch-up has earned a turn. Then it's
   the first in catch-up.
 - **Under overload the articles take turns** in each folder, in the order of their names, and no
