@@ -132,45 +132,53 @@ and what a turn does if it finishes. That the work gets done is only tested.
 - **The program never removes, replaces or hides a comment.** A move keeps its ID, and goes to a
   folder that may come next. Nothing leaves released/, rejected/ or duplicates/, and `submit` only
   adds to the inbox. Of a comment's file it changes only the times. The only other files that it
-  writes are the settings, the state, the history, outage.json, trial and those in tries/, and it
-  only removes the last.
+  writes are the settings, the state, the history, outage.json, trial and those in tries/. It removes
+  files from tries/ alone.
 - **A comment is only renamed into released/ after a checker was given all its bytes and exited with
   0,** and a reply only after its parent was seen there. The bytes are read again and compared at
   every release. Reading the parent's ID out of them is only tested.
-- **A comment is only renamed into rejected/ after a checker exited with 10 on that ID.**
+- **A comment is only renamed into rejected/ after a checker exited with 10 on that ID.** Its file
+  may have changed since that check began.
 - **Before a verdict is filed, the claimed file is synced,** and before a reply is released, so is
   released/. That these and the other syncs are enough for a power cut is only tested.
-- **A comment in the inbox is dated by the kernel's stamp on its file,** so a sender can't date it.
-  Anywhere else it's never dated later than that stamp. That it keeps its arrival there is only tested.
+- **A comment in the inbox is dated by the kernel's stamp on its file,** so a sender can't backdate it.
+  Anywhere else it's never dated later than that stamp. That workers queue it by that date, and that it
+  keeps the date when it moves, are only tested.
 
 **Failed checks and outages**
 - **A check that gets 75 doesn't set its comment aside, and uses no try.** A failed check adds one to
   the count that its comment was claimed with, and doesn't set it aside while it has tries left. That
-  the count is read back, and that the last try does set it aside, are only tested.
-- **If a turn finds an outage, it only starts a check once the pause is over and it has locked the
-  trial file.** A turn that may not pick costs no article its turn, and changes nothing that catch-up
-  is owed. That the lock is kept until the trial ends, and keeps trials apart, is only tested.
+  the count is saved and read back, and that the last try does set it aside, are only tested.
+- **If a turn finds an outage, it only starts a check once the pause counts as over and it has locked
+  the trial file.** Waiting for that costs no article its turn, and changes nothing that catch-up is
+  owed. That the lock is kept until the trial ends, and keeps trials apart, is only tested.
 - **A pause is worked out to be no longer than `--max-pause`,** and counts as over once the machine has
-  run for its length without a restart, whatever the date. That each doubles, and that workers wake
-  on time, are only tested.
+  run for its length without a restart, whatever the date. That it doesn't count as over sooner, that
+  each doubles, and that workers wake on time, are only tested.
 
-**Which comment goes next,** of those that a worker knows to be ready, and that no trial passes over
-- **A turn picks one if there is one and a check may start,** and the rest go on waiting. Just the
-  ordinary ones in the inbox that have gone stale under overload are marked to move to catch-up.
+**Which comment goes next.** These rules cover the comments that a worker knows to be ready, apart from
+any that a trial passes over.
+- **A turn picks one if there is one and a check may start,** and the rest go on waiting. Under
+  overload, it marks the inbox's ordinary comments that are older than `--fresh` to move to catch-up,
+  and no others. The move itself is only tested.
 - **If the inbox has urgent comments, it's the first of them to arrive,** unless catch-up has earned a
   turn. Picking one leaves the rotation where it was. Reading the mark from a file is only tested.
 - **Otherwise, in calm it's the one that arrived first,** unless catch-up has earned a turn. Then it's
   the first in catch-up.
-- **Under overload the articles take turns** in each folder, in the order of their names, and no
-  article is picked twice from a folder while another waits there for one turn. Urgent comments in the
-  inbox are left out of both. That doesn't limit the wait if new articles keep appearing.
+- **Under overload the articles take turns** in each folder, in the order of their names. While one
+  article waits in a folder for its turn, no other gets two there. Urgent comments in the inbox don't
+  count as turns. An article's wait has no limit if new articles keep appearing.
 - **Catch-up keeps its share.** Over any run of turns, it gets at least its percentage, rounded down,
   of the comments that are claimed while it has work.
-- **A burst never changes the mode.** The mode changes only after every turn, for longer than the
-  interval, has spoken against it, where a pause between turns counts as calm until a comment becomes
-  late. Comments whose dates all fall within one interval never swamp it. Lasting overload and
-  lasting calm do change it. That the times come from the right clocks, and that a pause is counted
-  in full, are only tested.
+- **A short spell of long waits never changes the mode.** The spool is only swamped once every turn, for
+  longer than the interval, has left a late comment waiting. It's only calm again once none has for as
+  long, and then it always is. Time between turns counts as calm until a comment becomes late. That the
+  times come from the right clocks, and that all of that time is counted, are only tested.
+- **One spike of comments never swamps it.** That's proved only if all the waiting comments arrived
+  within one interval. With a few older ones among them, a spike can swamp it (REVIEWS.md, bug 2).
+- **Lasting overload does swamp it.** That's proved only if a turn leaves a comment waiting that arrived
+  more than an interval after the first late one. If the only new comments are urgent ones, and each is
+  taken at once, it stays calm (REVIEWS.md, bug 1).
 - **Every worker follows the one schedule.** Each turn starts from the one that it read, saves what it
   left, syncs that before a check, and checks no comment but its pick. So the rules above hold across
   workers, restarts and power cuts, if the lock keeps turns apart and the state file reads back,
@@ -181,8 +189,8 @@ and what a turn does if it finishes. That the work gets done is only tested.
   which have to be set aside. It's compared with the folders after generated moves and lost events.
 - That the whole order of checks, with urgent comments or none, agrees with a plain model.
 - That no two workers check a comment at once, and that one that keeps changing is set aside.
-- That a resting comment isn't checked or late, when an outage ends, which comments a trial passes
-  over, and that one that always fails or gets 75 doesn't stop the others.
+- That a resting comment isn't checked or late, when an outage begins and ends, which comments a trial
+  passes over, and that one that always fails or gets 75 doesn't stop the others.
 - That odd files, folders and IDs in the inbox don't stop the other comments from being checked.
 - That no comment is lost, no reply is left without its parent, and nothing is set aside without its
   reason, when a worker is killed, the disk fails or the power is cut. Those faults are simulated.
