@@ -25,6 +25,7 @@
 10. During an outage, at most one trial runs at a time, however many workers there are.
 11. One comment that always fails, or always gets 75, never stops the others from being checked.
 12. Where no comment is urgent, the order of checks is what it was before any could be.
+13. Rotating the history never ends a worker, or makes a command fail.
 
 ## Other rules
 - A comment is urgent if its file's own field `urgent` is `true`. No other value there makes it urgent
@@ -99,5 +100,6 @@
 - For a report, a worker runs from its first turn until it exits, even while it's suspended or waits
   for its log. A check that an earlier version recorded keeps its reason. The history's `put_back`
   entries don't show that a worker was running, since `retry` writes them too.
+- If the history is emptied while a report reads it, the report goes by the part that it had read.
 - A state file that a power cut has damaged starts again from calm. A damaged file in tries/ gives its
   comment a fresh start, and a damaged outage.json counts as no outage.

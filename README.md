@@ -110,7 +110,10 @@ is running. All other time counts as having had a worker.
 | state | The small locked file: the mode, the latest waits, and whose turn it is |
 | tries/ | For each comment that has rested, its count of tries and its latest rest |
 | outage.json, trial | Any outage, and the file on which a trial's worker holds an flock |
-| settings.json, history.jsonl | The settings, and the record that reports are made from. You may rotate the history |
+| settings.json, history.jsonl | The settings, and the record that reports are made from |
+
+You may rotate the history at any time, by renaming, removing or emptying it. An entry that's written
+at that moment may go with the old one, and the runtime may log that a synced file was removed.
 
 Keep it on a local disk with a journal, such as ext4. Workers follow it by inotify, so a turn costs
 the same however long the queue is. With 300,000 comments waiting, two workers checked 500 a second,
@@ -195,6 +198,7 @@ any that a trial passes over.
 - That no comment is lost, no reply is left without its parent, and nothing is set aside without its
   reason, when a worker is killed, the disk fails or the power is cut. Those faults are simulated.
 - That a log that nobody reads holds up no other worker or command.
+- That rotating the history makes no worker or command fail.
 - The status and the reports.
 
 The scripts in test/ run real workers through signals, lost events, full logs, a storm, an outage, a

@@ -188,18 +188,21 @@ pub fn Spool.is_arriving(self, id: Str) -> Bool {
       or @top.is_open_for_writing(path) == true)
 }
 
-// The entries are on the disk when this returns.
+// The entries are on the disk when this returns, unless they went with a history that was removed
+// or emptied meanwhile. They aren't written again, since its copy may have them.
 pub fn Spool.record(self, entries: [Entry]) {
   claim never uses files except [io.Folder.append_lines]
   claim before io.Folder.append_lines(_, name) { name == "history.jsonl" }
 
   if entries.is_empty() { return }
-  @top.append_lines(history_file, entries.map(entry => "{json.encode(entry)}\n").join(""))
+  lines = entries.map(entry => "{json.encode(entry)}\n").join("")
+  @top.append_lines(history_file, lines) catch io.Error { reason: :changed, .. } {}
 }
 
+// Stops early if the history is emptied meanwhile.
 pub fn Spool.each_history_line(self, visit: fn([u8])) {
   file = @top.open(history_file) catch io.Error { reason: :missing, .. } { return }
-  file.each_line(line => visit(line))
+  file.each_line(line => visit(line)) catch io.Error { reason: :busy, .. } {}
 }
 
 // The right to move comments and to change the schedule. It's an flock on the state file, so the
