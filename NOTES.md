@@ -26,6 +26,8 @@
 11. One comment that always fails, or always gets 75, never stops the others from being checked.
 12. Where no comment is urgent, the order of checks is what it was before any could be.
 13. Rotating the history never ends a worker, or makes a command fail.
+14. A comment whose checker replaces its file is never lost, taken for a repeat, or checked by two
+    workers at once.
 
 ## Other rules
 - A comment is urgent if its file's own field `urgent` is `true`. No other value there makes it urgent
@@ -79,6 +81,8 @@
 - If a comment's bytes change during a check that passes it, it goes to catch-up and is checked again.
   Each worker counts its own three tries, in memory, so a restart begins again. A worker that lost the
   events of both a setting aside and its `retry` keeps its count, and gives fewer tries.
+- A comment's ID is taken for all of its check, even while its checker has removed the file to write a
+  new one. If what it puts there can't be read, that counts as changed bytes.
 - `retry ID` doesn't bring back the replies that were set aside with it. Name them too, or name none.
 - A file in the inbox that isn't a comment is set aside, unless it's open for writing or was written
   in the last 2 seconds. A folder, or a name that begins with a dot, is left alone, and `status`

@@ -41,7 +41,8 @@ check, so give up on a silent service before `--timeout` does.
 
 A check that's interrupted is run again, so it has to be safe to repeat. So is one that passes a
 comment whose file has changed meanwhile. Neither uses a try. But the third time that one worker finds
-a comment changed, it sets the comment aside, and `retry` starts that count again.
+a comment changed, it sets the comment aside, and `retry` starts that count again. Replacing the file,
+as `sed -i` does, counts as writing to it, and the comment stays with its worker until the check ends.
 
 **Other programs can deliver** a file such as `{"article":"budget","parent":"c1","text":"I agree"}`.
 Its name is its ID, only `article` is required, and other fields reach the checker untouched. Write
@@ -105,6 +106,7 @@ is running. All other time counts as having had a worker.
 |-|-|
 | inbox/, catch-up/ | Comments that are waiting |
 | checking/ | Comments being checked. A worker holds an flock on each, so others can tell if it has died, and a shared one on the folder while it runs |
+| claims/ | An empty file for each comment being checked. Its worker holds an flock on that too, which lasts even if the checker replaces the comment's file |
 | released/, rejected/ | Checked comments. Publish by copying or linking from released/, and leave the names there, since a reply waits for its parent's |
 | set-aside/, duplicates/ | Comments that couldn't be checked, and ones whose ID was taken |
 | state | The small locked file: the mode, the latest waits, and whose turn it is |
@@ -135,15 +137,16 @@ and what a turn does if it finishes. That the work gets done is only tested.
 - **The program never removes, replaces or hides a comment.** A move keeps its ID, and goes to a
   folder that may come next. Nothing leaves released/, rejected/ or duplicates/, and `submit` only
   adds to the inbox. Of a comment's file it changes only the times. The only other files that it
-  writes are the settings, the state, the history, outage.json, trial and those in tries/. It removes
-  files from tries/ alone.
+  writes are the settings, the state, the history, outage.json, trial and those in tries/ and claims/.
+  It removes files from those two folders alone.
 - **A comment is only renamed into released/ after a checker was given all its bytes and exited with
   0,** and a reply only after its parent was seen there. The bytes are read again and compared at
   every release. Reading the parent's ID out of them is only tested.
 - **A comment is only renamed into rejected/ after a checker exited with 10 on that ID.** Its file
   may have changed since that check began.
 - **Before a verdict is filed, the claimed file is synced,** and before a reply is released, so is
-  released/. That these and the other syncs are enough for a power cut is only tested.
+  released/. That a file which has replaced it is synced too, and that these and the other syncs are
+  enough for a power cut, are only tested.
 - **A comment in the inbox is dated by the kernel's stamp on its file,** so a sender can't backdate it.
   Anywhere else it's never dated later than that stamp. That workers queue it by that date, and that it
   keeps the date when it moves, are only tested.
@@ -191,7 +194,8 @@ any that a trial passes over.
 - That a worker's picture of the folders is right: which comments are ready, which are repeats, and
   which have to be set aside. It's compared with the folders after generated moves and lost events.
 - That the whole order of checks, with urgent comments or none, agrees with a plain model.
-- That no two workers check a comment at once, and that one that keeps changing is set aside.
+- That no two workers check a comment at once, even if its checker replaces its file, and that one that
+  keeps changing is set aside.
 - That a resting comment isn't checked or late, when an outage begins and ends, which comments a trial
   passes over, and that one that always fails or gets 75 doesn't stop the others.
 - That odd files, folders and IDs in the inbox don't stop the other comments from being checked.
@@ -206,9 +210,9 @@ large backlog with corrections, and many resting comments.
 
 ## What isn't promised
 - Anything about what the checker or other programs do to the spool. A sender that keeps a file open
-  can still change it after that last comparison, even once it's released. A checker that replaces its
-  comment's file, as `sed -i` does, leaves it unlocked, so another worker may take it and the first
-  then exits with 1.
+  can still change it after that last comparison, even once it's released. A checker that takes its
+  comment's file away and leaves none in its place makes its worker exit with 1. Any other file that it
+  makes in checking/ may be taken for a dead worker's comment.
 - A comment's arrival, once it has left the inbox, if the worker can't set its file's `mtime`. Linux
   only lets the file's owner or root do that, so run senders and workers as one user. Such a comment is
   still checked, but in catch-up it counts from its sender's date, so it may go before others and its

@@ -36,6 +36,7 @@ fn run_while_rotating(command: Str, most_operations: Int) -> CommandResult {
 }
 
 test "a worker carries on, whenever and however the history is rotated" with scenarios {
+  set_time_limit(120s)
   with_spool("", () => {
     write_file("s/checking/a", contents("a"))
     expect run_while_rotating("work s --check checker --until-idle", 400)

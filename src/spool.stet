@@ -30,6 +30,7 @@ const settings_file = "settings.json"
 const state_file = "state"
 const history_file = "history.jsonl"
 const duplicates_folder = "duplicates"
+const claims_folder = "claims"
 const tries_folder = "tries"
 const outage_file = "outage.json"
 const trial_file = "trial"
@@ -85,13 +86,15 @@ pub fn Spool.settings(self) -> Settings {
   }
 }
 
+// A comment counts as being in checking/ for all of its check, even while its checker has removed
+// the file to write a new one.
 pub fn Spool.has(self, place: Place, id: Str) -> Bool {
   // The claim on releases relies on this.
   claim if succeeds and result and place == :released {
     any io.Folder.exists(_, path) returned true { path == "released/{id}" }
   }
 
-  @top.exists(place.file(id))
+  @top.exists(place.file(id)) or (place == :checking and @is_being_checked(id))
 }
 
 // Like `has`, but a folder in the inbox is left alone. Linux only moves one for someone who may
@@ -103,7 +106,7 @@ pub fn Spool.is_waiting(self, place: Place, id: Str) -> Bool {
 
 // Puts a comment in the inbox. It's on the disk when this returns.
 pub fn Spool.deliver(self, id: Id, new: Comment, is_urgent: Bool = false) {
-  claim never uses files except [files.read, io.Folder.save_new]
+  claim never uses files except [files.read, io.File.lock, io.Folder.save_new]
   claim before io.Folder.save_new(_, path) { path == "inbox/{id}" and not id.starts_with(".") }
   claim if succeeds { io.Folder.save_new(durable: true) returned _ }
 
@@ -346,6 +349,7 @@ pub fn Spool.move_all(self, _lock: Lock, ids: [Text], from: Place, to: Place) ->
 
     // It's new or retried, so any record is left from a comment that has ended.
     if from is :inbox | :set_aside { @forget_tries(id) }
+    if from == :checking { @forget_claim(id) }
     if @rename(id, from.folder, to.folder) { moved += 1 }
   }
 
@@ -417,8 +421,10 @@ fn Spool.has_room(self, folder: Str, id: Str) -> Bool {
   details.kind == :folder and not @top.exists("{folder}/{id}")
 }
 
-// An flock on a file in checking/. One that nobody holds was left by a worker that has died.
-pub type Claim { file: io.File, _log: Hold }
+// An flock on a comment's file, and one on an empty file of the same name in claims/, which lasts
+// even if the checker replaces the first. A comment with neither was left by a worker that has
+// died.
+pub type Claim { file: io.File, _marker: io.File, _log: Hold }
 
 pub spec fn is_synced(held: Claim) -> Bool {
   any io.File.sync(file) returned _ { file.name == held.file.name }
@@ -426,6 +432,14 @@ pub spec fn is_synced(held: Claim) -> Bool {
 
 // Returns none if someone else holds it.
 pub fn Spool.claim(self, _lock: Lock, id: Str) -> Claim? {
+  claim never uses files except [
+    files.read,
+    io.Folder.make_folders,
+    io.Folder.open_to_write,
+    io.File.lock,
+  ]
+  claim before io.Folder.make_folders(_, path) { path == "claims" }
+  claim before io.Folder.open_to_write(_, path) { path == "claims/{id}" }
   claim if succeeds and result is some(held) {
     (any io.Folder.open(_, path) returned file {
       path == "checking/{id}" and file.name == held.file.name
@@ -437,17 +451,49 @@ pub fn Spool.claim(self, _lock: Lock, id: Str) -> Claim? {
 
   file = @top.open(Place.checking.file(id))
   file.lock(0s) catch io.Error { reason: :busy, .. } { return none }
-  Claim { file, _log: Hold() }
+  @top.make_folders(claims_folder, durable: false)
+  marker = @top.open_to_write("{claims_folder}/{id}", durable: false)
+  marker.lock()  // Only `is_being_checked` can be in the way, for a moment.
+  Claim { file, _marker: marker, _log: Hold() }
 }
 
-pub fn Spool.is_claimed(self, lock: Lock, id: Str) -> Bool {
-  // No worker can hold what none can open.
-  (@claim(lock, id) is none) catch io.Error {
-    reason: :link | :is_folder | :not_file | :denied,
+fn Spool.forget_claim(self, id: Str) {
+  claim never uses files except [files.read, io.Folder.remove]
+  claim before io.Folder.remove(_, path) { path == "claims/{id}" }
+
+  @top.remove("{claims_folder}/{id}", durable: false)
+}
+
+// Its lock is shared, so that one such look isn't taken for a claim by another.
+fn Spool.is_being_checked(self, id: Str) -> Bool {
+  marker = @try_open("{claims_folder}/{id}") else return false
+  marker.lock(0s, shared: true) catch io.Error { reason: :busy, .. } { return true }
+  false
+}
+
+// Whether a worker holds this comment in checking/, or its sender does.
+pub fn Spool.is_claimed(self, _lock: Lock, id: Str) -> Bool {
+  if @is_being_checked(id) { return true }
+  file = @try_open(Place.checking.file(id)) else return false
+  file.lock(0s) catch io.Error { reason: :busy, .. } { return true }
+  false
+}
+
+// Returns none if there's no regular file there that may be read.
+fn Spool.try_open(self, path: Str) -> io.File? {
+  @top.open(path) catch io.Error {
+    reason: :missing | :link | :is_folder | :not_file | :denied,
     ..,
   } {
-    false
+    none
   }
+}
+
+// Syncs whatever a checker has put in place of a comment's file, unless that's the one `synced`.
+fn Spool.sync_replacement(self, id: Str, synced: read io.File? = none) {
+  file = @try_open(Place.checking.file(id)) else return
+  if synced is some(original) and original.stat().is_same_file(file.stat()) { return }
+  file.sync()
 }
 
 // A worker has a shared flock on checking/ for as long as it runs.
@@ -506,6 +552,8 @@ pub fn Spool.rest(self, lock: Lock, held: Claim, id: Str, latest: Tries) {
 
 // It goes to catch-up, since a sender may have used its name in the inbox again.
 pub fn Spool.move_back(self, lock: Lock, id: Str) {
+  @sync_replacement(id)
+
   // On some disks, a power cut during a move leaves both names.
   if @has(:catch_up, id) { _ = @set_aside_duplicate(lock, id, :catch_up) }
   _ = @move(lock, id, :checking, :catch_up)
@@ -514,6 +562,7 @@ pub fn Spool.move_back(self, lock: Lock, id: Str) {
 // Files a claimed comment by its verdict. Its sender may not have synced it.
 pub fn Spool.settle(self, held: Claim, id: Str, to: Place) {
   held.file.sync()
+  @sync_replacement(id, held.file)
   lock = @lock()
   if not @move(lock, id, :checking, to) { fail @top.error(Place.checking.file(id), :missing) }
   @forget_tries(id)
