@@ -126,6 +126,40 @@ test "what takes its place may be something that can't be read" with scenarios {
   })
 }
 
+fn work_briefly() {
+  worker = start_worker()
+  wait(1.5s)
+  worker.signal(:kill)
+}
+
+test "a checker's other files are left alone while it runs, unlike a dead worker's comment"
+    with scenarios {
+  with_spool("", () => {
+    _ = begin_check()
+    write_file("s/checking/temporary", each("", contents("a")))
+
+    // This one is killed before each of its file operations in turn.
+    arrive("b")
+    operation = each(1..=250)
+    (_, killed) =
+      sim.pause_at_file_operation(operation, 1s, work_briefly, caller => sim.kill(caller))
+    if operation == 250 { expect killed is none }  // So no moment was left out.
+
+    _ = start_worker()
+    wait(5s)
+    expect ids_in(:released) == "b" and ids_in(:checking) == "a temporary"
+  })
+}
+
+test "--until-idle waits for a check whose file is being replaced" with scenarios {
+  with_spool("", () => {
+    _ = begin_check()
+    other = start_command("work s --check checker --until-idle")
+    replace_file(each(Way.all), contents("a", "old"), () => wait(2s))
+    expect other.wait_for_exit(5s) is none and other.wait_for_exit(5s) == 0
+  })
+}
+
 test "a checker's temporary file may go at any moment of another worker's turn" with scenarios {
   with_spool("", () => {
     write_file("s/checking/temporary", "")

@@ -20,8 +20,9 @@ done
 failures=0
 for worker in $workers; do wait "$worker" || failures=$((failures + 1)); done
 test $failures = 0
-test "$(cd s/released && echo c?)" = "c0 c1 c2 c3 c4 c5 c6 c7 c8 c9"
+test "$(ls s/released | xargs)" = "c0 c1 c2 c3 c4 c5 c6 c7 c8 c9"
 test ! -e s/duplicates
+test -z "$(ls s/claims)"
 
 # Here the checker is sh, which runs each comment's first field.
 # deliver ID COMMANDS FIELDS
