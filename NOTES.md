@@ -83,6 +83,8 @@
   events of both a setting aside and its `retry` keeps its count, and gives fewer tries.
 - A comment's ID is taken for all of its check, even while its checker has removed the file to write a
   new one. If what it puts there can't be read, that counts as changed bytes.
+- A file in checking/ that has none in claims/, as when a checker or an earlier version put it there,
+  is left alone until no check is running. Then it goes to catch-up.
 - `retry ID` doesn't bring back the replies that were set aside with it. Name them too, or name none.
 - A file in the inbox that isn't a comment is set aside, unless it's open for writing or was written
   in the last 2 seconds. A folder, or a name that begins with a dot, is left alone, and `status`

@@ -106,7 +106,7 @@ is running. All other time counts as having had a worker.
 |-|-|
 | inbox/, catch-up/ | Comments that are waiting |
 | checking/ | Comments being checked. A worker holds an flock on each, so others can tell if it has died, and a shared one on the folder while it runs |
-| claims/ | An empty file for each comment being checked. Its worker holds an flock on that too, which lasts even if the checker replaces the comment's file |
+| claims/ | An empty file for each comment that a worker has put in checking/. Its worker holds an flock on that too, which lasts even if the checker replaces the comment's file |
 | released/, rejected/ | Checked comments. Publish by copying or linking from released/, and leave the names there, since a reply waits for its parent's |
 | set-aside/, duplicates/ | Comments that couldn't be checked, and ones whose ID was taken |
 | state | The small locked file: the mode, the latest waits, and whose turn it is |
@@ -212,7 +212,8 @@ large backlog with corrections, and many resting comments.
 - Anything about what the checker or other programs do to the spool. A sender that keeps a file open
   can still change it after that last comparison, even once it's released. A checker that takes its
   comment's file away and leaves none in its place makes its worker exit with 1. Any other file that it
-  makes in checking/ may be taken for a dead worker's comment.
+  leaves in checking/, as `sed -i.bak` does, is taken for a dead worker's comment once no check is
+  running.
 - A comment's arrival, once it has left the inbox, if the worker can't set its file's `mtime`. Linux
   only lets the file's owner or root do that, so run senders and workers as one user. Such a comment is
   still checked, but in catch-up it counts from its sender's date, so it may go before others and its

@@ -31,8 +31,8 @@ claim never uses files except [
   spool.Spool.forget_tries,
   spool.Spool.save_health,
   spool.Spool.begin_trial,
-  spool.Spool.claim,
-  spool.Spool.forget_claim,
+  spool.Spool.open_marker,
+  spool.Spool.remove_marker,
   spool.Spool.keep_arrival,
   spool.Spool.rename,
   spool.Spool.set_aside_duplicate,

@@ -349,8 +349,12 @@ pub fn Spool.move_all(self, _lock: Lock, ids: [Text], from: Place, to: Place) ->
 
     // It's new or retried, so any record is left from a comment that has ended.
     if from is :inbox | :set_aside { @forget_tries(id) }
-    if from == :checking { @forget_claim(id) }
-    if @rename(id, from.folder, to.folder) { moved += 1 }
+
+    // Whenever its worker dies, a comment in checking/ has its marker.
+    if to == :checking { _ = @open_marker(id) }
+    has_moved = @rename(id, from.folder, to.folder)
+    if has_moved { moved += 1 }
+    if from == :checking or (to == :checking and not has_moved) { @remove_marker(id) }
   }
 
   if moved > 0 { @sync_move(from.folder, to.folder) }
@@ -421,9 +425,8 @@ fn Spool.has_room(self, folder: Str, id: Str) -> Bool {
   details.kind == :folder and not @top.exists("{folder}/{id}")
 }
 
-// An flock on a comment's file, and one on an empty file of the same name in claims/, which lasts
-// even if the checker replaces the first. A comment with neither was left by a worker that has
-// died.
+// An flock on a comment's file, and one on its marker, which lasts even if the checker replaces
+// that file. A comment with neither was left by a worker that has died.
 pub type Claim { file: io.File, _marker: io.File, _log: Hold }
 
 pub spec fn is_synced(held: Claim) -> Bool {
@@ -432,14 +435,6 @@ pub spec fn is_synced(held: Claim) -> Bool {
 
 // Returns none if someone else holds it.
 pub fn Spool.claim(self, _lock: Lock, id: Str) -> Claim? {
-  claim never uses files except [
-    files.read,
-    io.Folder.make_folders,
-    io.Folder.open_to_write,
-    io.File.lock,
-  ]
-  claim before io.Folder.make_folders(_, path) { path == "claims" }
-  claim before io.Folder.open_to_write(_, path) { path == "claims/{id}" }
   claim if succeeds and result is some(held) {
     (any io.Folder.open(_, path) returned file {
       path == "checking/{id}" and file.name == held.file.name
@@ -451,21 +446,34 @@ pub fn Spool.claim(self, _lock: Lock, id: Str) -> Claim? {
 
   file = @top.open(Place.checking.file(id))
   file.lock(0s) catch io.Error { reason: :busy, .. } { return none }
-  @top.make_folders(claims_folder, durable: false)
-  marker = @top.open_to_write("{claims_folder}/{id}", durable: false)
+  marker = @open_marker(id)
   marker.lock()  // Only `is_being_checked` can be in the way, for a moment.
   Claim { file, _marker: marker, _log: Hold() }
 }
 
-fn Spool.forget_claim(self, id: Str) {
+// An empty file in claims/, which tells a comment in checking/ from a file that a checker has made.
+fn Spool.open_marker(self, id: Str) -> io.File {
+  claim never uses files except [io.Folder.make_folders, io.Folder.open_to_write]
+  claim before io.Folder.make_folders(_, path) { path == "claims" }
+  claim before io.Folder.open_to_write(_, path) { path == "claims/{id}" }
+
+  @top.make_folders(claims_folder, durable: false)
+  @top.open_to_write("{claims_folder}/{id}", durable: false)
+}
+
+fn Spool.remove_marker(self, id: Str) {
   claim never uses files except [files.read, io.Folder.remove]
   claim before io.Folder.remove(_, path) { path == "claims/{id}" }
 
   @top.remove("{claims_folder}/{id}", durable: false)
 }
 
+pub fn Spool.marked_ids(self) -> List<Text> {
+  if @top.exists(claims_folder) { @top.list_names(claims_folder) } else { [] }
+}
+
 // Its lock is shared, so that one such look isn't taken for a claim by another.
-fn Spool.is_being_checked(self, id: Str) -> Bool {
+pub fn Spool.is_being_checked(self, id: Str) -> Bool {
   marker = @try_open("{claims_folder}/{id}") else return false
   marker.lock(0s, shared: true) catch io.Error { reason: :busy, .. } { return true }
   false

@@ -98,7 +98,7 @@ test "a worker that's killed before it claims a comment doesn't use up the turn"
     fall_behind("c1")
     arrive("f1")
     _ = simulate(only: [:crash], work_until_idle)
-    is_unclaimed = ids_in(:catch_up) == "c1" and not history_has("put_back")
+    is_unclaimed = ids_in(:catch_up) == "c1" and not ["put_back", "rested"].any(history_has)
     if is_unclaimed { expect work_until_idle().stdout == "c1 f1 " }
   })
 }

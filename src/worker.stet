@@ -207,8 +207,12 @@ fn Worker.forget_edits(edit self, changed: Changes) {
 
 // Puts back the comments of workers that have died. Returns whether any is still being checked.
 fn Worker.recover_abandoned(self, lock: Lock) -> Bool {
-  var is_any_held = false
+  marked = @folders.marked_ids()
+  is_checker_running = marked.any(id => @folders.is_being_checked(id))
+  var is_any_held = is_checker_running
   for id in @folders.ids(:checking) {
+    // It may be that checker's temporary file.
+    if is_checker_running and not marked.has(id) { continue }
     if @folders.is_claimed(lock, id) {
       is_any_held = true
     } else {

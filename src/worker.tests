@@ -271,6 +271,7 @@ test "--until-idle waits for another worker's check, and acts on its verdict" wi
 
     // This files the parent as its worker would, had it then been stopped.
     main_host().run_function(() => io.rename_new("s/checking/a1", "s/{verdict.folder}/a1"))
+    remove_file("s/claims/a1")
     expect second.wait_for_exit(10s) == 0 and first.stdout() == "a1 "
     expect ids_in(if verdict == :released { :released } else { :set_aside }).ends_with("a2")
   })
