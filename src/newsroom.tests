@@ -60,6 +60,11 @@ pub fn arrive(id: Str, text: Str = "", parent: Str? = none) {
   wait(10ms)
 }
 
+pub fn arrive_urgent(id: Str, text: Str = "", parent: Str? = none) {
+  write_file("s/inbox/{id}", contents(id, text, parent).trim_suffix("}") + `,"urgent":true}`)
+  wait(10ms)
+}
+
 pub fn arrive_dated(id: Str, from_now: Duration, text: Str = "", parent: Str? = none) {
   arrive(id, text, parent)
   main_host().run_function(() => {

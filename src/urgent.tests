@@ -2,13 +2,8 @@
 import tasks
 import server/scenarios { read_file, remove_file, run_command, wait, write_file }
 import ./newsroom {
-  answer, arrive, contents, history_has, ids_in, start_worker, swamp, with_spool, work_for,
-  work_until_idle,
-}
-
-fn arrive_urgent(id: Str, text: Str = "", parent: Str? = none) {
-  write_file("s/inbox/{id}", contents(id, text, parent).trim_suffix("}") + `,"urgent":true}`)
-  wait(10ms)
+  answer, arrive, arrive_urgent, contents, history_has, ids_in, start_worker, swamp, with_spool,
+  work_for, work_until_idle,
 }
 
 // The order in which "a" is checked, and then a later "b" that has these fields too.
