@@ -1,6 +1,8 @@
 // What swamps the spool, and what doesn't.
-import server/scenarios { wait }
-import ./newsroom { arrive, arrive_urgent, history_has, ids_in, start_worker, with_spool }
+import server/scenarios { HostProcess, run_command, wait, write_file }
+import ./newsroom {
+  arrive, arrive_urgent, contents, history_has, ids_in, start_worker, stop, with_spool,
+}
 
 fn has_swamped() -> Bool { history_has(`"mode":"swamped"`) }
 
@@ -41,4 +43,93 @@ test "one spike stays calm, though it frees some older replies" with scenarios {
     expect not has_swamped()
     expect worker.stdout() == "c10 {replies.join(" ")} {spike[1..].join(" ")} "
   })
+}
+
+table Event            | is_arrival: Bool {
+  ordinary             | true
+  urgent               | true
+  reply_to_waiting     | true
+  reply_to_missing     | true
+  reply_to_rejected    | true
+  sent_between_workers | true
+  retry                | false
+  end_of_rest          | false
+  parent_released      | false
+  repeat               | false
+  junk                 | false
+  workers_replaced     | false
+}
+
+fn bring_about(event: Event, id: Str, edit workers: List<HostProcess>) {
+  match event {
+    :ordinary => arrive(id)
+    :urgent => arrive_urgent(id)
+    :reply_to_waiting => arrive(id, parent: "c59")
+    :reply_to_missing => arrive(id, parent: "missing")
+    :reply_to_rejected => arrive(id, parent: "rejected")
+    :retry => {
+      write_file("s/set-aside/{id}", contents(id))  // It has just been corrected there.
+      expect run_command("retry s {id}").exit_code == 0
+    }
+    :end_of_rest => expect run_command("resume s").exit_code == 0
+    :parent_released => write_file("s/released/parent", "")
+    :repeat => arrive("rejected")
+    :junk => write_file("s/inbox/{id}", "junk")
+    :sent_between_workers | :workers_replaced => {
+      for worker in workers { stop(worker) }
+      if event == :sent_between_workers { arrive(id) }
+      workers = List.filled_by(workers.size, _ => start_worker())
+    }
+  }
+}
+
+// `earlier` happens long before any turn, with more than an interval after each. The workers then
+// find a backlog that's already late, and that outlasts the scene. `later` has the seconds between
+// events, which come half a second out of step with the first turn.
+fn expect_rule(crew: Size, earlier: [Event], later: [(Gap, Event)]) {
+  with_spool("--target 1s --interval 4s --pause 1h --max-pause 1h", () => {
+    var workers = List<HostProcess>()
+    write_file("s/rejected/rejected", "")
+    arrive("failing", "crash")
+    arrive("held", parent: "parent")
+    for n, event in earlier {
+      bring_about(event, "earlier-{n}", edit workers)
+      wait(10s)
+    }
+
+    for n in 10..60 { arrive("c{n}") }
+    wait(2s)
+    began = Clock.now()
+    workers = List.filled_by(crew, _ => start_worker())
+    var elapsed = 500ms
+    for n, (gap, event) in later {
+      elapsed += 1s * gap
+      wait(began + elapsed - Clock.now())
+      expect not has_swamped()
+      bring_about(event, "later-{n}", edit workers)
+      if event.is_arrival and elapsed > 4s {
+        wait(1.5s)
+        expect has_swamped()
+        return
+      }
+    }
+
+    wait(6s)
+    expect not has_swamped() and ids_in(:inbox).contains("c59")
+  })
+}
+
+type Gap = Int where 1 <= it <= 3
+type Earlier = List<Event> where it.size <= 3
+type Later = List<(Gap, Event)> where it.size <= 4
+
+test "just an arrival swamps it, of any kind, over an interval after the first late turn"
+    with scenarios {
+  expect_rule(each(1, 2), [], [(2, :junk), (each(1, 2), each(Event.all))])
+}
+
+test "that holds whatever comes before it" (has_two_workers: Bool, earlier: Earlier, later: Later)
+    with scenarios {
+  set_time_limit(120s)
+  expect_rule(if has_two_workers { 2 } else { 1 }, earlier, later)
 }
