@@ -1,17 +1,17 @@
 # Notes
 
 ## Open questions
-- Does an urgent comment also go ahead of a turn that catch-up has earned? It's taken not to. The
-  ticket makes it an exception to arrival order and to the articles' turns, but not to rule 4, and a
-  run of urgent comments could otherwise starve catch-up. So an urgent check earns catch-up its share
-  like any other, and at a share of up to 50, at most one catch-up check comes before each urgent one.
+- Is a repeat of an ID, or a file that's set aside as too large or not a comment, a "new comment" for
+  the mode? It's taken not to be, since it adds no work and can't be told to be one. A comment that's
+  set aside for its parent does count.
 
 ## Rules that must always hold
 1. Every comment is checked, waiting or set aside. None is silently dropped, even if a worker is
    killed or the power fails. A checked comment's bytes outlast a power cut, even if its sender
    didn't sync them.
 2. A reply is never released before its parent, and doesn't outlast it in a power cut.
-3. A burst shorter than the chosen interval never changes the mode.
+3. A burst shorter than the chosen interval never changes the mode. Lasting overload swamps the spool,
+   whatever kind the new comments are.
 4. Catch-up work always keeps its minimum share, across turns, workers, restarts and power cuts.
 5. Under overload, one furious discussion doesn't bury the others. Otherwise comments are checked in
    the order that they arrived. Urgent comments in the inbox are an exception to both. A date that a
@@ -35,13 +35,17 @@
   only a raised `--max-bytes` lets in, is too large for the JSON library to search, and is ordinary.
 - Urgent comments in the inbox go ahead of ordinary ones, in arrival order, in both modes. They use no
   article's turn, never go stale, and count towards the mode. In catch-up they're ordinary work.
+- A turn that catch-up has earned comes before an urgent comment, whose check earns catch-up its share
+  like any other.
 - An urgent reply waits for its parent, and doesn't make that urgent. An urgent comment stops no check
   that's running, and waits out an outage's pause. If it gets 75, it rests in catch-up like any other.
 - A report takes no account of urgency. It gives the usual reason for the folder and the mode, even
   for a wait by an urgent comment or behind one.
-- A burst is a short spell of long waits, or of arrivals. So one spike of comments with nothing after
-  it is worked off in arrival order, however long that takes. If comments keep coming while it stands,
-  that's overload. A large `retry` whose queue outlasts the interval may count as overload too.
+- Only the inbox has arrivals for the mode, so a file that's put in catch-up by hand is none. Writing to
+  a comment in the inbox, or changing its mode or links, makes it arrive again. One that's dated after
+  the turn that sees it, because the date was set back, doesn't count.
+- The turn that swamps the spool has already made its pick in calm. A restart of the machine may begin
+  the run of turns again, but a spell with no worker doesn't.
 - The catch-up share is a share of the comments that are claimed, and not of the checkers' time.
 - If a reply's parent was rejected or set aside, the reply is set aside. If the parent hasn't arrived,
   the reply waits with no time limit.

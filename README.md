@@ -63,13 +63,20 @@ ordinary. Any sender may set the field, so don't copy it from what a reader post
 | Option of `init` | Default | Meaning |
 |-|-|-|
 | `--target` | 5s | A comment that has waited longer is late |
-| `--interval` | 30s | The spool is *swamped* once late comments have been left waiting at every turn for longer than this, and comments have been arriving for that long too. It's *calm* again once none has been for as long |
+| `--interval` | 30s | How long overload, or calm, has to last to change the mode |
 | `--fresh` | 30s | While it's swamped, an older comment moves to catch-up, unless it's urgent |
 | `--share` | 20 | The least percentage of turns that catch-up gets while it has work. It also gets any turn that nothing else wants |
 | `--max-bytes` | 1048576 | A larger file is set aside unread |
 | `--tries` | 5 | A comment is set aside once this many of its checks have failed, from 1 to 100 |
 | `--pause` | 2s | The first pause of a comment or an outage. Each next one doubles |
 | `--max-pause` | 1m | No pause is longer. Setting the date never lengthens one |
+
+**The spool becomes *swamped* when an unbroken run of turns has each left a late comment waiting, and a
+comment has arrived more than an interval after the first of those turns.** Nothing else swamps it. Any
+new comment counts, even one that's urgent, is checked at once, or waits for its parent. A `retry`, the
+end of a rest and a parent's release aren't arrivals. So a backlog that nothing is added to stays calm,
+however its arrivals were spread. It's *calm* again once more than an interval has passed with no late
+comment.
 
 While it's swamped, articles take turns in both folders: with their newest comment in the inbox, and
 their oldest in catch-up.
@@ -180,11 +187,10 @@ any that a trial passes over.
   longer than the interval, has left a late comment waiting. It's only calm again once none has for as
   long, and then it always is. Time between turns counts as calm until a comment becomes late. That the
   times come from the right clocks, and that all of that time is counted, are only tested.
-- **One spike of comments never swamps it.** That's proved only if all the waiting comments arrived
-  within one interval. With a few older ones among them, a spike can swamp it (REVIEWS.md, bug 2).
-- **Lasting overload does swamp it.** That's proved only if a turn leaves a comment waiting that arrived
-  more than an interval after the first late one. If the only new comments are urgent ones, and each is
-  taken at once, it stays calm (REVIEWS.md, bug 1).
+- **The spool is swamped by the rule above, and by nothing else,** so one spike never swamps it and
+  lasting overload always does. That's proved of the arrivals that workers report at their turns, while
+  the settings stay the same and the machine isn't restarted. That they report every kind of new
+  comment, and nothing else, is only tested.
 - **Every worker follows the one schedule.** Each turn starts from the one that it read, saves what it
   left, syncs that before a check, and checks no comment but its pick. So the rules above hold across
   workers, restarts and power cuts, if the lock keeps turns apart and the state file reads back,

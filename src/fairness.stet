@@ -9,6 +9,7 @@ import ./settings { Settings }
 pub data Situation {
   ready: Backlog,
   behind: Arrivals?,
+  arrival: Moment?,
   now: Moment,
   uptime: Duration,
   rules: Settings,
@@ -20,8 +21,15 @@ pub data Situation {
 inline fn play(edit shared: Schedule, given: Situation) -> (Pick?, Backlog) {
   saved = copy shared
   var left = copy given.ready
-  turn =
-    shared.take_turn(edit left, given.now, given.uptime, given.rules, given.may_pick, given.behind)
+  turn = shared.take_turn(
+    edit left,
+    given.now,
+    given.uptime,
+    given.rules,
+    given.may_pick,
+    given.behind,
+    given.arrival,
+  )
   if not given.can_claim { shared = shared.refunded(saved) }
   (turn.pick, left)
 }

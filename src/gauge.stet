@@ -35,13 +35,18 @@ pub data Reading {
   // The interval is timed by this, since setting the date mustn't make a burst look long.
   uptime: Duration,
   queue: Arrivals?,
+  // When the latest new comment arrived, if the worker has seen any since its last turn. It needn't
+  // be in the queue.
+  arrival: Moment? = none,
 }
 
 // An unbroken run of readings that all speak against the mode.
 pub data Streak {
-  since: time.Milliseconds,  // the uptime at the first of them
-  first_arrival: Moment,     // when the oldest comment that it found had arrived
+  since: time.Milliseconds,              // the uptime at the first of them
+  arrivals_for: time.Milliseconds = 0s,  // how long after that the latest new comment arrived
 }
+
+pub Streak is Json { removed = ["first_arrival"] }
 
 pub data Gauge { mode: Mode = :calm, streak: Streak? = none }
 pub Gauge is Json
@@ -50,15 +55,20 @@ pub fn Reading.is_late(self, rules: Settings) -> Bool {
   @queue is some(queue) and @now - queue.oldest > rules.target
 }
 
-fn Reading.first_arrival(self) -> Moment { @queue?.oldest else @now }
+// Whether it reports a comment that arrived more than an interval after that uptime.
+spec fn has_arrival_after(reading: Reading, since: Duration, rules: Settings) -> Bool {
+  reading.arrival is some(arrived)
+    and arrived <= reading.now
+    and reading.now - arrived < reading.uptime - since - rules.interval
+}
 
 pub fn Gauge.after(self, reading: Reading, rules: Settings) -> Gauge {
   // Overload that lasts is recognized, and so is calm that lasts.
   claim if @streak is some(streak) and reading.uptime - streak.since > rules.interval {
     match reading.queue {
-      some(queue) if reading.now - queue.oldest > rules.target => if queue.newest
-            - streak.first_arrival
-          > rules.interval {
+      some(queue) if reading.now - queue.oldest > rules.target => if has_arrival_after(
+        reading, streak.since, rules,
+      ) or streak.arrivals_for > rules.interval {
         result.mode == :swamped
       }
       else => result.mode == :calm
@@ -68,7 +78,9 @@ pub fn Gauge.after(self, reading: Reading, rules: Settings) -> Gauge {
   // Until then, a reading that speaks against the mode starts a streak, or keeps the one there is.
   claim if speaks_against(@mode, reading, rules) and result.mode == @mode {
     if @streak is some(streak) and streak.since <= reading.uptime {
-      result.streak == streak
+      result.streak is some(kept)
+        and kept.since == streak.since
+        and kept.arrivals_for >= streak.arrivals_for
     } else {
       result.streak?.since == reading.uptime
     }
@@ -78,18 +90,22 @@ pub fn Gauge.after(self, reading: Reading, rules: Settings) -> Gauge {
   if wanted == @mode { return Gauge { mode: @mode } }
 
   // If the uptime has gone back, the machine has been restarted.
-  streak = if @streak is some(running) and running.since <= reading.uptime {
+  var streak = if @streak is some(running) and running.since <= reading.uptime {
     running
   } else {
-    Streak { since: reading.uptime, first_arrival: reading.first_arrival() }
+    Streak { since: reading.uptime }
   }
 
-  has_lasted = reading.uptime - streak.since > rules.interval
+  // A comment seems to come from the future if the date has been set back, and may be of any age.
+  elapsed = reading.uptime - streak.since
+  if reading.arrival is some(arrived) and arrived <= reading.now {
+    streak.arrivals_for = max(streak.arrivals_for, elapsed - (reading.now - arrived))
+  }
+
+  has_lasted = elapsed > rules.interval
 
   // The queue from one short spike can stand for long, but there's no fresh work to turn to.
-  is_spike = wanted == :swamped
-    and reading.queue is some(queue)
-    and queue.newest - streak.first_arrival <= rules.interval
+  is_spike = wanted == :swamped and streak.arrivals_for <= rules.interval
   if has_lasted and not is_spike { Gauge { mode: wanted } } else { Gauge { mode: @mode, streak } }
 }
 
@@ -106,7 +122,7 @@ pub fn Gauge.after_pause(self, found: Reading, rules: Settings) -> Gauge {
         found.uptime - (found.now - queue.oldest - rules.target) - streak.since > rules.interval
       })
 
-  overdue = max(found.now - found.first_arrival() - rules.target, 0s)
+  overdue = max(found.now - (found.queue?.oldest else found.now) - rules.target, 0s)
   missed = Reading { now: found.now - overdue, uptime: found.uptime - overdue, queue: none }
   later = @after(missed, rules)
   if @mode == :swamped and later.mode == :calm { later } else { self }
@@ -140,7 +156,7 @@ proof fn streak_is_unbroken(first: Mode, readings: [Reading], rules: Settings) {
   claim if gauge.streak is some(streak) {
     0 <= start < readings.size
       and streak.since == readings[start].uptime
-      and streak.first_arrival == readings[start].first_arrival()
+      and (gauge.mode == :swamped or streak.arrivals_for <= rules.interval)
       and every i in start..readings.size { speaks_against(gauge.mode, readings[i], rules) }
   }
 
@@ -168,12 +184,71 @@ pub proof fn only_a_lasting_change_counts(
   streak_is_unbroken(first, readings, rules)
 }
 
-// Comments that all arrive within one interval never swamp the spool, however long they wait.
-pub proof fn a_spike_changes_nothing(readings: [Reading], began: Moment, rules: Settings) {
-  require every reading in readings {
-    if reading.queue is some(queue) {
-      began <= queue.oldest and queue.newest - began <= rules.interval
+// The spool is only swamped when a run of readings has each found a late comment, and a comment has
+// arrived more than an interval after the first of them.
+pub proof fn only_an_arrival_swamps(
+  first: Mode,
+  readings: [Reading],
+  next: Reading,
+  rules: Settings,
+) {
+  spec gauge = replay(first, readings, rules)
+  claim if gauge.mode == :calm and gauge.after(next, rules).mode == :swamped {
+    speaks_against(:calm, next, rules) and any start in 0..readings.size {
+      has_arrival_after(next, readings[start].uptime, rules)
+        and every i in start..readings.size { speaks_against(:calm, readings[i], rules) }
     }
+  }
+
+  streak_is_unbroken(first, readings, rules)
+}
+
+// Then it always is, unless the machine has been restarted meanwhile.
+pub proof fn lasting_overload_swamps(
+  first: Mode,
+  readings: [Reading],
+  start: Int,
+  next: Reading,
+  rules: Settings,
+) {
+  require 0 <= start < readings.size
+  require every i in start..readings.size {
+    speaks_against(:calm, readings[i], rules) and readings[i].uptime >= readings[start].uptime
+  }
+
+  require speaks_against(:calm, next, rules)
+  require has_arrival_after(next, readings[start].uptime, rules)
+  claim replay(first, readings, rules).after(next, rules).mode == :swamped
+
+  late_readings_make_a_streak(first, readings, start, rules)
+}
+
+proof fn late_readings_make_a_streak(
+  first: Mode,
+  readings: [Reading],
+  start: Int,
+  rules: Settings,
+) {
+  require 0 <= start < readings.size
+  require every i in start..readings.size {
+    speaks_against(:calm, readings[i], rules) and readings[i].uptime >= readings[start].uptime
+  }
+
+  spec gauge = replay(first, readings, rules)
+  claim gauge.mode == :swamped
+    or (gauge.streak is some(streak) and streak.since <= readings[start].uptime)
+
+  if start < readings.size - 1 {
+    late_readings_make_a_streak(first, readings[..readings.size - 1], start, rules)
+  }
+}
+
+// If no comment is late before the uptime `began`, and none arrives more than an interval after it,
+// the spool stays calm, however old the comments are and however long they wait.
+pub proof fn a_spike_changes_nothing(readings: [Reading], began: Duration, rules: Settings) {
+  require every reading in readings {
+    not has_arrival_after(reading, began, rules)
+      and (reading.uptime >= began or not speaks_against(:calm, reading, rules))
   }
 
   claim replay(:calm, readings, rules).mode == :calm

@@ -3,7 +3,7 @@ const rules = Settings { target: 2s, interval: 10s }
 // A reading at this second, of a queue whose comments arrived between those two.
 fn reading(at: Int, oldest: Int, newest: Int) -> Reading {
   queue = Arrivals { oldest: Moment.from_seconds(oldest), newest: Moment.from_seconds(newest) }
-  Reading { now: Moment.from_seconds(at), uptime: 1s * at, queue }
+  Reading { now: Moment.from_seconds(at), uptime: 1s * at, queue, arrival: queue.newest }
 }
 
 // The queue is always `wait` seconds long, and is read once a second.
@@ -43,6 +43,29 @@ test "a spike's queue only counts once more comments come" {
   spike = [reading(103, 100, 101), reading(500, 100, 101)]
   expect mode_after(:calm, spike) == :calm
   expect mode_after(:calm, spike[..] + [reading(501, 100, 501)]) == :swamped
+}
+
+test "an arrival has to come more than an interval after the first late reading" {
+  expect mode_after(:calm, [reading(100, 0, 100), reading(500, 0, 110)]) == :calm
+  expect mode_after(:calm, [reading(100, 0, 100), reading(500, 0, 111)]) == :swamped
+}
+
+test "an arrival that was seen earlier counts once the interval is shortened" {
+  gauge = Gauge {}.after(reading(100, 0, 100), rules).after(reading(108, 0, 108), rules)
+  quiet = Reading { ..reading(109, 0, 0), arrival: none }
+  expect gauge.after(quiet, rules).mode == :calm
+  expect gauge.after(quiet, Settings { ..rules, interval: 7s }).mode == :swamped
+}
+
+test "an arrival is timed by the uptime, whatever the date has been set to" {
+  (at, second) = (each(9000, -9000), each(110, 111))
+  shifted = Reading { ..reading(at, at - 5, at), uptime: 1s * second }
+  quiet = Reading { ..shifted, uptime: 500s, arrival: none }
+  expect (mode_after(:calm, [reading(100, 0, 100), shifted, quiet]) == :swamped) == (second == 111)
+}
+
+test "a comment that seems to come from the future is no sign of overload" {
+  expect mode_after(:calm, [reading(100, 0, 100), reading(500, 0, 501)]) == :calm
 }
 
 test "setting the date doesn't make a burst long" {

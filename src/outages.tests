@@ -205,7 +205,7 @@ test "a comment that trials pass over may be late, but earns catch-up nothing" w
     arrive("a")
     wait(1m)
     _ = start_worker()
-    for n in 1..=4 {
+    for n in 1..=5 {
       arrive("b{n}")
       wait(4s)
     }

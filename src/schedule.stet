@@ -85,7 +85,7 @@ pub fn Schedule.last_article(self, lane: Lane) -> edit Text {
 
 // Takes the next comment out of the backlog, and records what's left in the gauge. While an outage
 // keeps checks from starting, it picks none. The comments that a trial passes over are `behind`:
-// they may be late, but aren't owed a turn.
+// they may be late, but aren't owed a turn. `arrival` is that of the latest new comment.
 pub fn Schedule.take_turn(
   edit self,
   edit ready: Backlog,
@@ -94,6 +94,7 @@ pub fn Schedule.take_turn(
   rules: Settings,
   may_pick: Bool = true,
   behind: Arrivals? = none,
+  arrival: Moment? = none,
 ) -> Turn {
   spec first_gauge = (old @gauge).after_pause(
     Reading { now, uptime, queue: spanning((old ready).arrivals(), behind) },
@@ -193,8 +194,10 @@ pub fn Schedule.take_turn(
   }
 
   // The gauge reads the comments that are left.
-  claim @gauge
-    == first_gauge.after(Reading { now, uptime, queue: spanning(ready.arrivals(), behind) }, rules)
+  claim @gauge == first_gauge.after(
+    Reading { now, uptime, queue: spanning(ready.arrivals(), behind), arrival },
+    rules,
+  )
 
   @gauge =
     @gauge.after_pause(Reading { now, uptime, queue: spanning(ready.arrivals(), behind) }, rules)
@@ -207,7 +210,8 @@ pub fn Schedule.take_turn(
     @waits_ms = @waits_ms.last_items(kept_waits - 1) + [picked.waited]
   }
 
-  @gauge = @gauge.after(Reading { now, uptime, queue: spanning(ready.arrivals(), behind) }, rules)
+  @gauge =
+    @gauge.after(Reading { now, uptime, queue: spanning(ready.arrivals(), behind), arrival }, rules)
   Turn { stale, pick }
 }
 

@@ -1,12 +1,18 @@
 const rules = Settings { target: 2s, interval: 10s, fresh: 10s, share: 25 }
 
 // A spool with no files, whose clock only moves when a test says so.
-type Desk { schedule: Schedule = Schedule {}, ready: Backlog = Backlog.new(), second: Int = 1000 }
+type Desk {
+  schedule: Schedule = Schedule {},
+  ready: Backlog = Backlog.new(),
+  second: Int = 1000,
+  arrival: Moment? = none,
+}
 
 fn Desk.in_mode(mode: Mode) -> Desk { Desk { schedule: Schedule { gauge: Gauge { mode } } } }
 
 // The ID's first letter is the article, and it's urgent if it ends with !.
 fn Desk.add(edit self, id: Str, age: Int = 0, lane: Lane = :inbox) {
+  if lane == :inbox { @arrival = Moment.from_seconds(@second - age) }
   @ready.put(Ticket {
     id,
     article: id.first_bytes(1),
@@ -18,7 +24,13 @@ fn Desk.add(edit self, id: Str, age: Int = 0, lane: Lane = :inbox) {
 
 fn Desk.turn(edit self, share: Percent = rules.share) -> Turn {
   chosen = Settings { ..rules, share }
-  @schedule.take_turn(edit @ready, Moment.from_seconds(@second), 1s * @second, chosen)
+  @schedule.take_turn(
+    edit @ready,
+    Moment.from_seconds(@second),
+    1s * @second,
+    chosen,
+    arrival: @arrival.take(),
+  )
 }
 
 fn Desk.serve_all(edit self) -> Text {

@@ -23,7 +23,9 @@ fn is_repeat(folders: Spool, id: Str, lane: Lane) -> Bool {
   Place.all[Int(lane.place) + 1..].any(place => folders.has(place, id))
 }
 
-fn examine(folders: Spool, id: Str, rules: Settings) -> Standing {
+// Any comment in the inbox counts towards `latest_arrival`, whatever becomes of it. One in catch-up
+// has been there already.
+fn examine(folders: Spool, id: Str, rules: Settings, edit latest_arrival: Moment?) -> Standing {
   lane = Lane.all.first_where(lane => folders.is_waiting(lane.place, id)) else return :not_waiting
   if is_repeat(folders, id, lane) { return :duplicate(lane) }
 
@@ -39,6 +41,10 @@ fn examine(folders: Spool, id: Str, rules: Settings) -> Standing {
     :found(found) => found
     :missing => return :not_waiting
     :unreadable(reason) => return :unfit(lane, reason)
+  }
+
+  if lane == :inbox {
+    latest_arrival = max(latest_arrival else found.arrived, found.arrived)
   }
 
   is_urgent = lane == :inbox and comment.is_marked_urgent(found.bytes)
@@ -58,6 +64,8 @@ pub fn tries_of(folders: Spool, ticket: Ticket) -> Tries? {
 
 pub type Survey {
   pub line: Lineup,
+  // Of the new comments that have been seen since a turn last took this.
+  pub latest_arrival: Moment?,
   // These are examined again at every turn.
   pub readonly arriving: Set<Text> = Set(),
   // The IDs of the replies that each comment has held up. They're examined again when it moves on.
@@ -68,15 +76,15 @@ pub type Survey {
 // Start the Feed first, and the first update will put right whatever moves meanwhile.
 pub fn Survey.of(folders: Spool) -> Survey {
   rules = folders.settings()
-  var line = Lineup()
+  var line = Lineup(), latest_arrival: Moment? = none
   line.follow(folders.health())
   for id in Lane.all.flat_map(lane => folders.ids(lane.place)) {
-    if examine(folders, id, rules) is :in_line(ticket) {
+    if examine(folders, id, rules, edit latest_arrival) is :in_line(ticket) {
       line.put(ticket, tries_of(folders, ticket), Clocks.now())
     }
   }
 
-  Survey { line }
+  Survey { line, latest_arrival }
 }
 
 // The IDs that aren't where this has them, along with every waiting comment that isn't in line.
@@ -140,7 +148,7 @@ fn Survey.review(
   var unfit = Map<Lane, List<Text>>(), entries = List<history.Entry>(), affected = Set<Text>()
   for id in ids {
     @line.remove(id)
-    match examine(folders, id, rules) {
+    match examine(folders, id, rules, edit @latest_arrival) {
       :in_line(ticket) => @line.put(ticket, tries_of(folders, ticket), Clocks.now())
       :held(parent) => @replies.get_or_insert(parent, Set()).add(id)
       :unfit(lane, reason) => {

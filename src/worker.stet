@@ -161,7 +161,16 @@ fn Worker.take_turn(edit self, lock: Lock) -> Next {
   gate = @gate(lock, health, now)
   may_pick = gate is not :shut(_)
   behind = @waiting.line.behind_front()
-  turn = shared.take_turn(edit @waiting.line.front(), now.date, now.uptime, rules, may_pick, behind)
+  arrival = @waiting.latest_arrival.take()
+  turn = shared.take_turn(
+    edit @waiting.line.front(),
+    now.date,
+    now.uptime,
+    rules,
+    may_pick,
+    behind,
+    arrival,
+  )
   if shared.gauge.mode != saved.gauge.mode {
     Log.line("the spool is now {shared.gauge.mode}")
     @folders.record([:mode_changed(ModeChanged { at: now.date, mode: shared.gauge.mode })])
