@@ -1,7 +1,6 @@
 // The comments that are ready to be checked, indexed so that a turn costs little however many
 // there are.
 import sorted { SortedMap }
-import ./gauge { Arrivals }
 import ./spool { Place }
 
 // The folders in which a comment waits.
@@ -208,17 +207,11 @@ pub spec fn comes_sooner(previous: Text, one: Text, other: Text) -> Bool {
 }
 
 // Returns none if no comment is ready.
-pub fn Backlog.arrivals(self) -> Arrivals? {
-  claim every _, ticket in @tickets {
-    result is some(span) and span.oldest <= ticket.arrived <= span.newest
+pub fn Backlog.first_arrival(self) -> Moment? {
+  claim every _, ticket in @tickets { result is some(first) and first <= ticket.arrived }
+  claim if result is some(first) {
+    any _, ticket in @tickets { ticket.arrived == first }
   }
 
-  claim if result is some(span) {
-    (any _, ticket in @tickets { ticket.arrived == span.oldest })
-      and any _, ticket in @tickets { ticket.arrived == span.newest }
-  }
-
-  oldest = try Track.all.filter_map(track => @queue(track).by_age.first()?.key.0).min()
-  newest = try Track.all.filter_map(track => @queue(track).by_age.last()?.key.0).max()
-  Arrivals { oldest, newest }
+  Track.all.filter_map(track => @queue(track).by_age.first()?.key.0).min()
 }

@@ -29,8 +29,7 @@ test "the indexes agree with a plain list" (steps: List<Step>, previous: Small) 
   }
 
   plain.sort_by(ticket => (ticket.arrived, ticket.id[..]))
-  expect backlog.arrivals()?.oldest == plain.first()?.arrived
-  expect backlog.arrivals()?.newest == plain.last()?.arrived
+  expect backlog.first_arrival() == plain.first()?.arrived
   for track in Track.all {
     waiting = plain.filter(ticket => ticket.track() == track)
     expect backlog.oldest(track) == waiting.first()

@@ -1,14 +1,13 @@
 // What holds over any run of turns. The program doesn't call these functions. Each plays a run on
 // the real Schedule, and is proved to return true.
 import ./backlog { Backlog, Lane, comes_sooner }
-import ./gauge { Arrivals }
 import ./schedule { Pick, Schedule }
 import ./settings { Settings }
 
 // What a turn finds. Anything may have changed since the one before, apart from the schedule.
 pub data Situation {
   ready: Backlog,
-  behind: Arrivals?,
+  behind: Moment?,
   arrival: Moment?,
   now: Moment,
   uptime: Duration,

@@ -9,34 +9,24 @@ import ./settings { Settings }
 
 pub type Mode = calm | swamped
 
-// When the first and the last of the comments that are ready to be checked arrived.
-pub data Arrivals { oldest: Moment, newest: Moment }
-
-pub fn spanning(one: Arrivals?, other: Arrivals?) -> Arrivals? {
-  // It covers both, and no more.
+pub fn earlier_of(one: Moment?, other: Moment?) -> Moment? {
   claim every part in [one, other] {
-    if part is some(span) {
-      result is some(all) and all.oldest <= span.oldest and span.newest <= all.newest
-    }
+    if part is some(time) { result is some(earliest) and earliest <= time }
   }
 
-  claim if result is some(all) {
-    (all.oldest == one?.oldest or all.oldest == other?.oldest)
-      and (all.newest == one?.newest or all.newest == other?.newest)
-  }
+  claim result == one or result == other
 
   first = one else return other
-  second = other else return one
-  Arrivals { oldest: min(first.oldest, second.oldest), newest: max(first.newest, second.newest) }
+  min(first, other else first)
 }
 
 pub data Reading {
   now: Moment,
   // The interval is timed by this, since setting the date mustn't make a burst look long.
   uptime: Duration,
-  queue: Arrivals?,
+  oldest: Moment?,  // when the oldest of the comments that are ready to be checked arrived
   // When the latest new comment arrived, if the worker has seen any since its last turn. It needn't
-  // be in the queue.
+  // be ready, or still waiting.
   arrival: Moment? = none,
 }
 
@@ -52,7 +42,7 @@ pub data Gauge { mode: Mode = :calm, streak: Streak? = none }
 pub Gauge is Json
 
 pub fn Reading.is_late(self, rules: Settings) -> Bool {
-  @queue is some(queue) and @now - queue.oldest > rules.target
+  @oldest is some(oldest) and @now - oldest > rules.target
 }
 
 // Whether it reports a comment that arrived more than an interval after that uptime.
@@ -65,13 +55,12 @@ spec fn has_arrival_after(reading: Reading, since: Duration, rules: Settings) ->
 pub fn Gauge.after(self, reading: Reading, rules: Settings) -> Gauge {
   // Overload that lasts is recognized, and so is calm that lasts.
   claim if @streak is some(streak) and reading.uptime - streak.since > rules.interval {
-    match reading.queue {
-      some(queue) if reading.now - queue.oldest > rules.target => if has_arrival_after(
-        reading, streak.since, rules,
-      ) or streak.arrivals_for > rules.interval {
-        result.mode == :swamped
-      }
-      else => result.mode == :calm
+    is_overload =
+      has_arrival_after(reading, streak.since, rules) or streak.arrivals_for > rules.interval
+    if speaks_against(:swamped, reading, rules) {
+      result.mode == :calm
+    } else if is_overload {
+      result.mode == :swamped
     }
   }
 
@@ -118,12 +107,12 @@ pub fn Gauge.after_pause(self, found: Reading, rules: Settings) -> Gauge {
       and result == Gauge { mode: :calm }
       and @streak is some(streak)
       and found.uptime - streak.since > rules.interval
-      and if found.queue is some(queue) {
-        found.uptime - (found.now - queue.oldest - rules.target) - streak.since > rules.interval
+      and if found.oldest is some(oldest) {
+        found.uptime - (found.now - oldest - rules.target) - streak.since > rules.interval
       })
 
-  overdue = max(found.now - (found.queue?.oldest else found.now) - rules.target, 0s)
-  missed = Reading { now: found.now - overdue, uptime: found.uptime - overdue, queue: none }
+  overdue = max(found.now - (found.oldest else found.now) - rules.target, 0s)
+  missed = Reading { now: found.now - overdue, uptime: found.uptime - overdue, oldest: none }
   later = @after(missed, rules)
   if @mode == :swamped and later.mode == :calm { later } else { self }
 }
@@ -135,7 +124,7 @@ spec fn replay(first: Mode, readings: [Reading], rules: Settings) -> Gauge {
 }
 
 spec fn speaks_against(mode: Mode, reading: Reading, rules: Settings) -> Bool {
-  has_late_comment = reading.queue is some(queue) and reading.now - queue.oldest > rules.target
+  has_late_comment = reading.oldest is some(oldest) and reading.now - oldest > rules.target
   has_late_comment == (mode == :calm)
 }
 

@@ -1,9 +1,14 @@
 const rules = Settings { target: 2s, interval: 10s }
 
-// A reading at this second, of a queue whose comments arrived between those two.
-fn reading(at: Int, oldest: Int, newest: Int) -> Reading {
-  queue = Arrivals { oldest: Moment.from_seconds(oldest), newest: Moment.from_seconds(newest) }
-  Reading { now: Moment.from_seconds(at), uptime: 1s * at, queue, arrival: queue.newest }
+// A reading at this second, when the oldest waiting comment and the latest new one arrived at
+// those.
+fn reading(at: Int, oldest: Int, latest: Int) -> Reading {
+  Reading {
+    now: Moment.from_seconds(at),
+    uptime: 1s * at,
+    oldest: Moment.from_seconds(oldest),
+    arrival: Moment.from_seconds(latest),
+  }
 }
 
 // The queue is always `wait` seconds long, and is read once a second.

@@ -2,7 +2,6 @@
 // the order that they wake, so that a turn costs no more however many there are.
 import sorted { SortedSet }
 import ./backlog { Backlog, Lane, Ticket }
-import ./gauge { Arrivals }
 import ./outage { Health }
 import ./pause { Clocks }
 import ./tries { Tries }
@@ -94,15 +93,12 @@ pub fn Lineup.front(edit self) -> edit Backlog {
   @rounds.get_or_insert_by(@first_round() else 0, () => Backlog.new())
 }
 
-// When the other comments that are ready arrived.
-pub fn Lineup.behind_front(self) -> Arrivals? {
+// When the first of the other comments that are ready arrived.
+pub fn Lineup.behind_front(self) -> Moment? {
   first = try @first_round()
-  var span: Arrivals? = none
-  for round, ready in @rounds {
-    if round != first { span = gauge.spanning(span, ready.arrivals()) }
-  }
-
-  span
+  @rounds
+    .filter_map((round, ready) => if round == first { none } else { ready.first_arrival() })
+    .min()
 }
 
 // Whether a comment with this record may be checked now.

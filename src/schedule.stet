@@ -2,7 +2,7 @@
 import json { Json }
 import time
 import ./backlog { Backlog, Lane, Rank, Ticket, Track, is_in_turn }
-import ./gauge { Arrivals, Gauge, Mode, Reading, spanning }
+import ./gauge { Gauge, Mode, Reading, earlier_of }
 import ./settings { Percent, Settings }
 
 // The part of a turn that catch-up has earned and not yet had, in hundredths.
@@ -84,8 +84,9 @@ pub fn Schedule.last_article(self, lane: Lane) -> edit Text {
 }
 
 // Takes the next comment out of the backlog, and records what's left in the gauge. While an outage
-// keeps checks from starting, it picks none. The comments that a trial passes over are `behind`:
-// they may be late, but aren't owed a turn. `arrival` is that of the latest new comment.
+// keeps checks from starting, it picks none. The comments that a trial passes over may be late, but
+// aren't owed a turn: `behind` is when the first of them arrived. `arrival` is when the latest new
+// comment did.
 pub fn Schedule.take_turn(
   edit self,
   edit ready: Backlog,
@@ -93,11 +94,11 @@ pub fn Schedule.take_turn(
   uptime: Duration,
   rules: Settings,
   may_pick: Bool = true,
-  behind: Arrivals? = none,
+  behind: Moment? = none,
   arrival: Moment? = none,
 ) -> Turn {
   spec first_gauge = (old @gauge).after_pause(
-    Reading { now, uptime, queue: spanning((old ready).arrivals(), behind) },
+    Reading { now, uptime, oldest: earlier_of((old ready).first_arrival(), behind) },
     rules,
   )
   spec mode = first_gauge.mode
@@ -195,12 +196,14 @@ pub fn Schedule.take_turn(
 
   // The gauge reads the comments that are left.
   claim @gauge == first_gauge.after(
-    Reading { now, uptime, queue: spanning(ready.arrivals(), behind), arrival },
+    Reading { now, uptime, oldest: earlier_of(ready.first_arrival(), behind), arrival },
     rules,
   )
 
-  @gauge =
-    @gauge.after_pause(Reading { now, uptime, queue: spanning(ready.arrivals(), behind) }, rules)
+  @gauge = @gauge.after_pause(
+    Reading { now, uptime, oldest: earlier_of(ready.first_arrival(), behind) },
+    rules,
+  )
   stale = if @gauge.mode == :swamped { demote_stale(edit ready, now - rules.fresh) } else { [] }
   next = if may_pick { @next_ticket(ready, rules.share) } else { none }
   pick =
@@ -210,8 +213,10 @@ pub fn Schedule.take_turn(
     @waits_ms = @waits_ms.last_items(kept_waits - 1) + [picked.waited]
   }
 
-  @gauge =
-    @gauge.after(Reading { now, uptime, queue: spanning(ready.arrivals(), behind), arrival }, rules)
+  @gauge = @gauge.after(
+    Reading { now, uptime, oldest: earlier_of(ready.first_arrival(), behind), arrival },
+    rules,
+  )
   Turn { stale, pick }
 }
 
