@@ -189,8 +189,8 @@ any that a trial passes over.
   times come from the right clocks, and that all of that time is counted, are only tested.
 - **The spool is swamped by the rule above, and by nothing else,** so one spike never swamps it and
   lasting overload always does. That's proved of the arrivals that workers report at their turns, while
-  the settings stay the same and the machine isn't restarted. That they report every kind of new
-  comment, and nothing else, is only tested.
+  the settings stay the same, the machine isn't restarted and the date isn't set back. That they report
+  every kind of new comment, and nothing else, is only tested.
 - **Every worker follows the one schedule.** Each turn starts from the one that it read, saves what it
   left, syncs that before a check, and checks no comment but its pick. So the rules above hold across
   workers, restarts and power cuts, if the lock keeps turns apart and the state file reads back,
@@ -212,7 +212,8 @@ any that a trial passes over.
 - The status and the reports.
 
 The scripts in test/ run real workers through signals, lost events, full logs, a storm, an outage, a
-large backlog with corrections, and many resting comments.
+large backlog with corrections, many resting comments, rotations of the history, a checker that runs
+`sed -i`, and overloads of replies and urgent comments.
 
 ## What isn't promised
 - Anything about what the checker or other programs do to the spool. A sender that keeps a file open
@@ -229,8 +230,8 @@ large backlog with corrections, and many resting comments.
   dating it and moving it, or dies after the checker has written to it, or if it's edited in set-aside/.
 - A pause's exact length, if the machine restarts during it and the date is also set back. It may then
   run again after the restart.
-- That workers of an earlier version obey rests, outages and urgency. Stop them before starting new
-  ones.
+- That workers of an earlier version obey rests, outages, urgency and claims/, or can read the state.
+  Stop them before starting new ones.
 - The mode, the share and the rotation, if the power fails during a save and the state is over 512
   bytes. That takes article names of about 100 bytes. The spool then starts again from calm.
 - A comment's bytes, if its sender didn't sync them and the disk then fails the worker's sync. Linux

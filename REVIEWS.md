@@ -1,5 +1,8 @@
 # Reviews
 
+Bugs 1, 2, 5 and 6 below have since been fixed, and so has the checker that runs `sed -i`. Bugs 3, 4, 7
+and 8 haven't been.
+
 ## 2027-01-09, at a25af67
 Four bugs: two in when the mode changes, and two in a report's reasons. No comment was lost, and none
 was released unchecked or before its parent.
