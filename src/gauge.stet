@@ -189,6 +189,7 @@ pub proof fn only_an_arrival_swamps(
     }
   }
 
+  // No earlier arrival in the streak was late enough, or it would have swamped the spool then.
   streak_is_unbroken(first, readings, rules)
 }
 
