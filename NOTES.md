@@ -1,14 +1,9 @@
 # Notes
 
-## Open questions
-- Is a repeat of an ID, or a file that's set aside as too large or not a comment, a "new comment" for
-  the mode? It's taken not to be, since it adds no work and can't be told to be one. A comment that's
-  set aside for its parent does count.
-
 ## Rules that must always hold
 1. Every comment is checked, waiting or set aside. None is silently dropped, even if a worker is
-   killed or the power fails. A checked comment's bytes outlast a power cut, even if its sender
-   didn't sync them.
+   killed, the power fails or its checker replaces its file. A checked comment's bytes outlast a power
+   cut, even if its sender didn't sync them.
 2. A reply is never released before its parent, and doesn't outlast it in a power cut.
 3. A burst shorter than the chosen interval never changes the mode. Lasting overload swamps the spool,
    whatever kind the new comments are.
@@ -16,18 +11,15 @@
 5. Under overload, one furious discussion doesn't bury the others. Otherwise comments are checked in
    the order that they arrived. Urgent comments in the inbox are an exception to both. A date that a
    sender puts on a file never moves a comment ahead of others, beyond the limit in README.md.
-6. No comment is released unless its checker passed it, even if it's urgent, and no two workers check
-   it at once.
-7. A worker whose log nobody reads never holds up another.
-8. A comment whose bytes changed during a check isn't released by that check, and isn't checked for
-   ever.
-9. However long the checker answers 75, no comment or reply is set aside for that.
-10. During an outage, at most one trial runs at a time, however many workers there are.
-11. One comment that always fails, or always gets 75, never stops the others from being checked.
-12. Where no comment is urgent, the order of checks is what it was before any could be.
-13. Rotating the history never ends a worker, or makes a command fail.
-14. A comment whose checker replaces its file is never lost, taken for a repeat, or checked by two
-    workers at once.
+6. No comment is released unless its checker passed it, even if it's urgent. One whose bytes changed
+   during a check isn't released by that check, and isn't checked for ever.
+7. No two workers check a comment at once, and none takes it for a repeat of itself, even if its
+   checker replaces its file.
+8. However long the checker answers 75, no comment or reply is set aside for that. During the outage,
+   at most one trial runs at a time, however many workers there are.
+9. One comment that always fails, or always gets 75, never stops the others from being checked.
+10. A worker whose log nobody reads never holds up another.
+11. Rotating the history never ends a worker, or makes a command fail.
 
 ## Other rules
 - A comment is urgent if its file's own field `urgent` is `true`. No other value there makes it urgent
@@ -41,6 +33,8 @@
   that's running, and waits out an outage's pause. If it gets 75, it rests in catch-up like any other.
 - A report takes no account of urgency. It gives the usual reason for the folder and the mode, even
   for a wait by an urgent comment or behind one.
+- A repeat of an ID, junk or an oversized file isn't a new comment for the mode. A comment that's set
+  aside for its parent is one.
 - Only the inbox has arrivals for the mode, so a file that's put in catch-up by hand is none. Writing to
   a comment in the inbox, or changing its mode or links, makes it arrive again. One that's dated after
   the turn that sees it, because the date was set back, doesn't count.
