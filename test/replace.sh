@@ -1,6 +1,7 @@
 #!/bin/sh
 # Runs the built program, $PROGRAM, with checkers that replace their comment's file.
 set -eu
+. "$(dirname "$0")/self_checking.sh"
 
 # The checker of these three workers runs `sed -i`, which renames a new file over the old one.
 cat > check <<'END'
@@ -24,18 +25,12 @@ test "$(ls s/released | xargs)" = "c0 c1 c2 c3 c4 c5 c6 c7 c8 c9"
 test ! -e s/duplicates
 test -z "$(ls s/claims)"
 
-# Here the checker is sh, which runs each comment's first field.
-# deliver ID COMMANDS FIELDS
-deliver() {
-  printf '{ "eval" : "; echo $COMMENT_ID; %s exit 0 #", %s\n}\n' "$2" "$3" > "s/inbox/$1"
-}
-
+# One check edits its comment, and two others rotate the history.
 rm -r s
 "$PROGRAM" init s
-deliver c1 'sed -i s/dar[n]/d..n/ s/checking/c1;' '"article": "budget", "text": "darn"'
-deliver c2 ': > s/history.jsonl;' '"article": "budget"'
-deliver c3 'rm s/history.jsonl;' '"article": "garden"'
-deliver r1 '' '"article": "budget", "parent": "c1"'
-"$PROGRAM" work s --check sh --until-idle > order
-test "$(xargs < order)" = "c1 c1 c2 c3 r1"
+write_comment s/inbox/c1 budget 'sed -i s/dar[n]/d..n/ s/checking/c1' '"text": "darn"'
+write_comment s/inbox/c2 budget ': > s/history.jsonl'
+write_comment s/inbox/c3 garden 'rm s/history.jsonl'
+write_comment s/inbox/r1 budget '' '"parent": "c1"'
+expect_order "c1 c1 c2 c3 r1"
 grep -qF '"d..n"' s/released/c1
