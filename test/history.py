@@ -5,7 +5,8 @@ import shutil
 import subprocess
 import time
 
-PROGRAM = os.environ["PROGRAM"]
+from newsroom import PROGRAM, count, deliver, spool
+
 COMMENTS = int(os.environ.get("COMMENTS", 1000))
 
 
@@ -21,10 +22,9 @@ def rename_and_remove(path):
 
 def rotate_while_busy(rotate):
     folder = rotate.__name__
-    subprocess.run([PROGRAM, "init", folder], check=True)
+    spool("init", folder)
     for n in range(COMMENTS):
-        with open(f"{folder}/inbox/c{n}", "w") as file:
-            file.write('{"article":"a"}')
+        deliver(folder, f"c{n}")
 
     def report():
         return subprocess.Popen([PROGRAM, "report", folder], stdout=subprocess.DEVNULL)
@@ -39,7 +39,7 @@ def rotate_while_busy(rotate):
         time.sleep(0.01)
 
     assert {process.wait() for process in workers + reports} == {0}, folder
-    assert len(os.listdir(f"{folder}/released")) == COMMENTS
+    assert count(f"{folder}/released") == COMMENTS
 
 
 for way in [copy_and_empty, os.remove, rename_and_remove]:

@@ -1,22 +1,11 @@
 #!/usr/bin/env python3
 # Runs real workers of the built program, $PROGRAM, through outages and with many comments resting.
-import contextlib
-import json
 import os
-import subprocess
 import time
 
-PROGRAM = os.environ["PROGRAM"]
+from newsroom import comment, count, deliver, lose_events, spool, wait_for, workers, write
+
 RESTING = int(os.environ.get("RESTING", 100_000))
-
-
-def spool(*arguments):
-    return subprocess.run([PROGRAM, *arguments], check=True, stdout=subprocess.PIPE, text=True).stdout
-
-
-def write(path, text=""):
-    with open(path, "w") as file:
-        file.write(text)
 
 
 def words(path):
@@ -24,37 +13,6 @@ def words(path):
         return []
     with open(path) as file:
         return file.read().split()
-
-
-def deliver(folder, name):
-    write(f"{folder}/inbox/.new", json.dumps({"article": "vote"}))
-    os.rename(f"{folder}/inbox/.new", f"{folder}/inbox/{name}")
-
-
-def count(path):
-    return len(os.listdir(path))
-
-
-def wait_for(condition):
-    deadline = time.monotonic() + 120
-    while not condition():
-        assert time.monotonic() < deadline, "it never happened"
-        time.sleep(0.02)
-
-
-@contextlib.contextmanager
-def workers(folder, crew, script):
-    write(f"{folder}.sh", f"#!/bin/sh\n{script}\n")
-    os.chmod(f"{folder}.sh", 0o755)
-    command = [PROGRAM, "work", folder, "--check", f"./{folder}.sh"]
-    started = [subprocess.Popen(command, stderr=subprocess.DEVNULL) for _ in range(crew)]
-    try:
-        yield started
-    finally:
-        for worker in started:
-            worker.terminate()
-        codes = [worker.wait() for worker in started]
-    assert codes == [0] * crew, codes
 
 
 def trials_take_turns():
@@ -83,18 +41,12 @@ def a_rest_begins_while_events_are_lost():
     spool("init", "lost", "--pause", "1h", "--max-pause", "1h", "--share", "1")
     deliver("lost", "slow")
     time.sleep(0.05)
-    write("lost/catch-up/a", json.dumps({"article": "vote"}))
+    write("lost/catch-up/a", comment())
     with workers("lost", 1, "echo $COMMENT_ID >> seen; until [ -e go ]; do sleep 0.05; done"):
         wait_for(lambda: words("seen") == ["slow"])
-        write("lost/inbox/.0")
-        for n in range(int(words("/proc/sys/fs/inotify/max_queued_events")[0])):
-            os.rename(f"lost/inbox/.{n}", f"lost/inbox/.{n + 1}")
-        other = subprocess.Popen([PROGRAM, "work", "lost", "--check", "false"])
-        try:
+        lose_events("lost")
+        with workers("lost", 1, "exit 1"):
             wait_for(lambda: os.path.exists("lost/tries/a"))
-        finally:
-            other.terminate()
-            other.wait()
 
         deliver("lost", "z")
         write("go")

@@ -4,22 +4,12 @@ import fcntl
 import json
 import os
 import signal
-import subprocess
 import time
 
-PROGRAM = os.environ["PROGRAM"]
+from newsroom import count, deliver, lose_events, spool, wait_for, workers, write
+
 BACKLOG = int(os.environ.get("BACKLOG", 40_000))
 CORRECTIONS = [f"u{n}" for n in range(5)]
-
-
-def spool(*arguments):
-    return subprocess.run([PROGRAM, *arguments], check=True, stdout=subprocess.PIPE, text=True).stdout
-
-
-def deliver(folder, name, article, parent=None):
-    with open(f"{folder}/inbox/.new", "w") as file:
-        json.dump({"article": article, "parent": parent}, file)
-    os.rename(f"{folder}/inbox/.new", f"{folder}/inbox/{name}")
 
 
 def history(folder, event):
@@ -34,29 +24,7 @@ def modes(folder):
     return [entry["mode"] for entry in history(folder, "mode_changed")]
 
 
-def wait_for(condition):
-    deadline = time.monotonic() + 120
-    while not condition():
-        assert time.monotonic() < deadline, "it never happened"
-        time.sleep(0.05)
-
-
-def with_workers(folder, count, script, scene):
-    with open("check", "w") as file:
-        file.write(f"#!/bin/sh\n{script}\n")
-    os.chmod("check", 0o755)
-    workers = [subprocess.Popen([PROGRAM, "work", folder, "--check", "./check"]) for _ in range(count)]
-    try:
-        scene(workers)
-    finally:
-        for worker in workers:
-            worker.send_signal(signal.SIGCONT)
-            worker.terminate()
-        codes = [worker.wait() for worker in workers]
-    assert codes == [0] * count, codes
-
-
-def storm(_workers):
+def storm():
     # Three workers check at most 60 comments a second, and 150 arrive.
     parents, began = {}, time.monotonic()
     for n in range(600):
@@ -80,8 +48,7 @@ def corrections_skip_the_backlog():
     with open("large/state") as state:
         fcntl.flock(state, fcntl.LOCK_EX)
         for name in CORRECTIONS:
-            command = [PROGRAM, "submit", "large", name, "--article", "furious-0", "--urgent"]
-            subprocess.run(command, check=True, input=b"x" * 1_000_000)
+            spool("submit", "large", name, "--article", "furious-0", "--urgent", stdin="x" * 1_000_000)
         time.sleep(1.1)
 
     began = time.monotonic()
@@ -93,18 +60,18 @@ def corrections_skip_the_backlog():
     assert [entry["cause"] for entry in entries] == ["rotation"] * len(CORRECTIONS), entries
 
 
-def large_backlog(workers):
+def large_backlog(crew):
     # While the workers are stopped, far more happens than the kernel will queue events for.
     deliver("large", "first", "furious")
     deliver("large", "reply", "gardening", "parent")
     wait_for(lambda: os.path.exists("large/released/first"))
-    for worker in workers:
+    for worker in crew:
         worker.send_signal(signal.SIGSTOP)
     for n in range(BACKLOG):
         deliver("large", f"f{n}", f"furious-{n % 3}")
     deliver("large", "parent", "gardening")
     began = time.monotonic()
-    for worker in workers:
+    for worker in crew:
         worker.send_signal(signal.SIGCONT)
 
     # A backlog is only overload if comments keep coming.
@@ -119,7 +86,7 @@ def large_backlog(workers):
     print(f"a quiet thread behind {BACKLOG} comments took {time.monotonic() - began:.1f}s")
     checked, began = len(history("large", "checked")), time.monotonic()
     assert checked < BACKLOG / 10
-    wait_for(lambda: len(os.listdir("large/released")) > checked + 1000)
+    wait_for(lambda: count("large/released") > checked + 1000)
     print(f"1,000 more took {time.monotonic() - began:.1f}s")
     corrections_skip_the_backlog()
 
@@ -129,20 +96,16 @@ def large_backlog(workers):
     assert sum(int(line.split()[-1]) for line in lines[2:]) == BACKLOG + trickle + 3 + len(CORRECTIONS)
 
 
-def repeat_while_events_are_lost(_workers):
+def repeat_while_events_are_lost():
     # The worker knows of "twice", and is busy with "slow" while the kernel's queue overflows.
     wait_for(lambda: os.path.exists("started"))
-    with open("/proc/sys/fs/inotify/max_queued_events") as file:
-        limit = int(file.read())
-    open("lost/inbox/.0", "w").close()
-    for n in range(limit):
-        os.rename(f"lost/inbox/.{n}", f"lost/inbox/.{n + 1}")
+    lose_events("lost")
 
     # Meanwhile another worker rejects it, and it's sent again.
     os.rename("lost/inbox/twice", "lost/rejected/twice")
     deliver("lost", "twice", "gardening")
     deliver("lost", "z", "gardening")
-    open("go", "w").close()
+    write("go")
     wait_for(lambda: os.path.exists("lost/released/z"))
     assert sorted(os.listdir("lost/released")) == ["slow", "z"]
     assert os.listdir("lost/duplicates/1") == ["twice"]
@@ -151,10 +114,13 @@ def repeat_while_events_are_lost(_workers):
 spool("init", "lost")
 deliver("lost", "slow", "gardening")
 deliver("lost", "twice", "gardening")
-with_workers("lost", 1, "touch started; until [ -e go ]; do sleep 0.1; done", repeat_while_events_are_lost)
+with workers("lost", 1, "touch started; until [ -e go ]; do sleep 0.1; done"):
+    repeat_while_events_are_lost()
 
 spool("init", "storm", "--target", "300ms", "--interval", "1s", "--fresh", "1s")
-with_workers("storm", 3, "sleep 0.05", storm)
+with workers("storm", 3, "sleep 0.05"):
+    storm()
 
 spool("init", "large", "--target", "300ms", "--interval", "1s", "--fresh", "1s")
-with_workers("large", 2, "true", large_backlog)
+with workers("large", 2, "true") as crew:
+    large_backlog(crew)

@@ -2,44 +2,19 @@
 # Runs the built program, $PROGRAM, with a log that nobody reads, and sees that the others go on.
 import contextlib
 import fcntl
-import json
 import os
 import subprocess
 import time
 
-PROGRAM = os.environ["PROGRAM"]
+from newsroom import comment, deliver, running, spool, wait_for, write, write_script
 
-
-def spool(*arguments):
-    subprocess.run(
-        [PROGRAM, *arguments], check=True, timeout=60, stdout=subprocess.DEVNULL, stderr=subprocess.DEVNULL
-    )
-
-
-def write(path, text):
-    with open(path, "w") as file:
-        file.write(text)
-
-
-def write_script(path, text):
-    write(path, f"#!/bin/sh\n{text}\n")
-    os.chmod(path, 0o755)
-
-
-def comment(parent=None):
-    return json.dumps({"article": "vote", "parent": parent})
-
-
-def wait_for(condition):
-    deadline = time.monotonic() + 60
-    while not condition():
-        assert time.monotonic() < deadline, "it never happened"
-        time.sleep(0.05)
+# The seconds after which a worker counts as being held up.
+PATIENCE = 60
 
 
 def others_go_on(folder):
     # This only ends once no other worker holds a comment.
-    write(f"{folder}/inbox/healthy", comment())
+    deliver(folder, "healthy")
     spool("work", folder, "--check", "true", "--until-idle")
     assert os.path.exists(f"{folder}/released/healthy")
     for command in ["status", "report", "retry"]:
@@ -49,17 +24,13 @@ def others_go_on(folder):
 def a_flood_fills_the_log():
     spool("init", "flood")
     for n in range(3000):
-        write(f"flood/inbox/reply-to-itself-{n}", comment(f"reply-to-itself-{n}"))
-    worker = subprocess.Popen([PROGRAM, "work", "flood", "--check", "true", "--until-idle"], stderr=subprocess.PIPE)
-    try:
+        deliver("flood", f"reply-to-itself-{n}", parent=f"reply-to-itself-{n}")
+    with running("work", "flood", "--check", "true", "--until-idle", stderr=subprocess.PIPE) as worker:
         worker.stderr.peek(1)
         others_go_on("flood")
 
         # The lines were only held up, and none was lost.
         assert worker.stderr.read().count(b"is set aside: ") >= 3000
-    finally:
-        worker.kill()
-        worker.wait()
 
 
 @contextlib.contextmanager
@@ -67,23 +38,19 @@ def with_full_log(arguments, line):
     """Starts a command whose log has no room. It has to write `line` once there is some."""
     reader, writer = os.pipe()
     os.write(writer, b"\n" * fcntl.fcntl(writer, fcntl.F_GETPIPE_SZ))
-    command = subprocess.Popen([PROGRAM, *arguments], stdout=subprocess.DEVNULL, stderr=writer)
-    os.close(writer)
-    try:
+    with running(*arguments, stdout=subprocess.DEVNULL, stderr=writer) as command:
+        os.close(writer)
         yield
         assert command.poll() is None, f"it didn't wait to write: {line}"
         with open(reader) as log:
             assert line in log.read(), line
-    finally:
-        command.kill()
-        command.wait()
 
 
 CALM_FOR_LONG = '{"gauge":{"mode":"swamped","streak":{"since":0,"first_arrival":"2020-01-01T00:00:00Z"}}}'
 
 # Each thing that's logged: the files that bring it about, the checker, and the line.
 CAUSES = [
-    ({"inbox/a": comment("a")}, "true", "it's a reply to itself"),
+    ({"inbox/a": comment(parent="a")}, "true", "it's a reply to itself"),
     ({"inbox/a": comment(), "released/a": comment()}, "true", "its ID is taken"),
     ({"checking/a": comment()}, "true", "whoever held it has gone"),
     ({"inbox/a": comment()}, "false", "the checker exited with 1"),
@@ -102,16 +69,16 @@ def any_line_of_a_workers(folder, files, checker, line, has_next_comment):
 
     # The turn that has something to say may also claim a comment.
     if has_next_comment:
-        write(f"{folder}/inbox/next", comment())
+        deliver(folder, "next")
     write_script("down", "exit 75")
     write_script("edit", f"printf ' ' >> {folder}/checking/$COMMENT_ID")
 
     # Every turn writes the state file, so its date shows when the first has been taken.
     os.utime(f"{folder}/state", (0, 0))
     with with_full_log(["work", folder, "--check", checker, "--until-idle"], line):
-        wait_for(lambda: os.stat(f"{folder}/state").st_mtime > 0)
+        wait_for(lambda: os.stat(f"{folder}/state").st_mtime > 0, PATIENCE)
         if checker == "./down":
-            wait_for(lambda: os.path.exists(f"{folder}/catch-up/a") or os.path.exists(f"{folder}/catch-up/next"))
+            wait_for(lambda: any(os.path.exists(f"{folder}/catch-up/{name}") for name in ["a", "next"]), PATIENCE)
             spool("resume", folder)
         others_go_on(folder)
 
@@ -127,14 +94,14 @@ def any_line_of_a_commands(command):
 def a_line_of_the_runtimes():
     # A wait for a lock is logged after 10 s. This worker holds a comment while it waits.
     spool("init", "slow")
-    write("slow/inbox/a", comment())
+    deliver("slow", "a")
     write_script("pause", "touch started; until [ -e go ]; do sleep 0.05; done")
     with open("slow/state") as state:
         with with_full_log(["work", "slow", "--check", "./pause", "--until-idle"], "lock"):
-            wait_for(lambda: os.path.exists("started"))
+            wait_for(lambda: os.path.exists("started"), PATIENCE)
             fcntl.flock(state, fcntl.LOCK_EX)
-            write("go", "")
-            wait_for(lambda: '"checked"' in open("slow/history.jsonl").read())
+            write("go")
+            wait_for(lambda: '"checked"' in open("slow/history.jsonl").read(), PATIENCE)
             time.sleep(15)
             fcntl.flock(state, fcntl.LOCK_UN)
             others_go_on("slow")
