@@ -5,7 +5,8 @@ import server/scenarios {
   main_host, read_file, remove_file, run_command, start_command, wait, write_file,
 }
 import ./newsroom {
-  arrive, arrive_dated, contents, ids_in, start_worker, swamp, with_spool, work_until_idle,
+  arrive, arrive_dated, contents, ids_in, reported, start_worker, swamp, with_spool,
+  work_until_idle,
 }
 
 const a_year = 24h * 365
@@ -73,13 +74,6 @@ fn follow(route: Route) {
   expect run_command("retry s").exit_code == 0
 }
 
-// The third column of the row for "a" in "Who waited".
-fn reported_wait() -> Text {
-  rows = run_command("report s").stdout.cut_text("Who waited").1 else panic("nobody waited")
-  row = rows.lines().first_where(line => line.starts_with("a ")) else panic("it didn't wait")
-  copy row.words().get(2) else panic("a row has five columns")
-}
-
 test "however a comment reaches catch-up, its wait counts from its arrival" with scenarios {
   (route, date) = (each(Route.all), each(-a_year, -1m, 0s, 1h, a_year))
   with_spool("", () => {
@@ -92,7 +86,7 @@ test "however a comment reaches catch-up, its wait counts from its arrival" with
     if route.text != "edit" { expect read_file("s/catch-up/a") == bytes }
 
     wait(sent + 100.5s - Clock.now())
-    expect reported_wait() == "100s"
+    expect reported("a").waited == "100s"
   })
 }
 
@@ -116,6 +110,6 @@ test "a comment whose date can't be set is still checked" with scenarios {
     fail_every_check()
     expect run_command("retry s").exit_code == 0
     expect work_until_idle().stdout == "a " and ids_in(:released) == "a"
-    expect reported_wait() == "31536000s"  // That's the limit in README.md.
+    expect reported("a").waited == "31536000s"  // That's the limit in README.md.
   })
 }

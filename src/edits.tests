@@ -4,8 +4,8 @@ import ./newsroom { arrive, history_has, ids_in, start_worker, swamp, with_spool
 
 const reason = "it kept changing during its checks"
 
-// Returns the IDs that were checked.
-fn work_briefly() -> Text {
+// Returns the IDs that were checked. A worker that checked one for ever would fail the test.
+fn checked_until_idle() -> Text {
   worker = start_command("work s --check checker --until-idle")
   expect worker.wait_for_exit(30s) == 0
   worker.stdout()
@@ -15,12 +15,12 @@ test "a comment that keeps changing gets three tries, and three more after retry
   with_spool("", () => {
     arrive("a", "edit")
     arrive("b")
-    expect work_briefly().count("a") == 3
+    expect checked_until_idle().count("a") == 3
     expect ids_in(:set_aside) == "a" and ids_in(:released) == "b"
     expect run_command("report s").stdout.ends_with("a   a        {reason}\n")
 
     expect run_command("retry s").exit_code == 0
-    expect work_briefly() == "a a a " and ids_in(:set_aside) == "a"
+    expect checked_until_idle() == "a a a " and ids_in(:set_aside) == "a"
   })
 }
 
@@ -45,7 +45,7 @@ test "each comment has its own three tries, whatever is checked between them" wi
   with_spool("--share {each(1, 50, 99)}", () => {
     swamp()
     for id in ["a", "b", "c"] { arrive(id, "edit") }
-    expect work_briefly().words().list().sorted().join("") == "aaabbbccc"
+    expect checked_until_idle().words().list().sorted().join("") == "aaabbbccc"
   })
 }
 

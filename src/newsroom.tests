@@ -99,6 +99,11 @@ pub fn work_for(time: Duration) -> Text {
   worker.stdout()
 }
 
+// How many checks these workers have begun between them.
+pub fn check_count(workers: [HostProcess]) -> Int {
+  workers.sum(worker => worker.stdout().words().count())
+}
+
 pub fn ids_in(place: Place) -> Text {
   prefix = "s/{place.folder}/"
   paths = main_host().edit_disk(disk => disk.files.keys())
@@ -106,3 +111,14 @@ pub fn ids_in(place: Place) -> Text {
 }
 
 pub fn history_has(text: Str) -> Bool { (read_file("s/history.jsonl") else "").contains(text) }
+
+pub data ReportedWait { waited: Text, why: Text }
+
+// What a report says of this comment under "Who waited".
+pub fn reported(id: Str) -> ReportedWait {
+  rows = run_command("report s").stdout.cut_text("Who waited").1 else panic("nobody waited")
+  row = rows.lines().first_where(line => line.starts_with("{id} ")) else panic("{id} didn't wait")
+  cells = row.split_text("  ").map(cell => Text(cell.trim())).filter(cell => cell != "")
+  [_, _, waited, _, why] = cells else panic("a row has five columns")
+  ReportedWait { waited, why }
+}

@@ -6,13 +6,11 @@ import server/scenarios {
   write_file,
 }
 import ./newsroom {
-  answer, arrive, contents, history_has, ids_in, start_worker, swamp, with_spool, work_for,
-  work_until_idle,
+  answer, arrive, check_count, contents, history_has, ids_in, start_worker, swamp, with_spool,
+  work_for, work_until_idle,
 }
 
 import ./spool { Place }
-
-fn checks(workers: [HostProcess]) -> Int { workers.sum(worker => worker.stdout().words().count()) }
 
 fn is_down() -> Bool { (read_file("s/outage.json") else "").contains(`"outage":`) }
 
@@ -35,9 +33,9 @@ test "each pause is followed by one trial, however many workers there are" with 
     // A check takes a second.
     for done, pause in [10s, 20s, 40s, 50s, 50s] {
       wait(pause - 1s)
-      expect checks(workers) == done
+      expect check_count(workers) == done
       wait(1s)
-      expect checks(workers) == done + 1
+      expect check_count(workers) == done + 1
       wait(1s)
     }
 
@@ -54,7 +52,7 @@ test "however long it's down, nothing is set aside and no try is used" with scen
     arrive("r", parent: "a")
     worker = start_worker()
     wait(2m)
-    expect checks([worker]) > 25 and ids_in(:set_aside) == "" and ids_in(:inbox) == "r"
+    expect check_count([worker]) > 25 and ids_in(:set_aside) == "" and ids_in(:inbox) == "r"
     answer("all", 1)
     wait(20s)
     expect history_has("exited with 1 (2 tries)")
@@ -88,13 +86,13 @@ test "the others wait for a trial, and another is due if it's cut short" with sc
     wait(3s)
     others = [start_worker(), start_worker()]
     wait(20s)
-    expect first.stdout() == "b " and checks(others) == 0
+    expect first.stdout() == "b " and check_count(others) == 0
 
     first.signal(each(unix.SignalKind.term, unix.SignalKind.kill))
     wait(1.5s)
-    expect checks(others) == 1
+    expect check_count(others) == 1
     wait(20s)
-    expect checks(others) == 1 and is_down()
+    expect check_count(others) == 1 and is_down()
   })
 }
 
@@ -123,9 +121,9 @@ test "a check that was already running neither ends nor lengthens the outage" wi
     wait(2s)
     arrive("b")
     wait(28s)
-    expect ids_in(place).words().has("slow") and checks([slow, quick]) == 2
+    expect ids_in(place).words().has("slow") and check_count([slow, quick]) == 2
     wait(1.5s)
-    expect checks([slow, quick]) == 3
+    expect check_count([slow, quick]) == 3
   })
 }
 

@@ -7,7 +7,8 @@ import server/scenarios {
   start_command, wait, write_file,
 }
 import ./newsroom {
-  answer, arrive, contents, history_has, ids_in, start_worker, stop, with_spool, work_until_idle,
+  answer, arrive, check_count, contents, history_has, ids_in, start_worker, stop, with_spool,
+  work_until_idle,
 }
 import ./spool { Place }
 
@@ -44,8 +45,6 @@ fn begin_check() -> HostProcess {
   worker
 }
 
-fn checks(workers: [HostProcess]) -> Int { workers.sum(worker => worker.stdout().count("a")) }
-
 test "a replaced comment stays with its worker, and fares as one that was written to"
     with scenarios {
   (way, text, has_repeat) = (each(Way.all), each("old", "new"), each(false, true))
@@ -60,10 +59,10 @@ test "a replaced comment stays with its worker, and fares as one that was writte
     })
 
     wait(5s)
-    expect checks(workers) == 1 and ids_in(:checking) == "a"
+    expect check_count(workers) == 1 and ids_in(:checking) == "a"
     wait(20s)
     for worker in workers { stop(worker) }
-    expect checks(workers) == if code == 0 and text == "new" { 2 } else { 1 }
+    expect check_count(workers) == if code == 0 and text == "new" { 2 } else { 1 }
     expect Place.all.filter(other => ids_in(other) != "") == [place]
     expect read_file("s/{place.file("a")}") == contents("a", text)
     expect read_file("s/duplicates/1/a") == if has_repeat { contents("a", "repeat") } else { none }
@@ -121,12 +120,12 @@ test "what takes its place may be something that can't be read" with scenarios {
 
     wait(20s)
     for worker in workers { stop(worker) }
-    expect checks(workers) == 1
+    expect check_count(workers) == 1
     expect main_host().run_function(() => io.list_names("s/{place.folder}")) == ["a"]
   })
 }
 
-fn work_briefly() {
+fn work_until_killed() {
   worker = start_worker()
   wait(1.5s)
   worker.signal(:kill)
@@ -142,7 +141,7 @@ test "a checker's other files are left alone while it runs, unlike a dead worker
     arrive("b")
     operation = each(1..=250)
     (_, killed) =
-      sim.pause_at_file_operation(operation, 1s, work_briefly, caller => sim.kill(caller))
+      sim.pause_at_file_operation(operation, 1s, work_until_killed, caller => sim.kill(caller))
     if operation == 250 { expect killed is none }  // So no moment was left out.
 
     _ = start_worker()

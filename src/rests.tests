@@ -4,8 +4,8 @@ import server/scenarios {
   main_host, power_loss, read_file, remove_file, run_command, start_command, wait, write_file,
 }
 import ./newsroom {
-  answer, arrive, contents, history_has, ids_in, start_worker, swamp, with_spool, work_for,
-  work_until_idle,
+  answer, arrive, check_count, contents, history_has, ids_in, start_worker, swamp, with_spool,
+  work_for, work_until_idle,
 }
 
 test "other comments go on while one rests, and its replies wait" with scenarios {
@@ -37,9 +37,9 @@ test "pauses double up to the limit, whichever worker makes each try" with scena
     // A check takes a second.
     for done, pause in [10s, 20s, 40s, 50s] {
       wait(pause)
-      expect workers.sum(worker => worker.stdout().count("a")) == done + 1
+      expect check_count(workers) == done + 1
       wait(1s)
-      expect workers.sum(worker => worker.stdout().count("a")) == done + 2
+      expect check_count(workers) == done + 2
     }
 
     wait(1s)

@@ -1,26 +1,21 @@
 // What a report says of waits while no worker was running, or the checker failed or was down.
 import server/scenarios { HostProcess, remove_file, run_command, start_command, wait, write_file }
-import ./newsroom { answer, arrive, contents, stop, swamp, with_spool, work_for, work_until_idle }
+import ./newsroom {
+  answer, arrive, contents, reported, stop, swamp, with_spool, work_for, work_until_idle,
+}
 
 const no_worker = "no worker was running"
 const queue = "earlier comments came first"
 const failed = "an earlier check failed"
 const down = "the checker was down"
 
-// The last column of this comment's row in "Who waited".
-fn why(id: Str) -> Text {
-  rows = run_command("report s").stdout.cut_text("Who waited").1 else panic("nobody waited")
-  row = rows.lines().first_where(line => line.starts_with("{id} ")) else panic("{id} didn't wait")
-  copy (row.split_text("  ").last() else panic("a row has columns")).trim()
-}
-
 test "a wait for the first worker isn't blamed on other comments" with scenarios {
   with_spool("--target 1s", () => {
     arrive("a")
     wait(3s)
-    expect why("a") == no_worker
+    expect reported("a").why == no_worker
     expect work_until_idle().stdout == "a "
-    expect why("a") == no_worker
+    expect reported("a").why == no_worker
   })
 }
 
@@ -44,14 +39,14 @@ test "workers come and go, and just a wait that's mostly without one is put down
 
     unattended = periods.sum(((length, crew)) => if crew == 0 { length.seconds() } else { 0 })
     expected = if unattended > 65 { no_worker } else { queue }
-    expect why("a") == expected
+    expect reported("a").why == expected
 
     // The answer is the same after its check, whatever happens later.
     for worker in workers { stop(worker) }
     for path in ["inbox/h1", "inbox/h2", "catch-up/h1", "catch-up/h2"] { remove_file("s/{path}") }
     expect work_until_idle().stdout == "a "
     wait(10m)
-    expect why("a") == expected
+    expect reported("a").why == expected
   })
 }
 
@@ -64,14 +59,14 @@ test "that replaces the reasons about turns and catch-up, and no others" with sc
     expect run_command("retry s").exit_code == 0
     arrive("reply", parent: "turn")
     wait(1m)
-    expect why("reply") == "its parent turn isn't released"
+    expect reported("reply").why == "its parent turn isn't released"
     for _ in 0..2 {
-      expect why("turn") == no_worker and why("behind") == no_worker
-      expect why("retried") == "it was set aside, and then retried"
+      expect reported("turn").why == no_worker and reported("behind").why == no_worker
+      expect reported("retried").why == "it was set aside, and then retried"
       expect work_until_idle().exit_code == 0
     }
 
-    expect why("reply") == "its parent had to be released first"
+    expect reported("reply").why == "its parent had to be released first"
   })
 }
 
@@ -83,8 +78,8 @@ test "a worker that's killed counts until its last entry in the history" with sc
     wait(22s)
     worker.signal(:kill)
     wait(dead_for - 2s)
-    expect why("c") == expected
-    expect work_until_idle().stdout == "b c " and why("c") == expected
+    expect reported("c").why == expected
+    expect work_until_idle().stdout == "b c " and reported("c").why == expected
   })
 }
 
@@ -96,13 +91,13 @@ test "a worker in a long check is running, even if the history is rotated" with 
     wait(1s)
     remove_file("s/history.jsonl")
     wait(1m)
-    expect why("a") == queue
+    expect reported("a").why == queue
     stop(worker)
-    expect why("a") == queue
+    expect reported("a").why == queue
 
     // With no entry left, nothing says that a worker ever ran.
     remove_file("s/history.jsonl")
-    expect why("a") == no_worker
+    expect reported("a").why == no_worker
   })
 }
 
@@ -114,7 +109,7 @@ test "a check that an earlier version recorded keeps its reason" with scenarios 
       `{"event":"checked","at":"2026-01-01T00:00:00.000Z","id":"a","article":"a",`
         + `"waited_ms":9000,"cause":"queue"}`,
     )
-    expect why("a") == queue
+    expect reported("a").why == queue
   })
 }
 
@@ -124,7 +119,7 @@ test "a comment that has rested goes by its latest rest, until it's set aside" w
     arrive("a")
     for code in [first, latest] {
       answer("a", code)
-      expect work_for(10s) == "a " and why("a") == if code == 75 { down } else { failed }
+      expect work_for(10s) == "a " and reported("a").why == if code == 75 { down } else { failed }
       expect run_command("resume s").exit_code == 0
     }
 
@@ -132,7 +127,7 @@ test "a comment that has rested goes by its latest rest, until it's set aside" w
     expect work_for(500ms) == "a "
     wait(1h)
     expected = if latest == 75 { down } else { failed }
-    expect why("a") == expected
+    expect reported("a").why == expected
 
     is_set_aside = each(false, true)
     if is_set_aside {
@@ -143,7 +138,8 @@ test "a comment that has rested goes by its latest rest, until it's set aside" w
 
     answer("a", 0)
     expect work_until_idle().stdout == "a "
-    expect why("a") == if is_set_aside { "it was set aside, and then retried" } else { expected }
+    expect reported("a").why
+      == if is_set_aside { "it was set aside, and then retried" } else { expected }
   })
 }
 
@@ -165,14 +161,15 @@ test "just a wait that outages mostly cover is put down to them" with scenarios 
     }
 
     wait(busy_for)
-    expect why("a") == expected and why("reply") == "its parent a isn't released"
+    expect reported("a").why == expected and reported("reply").why == "its parent a isn't released"
 
     // The answer is the same after its check.
     stop(worker)
     remove_file("s/catch-up/h")
     expect work_until_idle().stdout == "a reply "
     wait(10m)
-    expect why("a") == expected and why("reply") == "its parent had to be released first"
+    expect reported("a").why == expected
+      and reported("reply").why == "its parent had to be released first"
   })
 }
 
@@ -185,8 +182,10 @@ test "an outage replaces the reasons about turns and catch-up, unless no worker 
     expect work_until_idle().exit_code == 4
     arrive("turn")
     write_file("s/catch-up/behind", contents("behind"))
-    expect work_for(1m) == "" and why("turn") == down and why("behind") == down
+    expect work_for(1m) == "" and reported("turn").why == down and reported("behind").why == down
     wait(2m)
-    expect why("turn") == no_worker and why("behind") == no_worker and why("d") == down
+    expect reported("turn").why == no_worker
+      and reported("behind").why == no_worker
+      and reported("d").why == down
   })
 }
