@@ -1,8 +1,33 @@
-// Other things that are left in duplicates/.
+// Comments whose ID is taken, and other things that are left in duplicates/.
 import file_details
 import io
 import server/scenarios { CommandResult, main_host, read_file, run_command, write_file }
-import ./newsroom { arrive, contents, with_spool, work_until_idle }
+import ./newsroom { arrive, contents, ids_in, with_spool, work_until_idle }
+
+test "a comment whose ID is taken replaces nothing, and is kept" with scenarios {
+  with_spool("", () => {
+    first = "s/{each("released", "rejected", "set-aside")}/a"
+    write_file(first, "first")
+    for text in ["second", "third"] {
+      arrive("a", text)
+      expect work_until_idle().stdout == ""
+    }
+
+    expect read_file(first) == "first" and ids_in(:inbox) == ""
+    expect read_file("s/duplicates/1/a") == contents("a", "second")
+    expect read_file("s/duplicates/2/a") == contents("a", "third")
+  })
+}
+
+test "the first comment with an ID is the one that's checked" with scenarios {
+  with_spool("", () => {
+    write_file("s/{each("catch-up", "checking")}/a", contents("a", "first"))
+    arrive("a", "second")
+    expect work_until_idle().stdout == "a "
+    expect read_file("s/released/a") == contents("a", "first")
+    expect read_file("s/duplicates/1/a") == contents("a", "second")
+  })
+}
 
 const one_repeat = """
   mode          calm

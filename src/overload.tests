@@ -1,10 +1,54 @@
-// What swamps the spool, and what doesn't.
+// What changes the mode, and what doesn't.
 import server/scenarios { HostProcess, run_command, wait, write_file }
 import ./newsroom {
-  arrive, arrive_urgent, contents, history_has, ids_in, start_worker, stop, with_spool,
+  arrive, arrive_urgent, contents, history_has, ids_in, start_worker, stop, swamp, with_spool,
+  work_until_idle,
 }
 
 fn has_swamped() -> Bool { history_has(`"mode":"swamped"`) }
+
+test "two workers switch together under overload, and return to arrival order" with scenarios {
+  with_spool("--target 2s --interval 5s --fresh 5s --share 25", () => {
+    workers = [start_worker(), start_worker()]
+    for n in 10..70 {
+      arrive("a{n}")
+      wait(200ms)
+    }
+
+    expect history_has(`"mode":"swamped"`) and ids_in(:catch_up) != ""
+    arrive("q")
+    wait(4s)
+    expect ids_in(:released).ends_with("q") and ids_in(:catch_up) != ""
+
+    wait(40s)
+    expect ids_in(:released).words().count() == 61 and history_has(`"mode":"calm"`)
+    expect workers.map(worker => worker.stderr()).join("").lines().sorted()
+      == ["the spool is now calm", "the spool is now swamped"]
+  })
+}
+
+test "calm counts even if no worker is running to see it" with scenarios {
+  with_spool("", () => {
+    swamp()
+    expect work_until_idle().exit_code == 0
+    wait(1h)
+    for n in 1..=4 { arrive("a{n}") }
+    wait(each(0s, 10s))
+    expect work_until_idle().stdout == "a1 a2 a3 a4 " and history_has(`"mode":"calm"`)
+  })
+}
+
+test "a burst changes nothing, even if the date is set forward during it" with scenarios {
+  with_spool("--target 1s --interval 10s", () => {
+    worker = start_worker()
+    for n in 1..=6 { arrive("a{n}") }
+    wait(3s)
+    scenarios.move_clock(1h)
+    arrive("b")
+    wait(20s)
+    expect worker.stdout() == "a1 a2 a3 a4 a5 a6 b " and not history_has("mode_changed")
+  })
+}
 
 // Behind a backlog and "q", `send` is called with a new ID every 2 seconds.
 fn expect_overload(backlog: Int, send: fn(Str)) {

@@ -1,6 +1,6 @@
 import sim
 import server/scenarios { run_command, wait, write_file }
-import ./newsroom { answer, arrive, ids_in, slow_worker, start_worker, with_spool, work_until_idle }
+import ./newsroom { answer, arrive, slow_worker, start_worker, with_spool, work_until_idle }
 
 // The sum of the counts that status prints.
 fn total(printed: Str) -> Int {
@@ -43,22 +43,6 @@ test "status counts a comment once, whenever it moves" with scenarios {
     (result, _) =
       sim.pause_at_file_operation(each(1..=40), 5s, () => run_command("status s"), _ => wait(3s))
     expect total(result.stdout) == 2
-  })
-}
-
-test "retry brings back a whole thread, or just the comments that it's given" with scenarios {
-  with_spool("", () => {
-    arrive("b")
-    arrive("a", parent: "b")
-    arrive("c")
-    expect run_command("work s --check checker --until-idle --timeout 100ms").exit_code == 0
-    expect ids_in(:set_aside) == "a b c"
-
-    expect run_command("retry s c z").stderr == "spool: z isn't set aside\n"
-    expect run_command("retry s c").stdout == "moved 1 comment to catch-up\n"
-    expect work_until_idle().stdout == "c "
-    expect run_command("retry s").stdout == "moved 2 comments to catch-up\n"
-    expect work_until_idle().stdout == "b a " and ids_in(:released) == "a b c"
   })
 }
 

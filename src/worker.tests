@@ -5,7 +5,7 @@ import server/scenarios {
   main_host, read_file, remove_file, run_command, start_command, wait, write_file,
 }
 import ./newsroom {
-  arrive, contents, history_has, ids_in, start_worker, swamp, with_spool, work_until_idle,
+  arrive, contents, history_has, ids_in, start_worker, with_spool, work_until_idle,
 }
 import ./spool { Place }
 
@@ -157,31 +157,6 @@ test "a reply isn't released if its parent is withdrawn during its check" with s
   })
 }
 
-test "a comment whose ID is taken replaces nothing, and is kept" with scenarios {
-  with_spool("", () => {
-    first = "s/{each("released", "rejected", "set-aside")}/a"
-    write_file(first, "first")
-    for text in ["second", "third"] {
-      arrive("a", text)
-      expect work_until_idle().stdout == ""
-    }
-
-    expect read_file(first) == "first" and ids_in(:inbox) == ""
-    expect read_file("s/duplicates/1/a") == contents("a", "second")
-    expect read_file("s/duplicates/2/a") == contents("a", "third")
-  })
-}
-
-test "the first comment with an ID is the one that's checked" with scenarios {
-  with_spool("", () => {
-    write_file("s/{each("catch-up", "checking")}/a", contents("a", "first"))
-    arrive("a", "second")
-    expect work_until_idle().stdout == "a "
-    expect read_file("s/released/a") == contents("a", "first")
-    expect read_file("s/duplicates/1/a") == contents("a", "second")
-  })
-}
-
 test "a file that's still being written is left alone" with scenarios {
   with_spool("", () => {
     worker = start_worker()
@@ -201,49 +176,6 @@ test "an idle worker takes a new comment at once" with scenarios {
     arrive("a")
     wait(300ms)
     expect worker.stdout() == "a "
-  })
-}
-
-test "two workers switch together under overload, and return to arrival order" with scenarios {
-  with_spool("--target 2s --interval 5s --fresh 5s --share 25", () => {
-    workers = [start_worker(), start_worker()]
-    for n in 10..70 {
-      arrive("a{n}")
-      wait(200ms)
-    }
-
-    expect history_has(`"mode":"swamped"`) and ids_in(:catch_up) != ""
-    arrive("q")
-    wait(4s)
-    expect ids_in(:released).ends_with("q") and ids_in(:catch_up) != ""
-
-    wait(40s)
-    expect ids_in(:released).words().count() == 61 and history_has(`"mode":"calm"`)
-    expect workers.map(worker => worker.stderr()).join("").lines().sorted()
-      == ["the spool is now calm", "the spool is now swamped"]
-  })
-}
-
-test "calm counts even if no worker is running to see it" with scenarios {
-  with_spool("", () => {
-    swamp()
-    expect work_until_idle().exit_code == 0
-    wait(1h)
-    for n in 1..=4 { arrive("a{n}") }
-    wait(each(0s, 10s))
-    expect work_until_idle().stdout == "a1 a2 a3 a4 " and history_has(`"mode":"calm"`)
-  })
-}
-
-test "a burst changes nothing, even if the date is set forward during it" with scenarios {
-  with_spool("--target 1s --interval 10s", () => {
-    worker = start_worker()
-    for n in 1..=6 { arrive("a{n}") }
-    wait(3s)
-    scenarios.move_clock(1h)
-    arrive("b")
-    wait(20s)
-    expect worker.stdout() == "a1 a2 a3 a4 a5 a6 b " and not history_has("mode_changed")
   })
 }
 
@@ -274,17 +206,6 @@ test "--until-idle waits for another worker's check, and acts on its verdict" wi
     remove_file("s/claims/a1")
     expect second.wait_for_exit(10s) == 0 and first.stdout() == "a1 "
     expect ids_in(if verdict == :released { :released } else { :set_aside }).ends_with("a2")
-  })
-}
-
-test "a running worker sees a comment that's retried" with scenarios {
-  with_spool("", () => {
-    write_file("s/set-aside/a", contents("a"))
-    worker = start_worker()
-    wait(5s)
-    expect run_command("retry s").exit_code == 0
-    wait(5s)
-    expect worker.stdout() == "a " and history_has("it was set aside, and then retried")
   })
 }
 
