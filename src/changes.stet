@@ -5,7 +5,8 @@ import system
 import tasks
 import unix { Watch, Watcher }
 import ./comment
-import ./spool { Lock, Place }
+import ./spool { Place }
+import ./state { Lock }
 
 // Whatever happens to a comment, it enters or leaves one of these.
 const watched: [Place] = [:inbox, :catch_up, :checking, :released]
@@ -47,14 +48,14 @@ pub fn Feed.wait(edit self, time: Duration) { _ = tasks.limit_waits(time, () => 
 // A read can't tell that there's nothing more to come. But the kernel keeps events in order, so
 // this causes one of its own, on a watch that's new, and reads as far as that.
 pub fn Feed.collect(edit self, _lock: Lock) -> Changes {
-  state = spool.state_path(@top)
-  marker = @watch(state)
-  touch(state)
+  state_file = state.path(@top)
+  marker = @watch(state_file)
+  touch(state_file)
 
   // If the kernel's queue is full, it drops the marker's event too, and says that some were lost.
   while not @read().any(event => event.id == marker or event.kind == :events_lost) {}
 
-  if Watch.remove(@watcher, marker) is :failed(reason) { fail io.error(state, reason) }
+  if Watch.remove(@watcher, marker) is :failed(reason) { fail io.error(state_file, reason) }
   replace(edit @unseen, Changes {})
 }
 

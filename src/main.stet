@@ -3,6 +3,7 @@ import cli
 import exec
 import io
 import sockets
+import ./attendance
 import ./changes
 import ./checker { Checker }
 import ./comment { Article, Comment, Id }
@@ -12,6 +13,7 @@ import ./safety
 import ./schedule
 import ./settings { ByteCount, Percent, Settings, TryCount }
 import ./spool { Spool }
+import ./state
 import ./status { Status }
 import ./worker
 
@@ -23,10 +25,10 @@ claim never uses files except [
   spool.Spool.open,
   spool.Spool.deliver,
   spool.Spool.record,
-  spool.Spool.lock,
-  spool.Spool.attend,
-  spool.Spool.has_worker,
-  spool.Lock.save,
+  state.lock,
+  attendance.attend,
+  attendance.has_worker,
+  state.Lock.save,
   spool.Spool.save_tries,
   spool.Spool.forget_tries,
   spool.Spool.save_health,
@@ -81,7 +83,7 @@ claim before spool.Spool.rename(_, id, from, to) {
 }
 
 // Only a worker's turn changes the mode, the share or whose turn it is.
-claim never uses spool.Lock.save except [worker.Worker.take_turn]
+claim never uses state.Lock.save except [worker.Worker.take_turn]
 
 // A checker is only given the comment that the latest turn picked.
 claim before checker.Checker.check(_, id, _) {

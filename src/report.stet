@@ -2,11 +2,13 @@
 import json
 import unicode
 import ./absences { Absences }
+import ./attendance
 import ./backlog { Lane }
 import ./history { Cause, Checked, Entry, ModeChanged }
 import ./schedule
 import ./spells { Spells }
 import ./spool { Found, Place, Spool }
+import ./state
 import ./status { Status, seconds }
 
 // The latest that the history says of each comment.
@@ -23,7 +25,7 @@ type Past {
 }
 
 fn Past.of(folders: Spool, current: Status) -> Past {
-  has_worker = folders.has_worker(folders.lock())
+  has_worker = attendance.has_worker(folders, state.lock(folders))
   var past = Past { now: Clock.now() }
   folders.each_history_line(line => {
     entry = json.decode_saved<Entry>(line) catch _ {

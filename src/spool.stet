@@ -10,8 +10,8 @@ import ./history { Entry, OutageEnded }
 import ./outage { Health }
 import ./pause { Clocks }
 import ./safety
-import ./schedule { Schedule }
 import ./settings { Settings }
+import ./state { Lock }
 import ./tries { Tries }
 
 // These are in the order that a comment goes through them.
@@ -27,7 +27,6 @@ pub table Place | folder: Str {
 pub fn Place.file(self, id: Str) -> Text { "{@folder}/{id}" }
 
 const settings_file = "settings.json"
-const state_file = "state"
 const history_file = "history.jsonl"
 const duplicates_folder = "duplicates"
 const claims_folder = "claims"
@@ -35,14 +34,11 @@ const tries_folder = "tries"
 const outage_file = "outage.json"
 const trial_file = "trial"
 
-// What a disk writes whole or not at all.
-const sector_bytes = 512
-
 // How long a sender may pause, if Linux won't say whether it has the file open.
 const writer_pause = 2s
 
 // Other programs fill the inbox, so every file is reached through `top`, which follows no link.
-pub type Spool { top: io.Folder }
+pub type Spool { pub readonly top: io.Folder }
 
 pub data NotASpool {}
 pub data BadSettings { cause: json.Error }
@@ -62,15 +58,11 @@ pub fn create(path: Path, chosen: Settings) {
 
   top = io.Folder.open_or_create(path)
   for place in Place.all { top.make_folders(place.folder) }
-
-  // Workers then only overwrite it. Space that a file gains is lost for good if its sync fails.
-  top.save_new(state_file, state_line(Schedule {})) catch io.Error { reason: :exists, .. } {}
+  state.create(top)
 
   // This comes last, since it's what marks the folder as a spool.
   top.save(settings_file, "{json.encode(chosen)}\n")
 }
-
-pub fn state_path(top: Path) -> Path { "{top}/{state_file}" }
 
 pub fn Spool.open(path: Path) -> Spool {
   claim never uses files except [files.read, io.Folder.open_to_edit]
@@ -206,54 +198,6 @@ pub fn Spool.record(self, entries: [Entry]) {
 pub fn Spool.each_history_line(self, visit: fn([u8])) {
   file = @top.open(history_file) catch io.Error { reason: :missing, .. } { return }
   file.each_line(line => visit(line)) catch io.Error { reason: :busy, .. } {}
-}
-
-// The right to move comments and to change the schedule. It's an flock on the state file, so the
-// kernel releases it however its holder ends. The fields are dropped in order, so the log is only
-// written once the lock has gone.
-pub type Lock { state: io.File, _log: Hold }
-
-pub fn Spool.lock(self) -> Lock {
-  claim never uses files except [io.Folder.open_to_write, io.File.lock]
-  claim before io.Folder.open_to_write(_, name) { name == "state" }
-
-  state = @top.open_to_write(state_file, durable: false)
-  state.lock()
-  Lock { state, _log: Hold() }
-}
-
-// The schedule is the file's first line. If it's damaged, starting again from calm loses no
-// comment.
-pub fn Lock.schedule(self) -> Schedule {
-  saved = @state.read_all()
-  if saved.is_empty() { return Schedule {} }
-  json.decode_saved<Schedule>(saved.cut('\n').0) catch e {
-    Log.line("the state file is damaged, so the mode starts again from calm: {e}")
-    Schedule {}
-  }
-}
-
-// It's padded so that the file keeps its size. A power cut then leaves the old line or the new one,
-// if they fit in a sector.
-fn state_line(shared: Schedule) -> Text {
-  text = json.encode(shared)
-  padding = " ".repeat(sector_bytes - 1 - text.size % sector_bytes)
-  "{text}{padding}\n"
-}
-
-// This writes in place, since a new file would have a new lock.
-pub fn Lock.save(self, latest: Schedule) {
-  claim never uses files except [io.File.write_at, io.File.resize]
-
-  line = state_line(latest)
-  @state.write_at(0, line)
-  @state.resize(line.size)
-}
-
-pub fn Lock.sync(self) { @state.sync() }
-
-pub spec fn is_state_synced(lock: Lock) -> Bool {
-  any io.File.sync(file) returned _ { file.name == lock.state.name }
 }
 
 // Returns none if the comment hasn't rested. A damaged record only gives it a fresh start.
@@ -504,22 +448,6 @@ fn Spool.sync_replacement(self, id: Str, synced: read io.File? = none) {
   file.sync()
 }
 
-// A worker has a shared flock on checking/ for as long as it runs.
-pub fn Spool.attend(self, _lock: Lock) -> io.Lock {
-  claim never uses files except [files.read, io.Folder.subfolder, io.Folder.lock]
-
-  @top.subfolder(Place.checking.folder).lock(0s, shared: true)
-}
-
-// The Lock keeps one such look from being taken for a worker by another.
-pub fn Spool.has_worker(self, _lock: Lock) -> Bool {
-  claim never uses files except [files.read, io.Folder.subfolder, io.Folder.lock]
-
-  checking = @top.subfolder(Place.checking.folder)
-  _sole = checking.lock(0s) catch io.Error { reason: :busy, .. } { return true }
-  false
-}
-
 // When a comment was released, or none if it hasn't been. A rename sets a file's `changed`.
 pub fn Spool.released_at(self, id: Str) -> Moment? {
   file_details.metadata_in(@top, Place.released.file(id))?.changed.moment()
@@ -571,7 +499,7 @@ pub fn Spool.move_back(self, lock: Lock, id: Str) {
 pub fn Spool.settle(self, held: Claim, id: Str, to: Place) {
   held.file.sync()
   @sync_replacement(id, held.file)
-  lock = @lock()
+  lock = state.lock(self)
   if not @move(lock, id, :checking, to) { fail @top.error(Place.checking.file(id), :missing) }
   @forget_tries(id)
 }
@@ -579,7 +507,7 @@ pub fn Spool.settle(self, held: Claim, id: Str, to: Place) {
 // Sends set-aside comments back to be checked: those with these IDs, or all if there are none. They
 // move in one turn, or a reply could be set aside again before its parent had come back.
 pub fn Spool.retry(self, chosen: [Id]) -> Size {
-  lock = @lock()
+  lock = state.lock(self)
   if chosen.first_where(id => not @has(:set_aside, id)) is some(id) { fail NotSetAside { id } }
   ids = if chosen.is_empty() { @ids(:set_aside) } else { chosen.map(id => Text(id)) }
   @record(ids.map(id => history.put_back(id, "it was set aside, and then retried")))
@@ -588,7 +516,7 @@ pub fn Spool.retry(self, chosen: [Id]) -> Size {
 
 // Ends any outage and every rest. Returns how many rests that was.
 pub fn Spool.resume(self) -> Size {
-  lock = @lock()
+  lock = state.lock(self)
   health = @health()
   woken = tries.count_resting(@tries_among(@ids(:catch_up)), health, Clocks.now())
   @end_outage(lock, Health { ..health, resumes: health.resumes + 1 })

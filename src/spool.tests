@@ -1,6 +1,7 @@
 // These cut the power at each change that a move makes, and lose what wasn't synced in many ways.
 import system { FakeDisk }
 import ./held_log { HeldLog, Holds }
+import ./schedule { Schedule }
 
 with Fs, Disk, FileInfo, FileControl = FakeDisk.new(), Holds = HeldLog()
 
@@ -10,7 +11,7 @@ fn new_spool() -> Spool {
 }
 
 fn Spool.start_check(self, id: Str) -> Claim {
-  lock = @lock()
+  lock = state.lock(self)
   expect @move(lock, id, :inbox, :checking)
   @claim(lock, id) else panic("nobody else holds it")
 }
@@ -67,7 +68,7 @@ test "a power cut during a save leaves the old schedule or the new one" {
   short = Schedule { owed: 80 }
   long = Schedule { owed: 60, inbox_article: "a".repeat(100), waits_ms: List.filled(10, 1h) }
   (earlier, latest) = each((short, long), (long, short))
-  lock = new_spool().lock()
+  lock = state.lock(new_spool())
   lock.save(earlier)
   lock.sync()
 
@@ -76,12 +77,12 @@ test "a power cut during a save leaves the old schedule or the new one" {
     lock.sync()
   })
 
-  left = Spool.open("s").lock().schedule()
+  left = state.lock(Spool.open("s")).schedule()
   expect left == latest or (left == earlier and not has_finished)
 }
 
 test "a schedule reads back as it was saved, over any other" (earlier: Schedule, latest: Schedule) {
-  lock = new_spool().lock()
+  lock = state.lock(new_spool())
   lock.save(earlier)
   lock.save(latest)
   expect lock.schedule() == latest

@@ -4,6 +4,7 @@ import ./outage { Health }
 import ./pause { Clocks }
 import ./schedule { Schedule }
 import ./spool { Place, Spool }
+import ./state
 import ./tries { Tries }
 
 pub data Status {
@@ -37,7 +38,7 @@ pub fn Status.of(folders: Spool) -> Status {
 }
 
 fn Status.of_unfinished(folders: Spool) -> Status {
-  lock = folders.lock()
+  lock = state.lock(folders)
   unfinished = [Place.inbox, Place.catch_up, Place.checking, Place.set_aside]
   ids = Map.of(unfinished, place => (place, folders.ids(place)))
   Status {

@@ -7,7 +7,8 @@ import ./history
 import ./lineup { Lineup }
 import ./pause { Clocks }
 import ./settings { Settings }
-import ./spool { Lock, Place, Spool }
+import ./spool { Place, Spool }
+import ./state { Lock }
 import ./tries { Tries }
 
 type Standing =

@@ -35,7 +35,7 @@ fn move_on(folders: Spool, id: Str, verdict: Place) {
     :released | :rejected => return
   }
 
-  if not folders.has(to, id) { _ = folders.move(folders.lock(), id, from, to) }
+  if not folders.has(to, id) { _ = folders.move(state.lock(folders), id, from, to) }
 }
 
 // What the folders say is ready. Anything else that's waiting has to have a parent to wait for.
@@ -69,7 +69,7 @@ fn play(steps: [Step]) {
         ids.add(name.name)
       }
       :goes_stale(name) => if not folders.has(:catch_up, name.name) {
-        if folders.move(folders.lock(), name.name, :inbox, :catch_up) { ids.add(name.name) }
+        if folders.move(state.lock(folders), name.name, :inbox, :catch_up) { ids.add(name.name) }
       }
       :moves_on(name, verdict) => {
         move_on(folders, name.name, verdict)
@@ -77,15 +77,15 @@ fn play(steps: [Step]) {
       }
       :turn(has_lost_events) => {
         seen = if has_lost_events { Changes { is_incomplete: true } } else { Changes { ids } }
-        waiting.update(folders, folders.lock(), seen, Settings {})
+        waiting.update(folders, state.lock(folders), seen, Settings {})
         ids.clear()
         if has_lost_events {
           // A worker does this for each ticket when it picks it, and then hears of any move.
           repeats = waiting.line.front().tickets
             .values()
-            .filter(ticket => set_aside_if_repeat(folders, folders.lock(), ticket))
+            .filter(ticket => set_aside_if_repeat(folders, state.lock(folders), ticket))
           moved = Changes { ids: Set.of(repeats.map(ticket => copy ticket.id)) }
-          waiting.update(folders, folders.lock(), moved, Settings {})
+          waiting.update(folders, state.lock(folders), moved, Settings {})
         }
 
         known =

@@ -2,14 +2,16 @@
 // released.
 import io
 import tasks
+import ./attendance
 import ./changes { Changes, Feed }
 import ./checker { Checker, Verdict }
-import ./history { Cause, Checked, ModeChanged, Started, Stopped }
+import ./history { Cause, Checked, ModeChanged }
 import ./outage { Health }
 import ./pause { Clocks }
 import ./schedule { Pick, Schedule }
 import ./settings { Settings }
-import ./spool { Claim, Found, Lock, Spool, Trial }
+import ./spool { Claim, Found, Spool, Trial }
+import ./state { Lock }
 import ./survey { Survey }
 import ./tries { Tries }
 
@@ -62,7 +64,7 @@ pub fn run(path: Path, program: Checker, until_idle: Bool) {
   folders = Spool.open(path)
   feed = Feed.start(path)
   waiting = tasks.uncanceled(forever, () => Survey.of(folders))
-  _attendance = join(folders) else return
+  _attendance = attendance.join(folders) else return
   var worker = Worker { folders, feed, waiting }, gives_up = false
   while not gives_up and not tasks.is_canceled() {
     next = worker.wait_for_turn() else break
@@ -76,25 +78,13 @@ pub fn run(path: Path, program: Checker, until_idle: Bool) {
     }
   }
 
-  tasks.uncanceled(forever, () => worker.folders.record([
-    :worker_stopped(Stopped { at: Clock.now() }),
-  ]))
+  attendance.record_stop(worker.folders)
   if gives_up { fail CheckerDown {} }
-}
-
-// Lets reports know that this worker is running. Returns none if the task is canceled first.
-fn join(folders: Spool) -> io.Lock? {
-  lock = folders.lock() catch io.Error { reason: :canceled, .. } { return none }
-  tasks.uncanceled(forever, () => {
-    is_alone = not folders.has_worker(lock)
-    folders.record([:worker_started(Started { at: Clock.now(), is_alone })])
-    folders.attend(lock)
-  })
 }
 
 // Returns none if the task is canceled first. A turn that has begun is always finished.
 fn Worker.wait_for_turn(edit self) -> Next? {
-  lock = @folders.lock() catch io.Error { reason: :canceled, .. } { return none }
+  lock = state.lock(@folders) catch io.Error { reason: :canceled, .. } { return none }
   tasks.uncanceled(forever, () => @take_turn(lock))
 }
 
@@ -121,7 +111,7 @@ fn Worker.take_turn(edit self, lock: Lock) -> Next {
 
   // That's on the disk before the pick is checked.
   claim if succeeds and result is :check(_) {
-    after Lock.save returned _ { spool.is_state_synced(lock) }
+    after Lock.save returned _ { state.is_synced(lock) }
   }
 
   // The job is the comment that was picked.
@@ -354,7 +344,7 @@ fn Worker.finish(edit self, job: Job, verdict: Verdict) {
 
 // After `resume`, there may be another outage, in which this trial has no say.
 fn Worker.end_outage(self, trial: Trial) {
-  lock = @folders.lock()
+  lock = state.lock(@folders)
   health = @folders.health()
   if health.outage?.number != trial.outage { return }
   Log.line("the checker is up again")
@@ -362,7 +352,7 @@ fn Worker.end_outage(self, trial: Trial) {
 }
 
 fn Worker.ride_out(edit self, job: Job) {
-  lock = @folders.lock()
+  lock = state.lock(@folders)
   now = Clocks.now()
   earlier = @folders.health()
   round = job.record?.round_in(earlier) else 0
@@ -377,7 +367,7 @@ fn Worker.use_a_try(self, job: Job, reason: Str) {
     return @set_aside(job, if used > 1 { "{reason} ({used} tries)" } else { "{reason}" })
   }
 
-  lock = @folders.lock()
+  lock = state.lock(@folders)
   latest = Tries.after_failure(job.record, @folders.health(), Clocks.now(), job.rules)
   @rest(lock, job, latest, reason)
 }
@@ -398,7 +388,7 @@ fn Worker.set_aside(self, job: Job, reason: Str) {
 
 fn Worker.put_back(self, job: Job, reason: Str) {
   @restore_arrival(job)
-  @unclaim(@folders.lock(), job.id, reason)
+  @unclaim(state.lock(@folders), job.id, reason)
 }
 
 // A checker that writes to the file renews its date.
