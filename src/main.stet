@@ -9,6 +9,8 @@ import ./checker { Checker }
 import ./comment { Article, Comment, Id }
 import ./held_log { HeldLog, Holds }
 import ./report
+import ./resume
+import ./retry
 import ./safety
 import ./schedule
 import ./settings { ByteCount, Percent, Settings, TryCount }
@@ -182,11 +184,11 @@ fn run(command: Command) {
     :status(folder) => print(Status.of(Spool.open(folder.path())).text())
     :report(folder, options) => print(report.text(Spool.open(folder.path()), options.top))
     :retry(folder, ids) => {
-      count = Spool.open(folder.path()).retry(ids)
+      count = retry.run(Spool.open(folder.path()), ids)
       print("moved {count.with_noun("comment", "comments")} to catch-up\n")
     }
     :resume(folder) => {
-      count = Spool.open(folder.path()).resume()
+      count = resume.run(Spool.open(folder.path()))
       print(if count == 1 { "woke 1 comment\n" } else { "woke {count} comments\n" })
     }
   }
@@ -202,7 +204,7 @@ fn main() -> u8 {
       spool.BadSettings(bad) => io.report(1, "spool: settings.json: {bad.cause}")
       changes.FolderGone(_) => io.report(1, "spool: one of the spool's folders has gone")
       checker.CannotRun(why) => io.report(1, "spool: can't run the checker: {why.cause}")
-      spool.NotSetAside(wrong) => io.report(1, "spool: {wrong.id} isn't set aside")
+      retry.NotSetAside(wrong) => io.report(1, "spool: {wrong.id} isn't set aside")
       spool.IdTaken(taken) => io.report(3, "spool: there's already a comment {taken.id}")
       worker.CheckerDown(_) => io.report(4, "spool: the checker is down")
     }

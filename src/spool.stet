@@ -8,7 +8,6 @@ import ./comment { Comment, Id }
 import ./held_log { Hold }
 import ./history { Entry, OutageEnded }
 import ./outage { Health }
-import ./pause { Clocks }
 import ./safety
 import ./settings { Settings }
 import ./state { Lock }
@@ -43,7 +42,6 @@ pub type Spool { pub readonly top: io.Folder }
 pub data NotASpool {}
 pub data BadSettings { cause: json.Error }
 pub data IdTaken { id: Text }
-pub data NotSetAside { id: Text }
 
 // Makes a spool, or gives an existing one new settings.
 pub fn create(path: Path, chosen: Settings) {
@@ -291,8 +289,8 @@ pub fn Spool.move_all(self, _lock: Lock, ids: [Text], from: Place, to: Place) ->
       @keep_arrival(from, id, details.changed.moment())
     }
 
-    // It's new or retried, so any record is left from a comment that has ended.
-    if from is :inbox | :set_aside { @forget_tries(id) }
+    // It's new, so any record is left from a comment that has ended.
+    if from == :inbox { @forget_tries(id) }
 
     // Whenever its worker dies, a comment in checking/ has its marker.
     if to == :checking { _ = @open_marker(id) }
@@ -502,23 +500,4 @@ pub fn Spool.settle(self, held: Claim, id: Str, to: Place) {
   lock = state.lock(self)
   if not @move(lock, id, :checking, to) { fail @top.error(Place.checking.file(id), :missing) }
   @forget_tries(id)
-}
-
-// Sends set-aside comments back to be checked: those with these IDs, or all if there are none. They
-// move in one turn, or a reply could be set aside again before its parent had come back.
-pub fn Spool.retry(self, chosen: [Id]) -> Size {
-  lock = state.lock(self)
-  if chosen.first_where(id => not @has(:set_aside, id)) is some(id) { fail NotSetAside { id } }
-  ids = if chosen.is_empty() { @ids(:set_aside) } else { chosen.map(id => Text(id)) }
-  @record(ids.map(id => history.put_back(id, "it was set aside, and then retried")))
-  @move_all(lock, ids, :set_aside, :catch_up)
-}
-
-// Ends any outage and every rest. Returns how many rests that was.
-pub fn Spool.resume(self) -> Size {
-  lock = state.lock(self)
-  health = @health()
-  woken = tries.count_resting(@tries_among(@ids(:catch_up)), health, Clocks.now())
-  @end_outage(lock, Health { ..health, resumes: health.resumes + 1 })
-  woken
 }
