@@ -11,13 +11,15 @@ pub fn join(folders: Spool) -> io.Lock? {
   lock = state.lock(folders) catch io.Error { reason: :canceled, .. } { return none }
   tasks.uncanceled(forever, () => {
     is_alone = not has_worker(folders, lock)
-    folders.record([:worker_started(Started { at: Clock.now(), is_alone })])
+    history.record(folders, [:worker_started(Started { at: Clock.now(), is_alone })])
     attend(folders, lock)
   })
 }
 
 pub fn record_stop(folders: Spool) {
-  tasks.uncanceled(forever, () => folders.record([:worker_stopped(Stopped { at: Clock.now() })]))
+  tasks.uncanceled(forever, () => history.record(folders, [
+    :worker_stopped(Stopped { at: Clock.now() }),
+  ]))
 }
 
 fn attend(folders: Spool, _lock: Lock) -> io.Lock {

@@ -1,11 +1,15 @@
 // What the folders can't show: how long each comment waited, why one was moved, and when workers
 // ran. An entry is written before its move, so a crash can leave one for a move that didn't happen,
 // and never the reverse. The folders have the last word.
+import io
 import json { Json }
 import time
 import ./backlog { Lane }
 import ./gauge { Mode }
+import ./spool { Spool }
 import ./tries { Tries }
+
+const file_name = "history.jsonl"
 
 // What a comment mainly waited for.
 pub table Cause | why: Str {
@@ -66,3 +70,20 @@ pub fn set_aside(id: Str, reason: Str) -> Entry {
 pub fn put_back(id: Str, reason: Str) -> Entry { :put_back(Moved { at: Clock.now(), id, reason }) }
 
 pub fn rested(id: Str, reason: Str) -> Entry { :rested(Moved { at: Clock.now(), id, reason }) }
+
+// The entries are on the disk when this returns, unless they went with a history that was removed
+// or emptied meanwhile. They aren't written again, since its copy may have them.
+pub fn record(folders: Spool, entries: [Entry]) {
+  claim never uses files except [io.Folder.append_lines]
+  claim before io.Folder.append_lines(_, name) { name == "history.jsonl" }
+
+  if entries.is_empty() { return }
+  lines = entries.map(entry => "{json.encode(entry)}\n").join("")
+  folders.top.append_lines(file_name, lines) catch io.Error { reason: :changed, .. } {}
+}
+
+// Stops early if the history is emptied meanwhile.
+pub fn each_line(folders: Spool, visit: fn([u8])) {
+  file = folders.top.open(file_name) catch io.Error { reason: :missing, .. } { return }
+  file.each_line(line => visit(line)) catch io.Error { reason: :busy, .. } {}
+}

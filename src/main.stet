@@ -18,6 +18,9 @@ import ./spool { Spool }
 import ./state
 import ./status { Status }
 import ./worker
+import ./history
+import ./tries
+import ./outage
 
 // No comment is ever removed or replaced. These are the only ways in which a file is changed, and
 // each of our functions here has claims on what it may do.
@@ -26,15 +29,15 @@ claim never uses files except [
   spool.create,
   spool.Spool.open,
   spool.Spool.deliver,
-  spool.Spool.record,
+  history.record,
   state.lock,
   attendance.attend,
   attendance.has_worker,
   state.Lock.save,
-  spool.Spool.save_tries,
-  spool.Spool.forget_tries,
-  spool.Spool.save_health,
-  spool.Spool.begin_trial,
+  tries.save,
+  tries.forget,
+  outage.save_health,
+  outage.begin_trial,
   spool.Spool.open_marker,
   spool.Spool.remove_marker,
   spool.Spool.keep_arrival,

@@ -1,7 +1,15 @@
-// What workers share about the checker being down.
+// What workers share about the checker being down, in outage.json, and the right to make a trial.
+import io
 import json { Json }
+import ./held_log { Hold }
+import ./history { OutageEnded }
 import ./pause { Clocks, Pause }
 import ./settings { Settings }
+import ./spool { Spool }
+import ./state { Lock }
+
+const outage_file = "outage.json"
+const trial_file = "trial"
 
 pub data Outage {
   number: Size,  // It tells this outage from those before it.
@@ -55,4 +63,45 @@ pub fn Health.after_down(
 
   outage.round = max(outage.round, round + 1)
   Health { ..self, outage, outages: outage.number }
+}
+
+// If the file is damaged, the next 75 begins the outage again.
+pub fn read_health(folders: Spool) -> Health {
+  saved = folders.top.read(outage_file) catch io.Error { reason: :missing, .. } { return Health {} }
+  json.decode_saved<Health>(saved) catch _ { Health {} }
+}
+
+// It's on the disk when this returns.
+pub fn save_health(folders: Spool, _lock: Lock, latest: Health) {
+  claim never uses files except [io.Folder.save]
+  claim before io.Folder.save(_, name) { name == "outage.json" }
+
+  folders.top.save(outage_file, "{json.encode(latest)}\n")
+}
+
+pub fn end(folders: Spool, lock: Lock, health: Health) {
+  if health.outage is some(ended) {
+    history.record(folders, [:outage_ended(OutageEnded { at: Clock.now(), began: ended.began })])
+  }
+
+  save_health(folders, lock, Health { ..health, outage: none })
+}
+
+// The right to make a trial check in the outage with this number. It's an flock, so another trial
+// is due as soon as its worker dies.
+pub type Trial { pub readonly outage: Size, _file: io.File, _log: Hold }
+
+// Returns none if another trial is running.
+pub fn begin_trial(folders: Spool, _lock: Lock, number: Size) -> Trial? {
+  claim never uses files except [io.Folder.open_to_write, io.File.lock]
+  claim before io.Folder.open_to_write(_, name) { name == "trial" }
+  claim if succeeds and result is not none {
+    any io.Folder.open_to_write returned opened {
+      any io.File.lock(file, _, is_shared) returned _ { file.name == opened.name and not is_shared }
+    }
+  }
+
+  file = folders.top.open_to_write(trial_file, durable: false)
+  file.lock(0s) catch io.Error { reason: :busy, .. } { return none }
+  Trial { outage: number, _file: file, _log: Hold() }
 }

@@ -27,7 +27,7 @@ type Past {
 fn Past.of(folders: Spool, current: Status) -> Past {
   has_worker = attendance.has_worker(folders, state.lock(folders))
   var past = Past { now: Clock.now() }
-  folders.each_history_line(line => {
+  history.each_line(folders, line => {
     entry = json.decode_saved<Entry>(line) catch _ {
       past.damaged_lines += 1
       return

@@ -3,6 +3,7 @@ import ./comment { Id }
 import ./history
 import ./spool { Spool }
 import ./state
+import ./tries
 
 pub data NotSetAside { id: Text }
 
@@ -16,9 +17,9 @@ pub fn run(folders: Spool, chosen: [Id]) -> Size {
   }
 
   ids = if chosen.is_empty() { folders.ids(:set_aside) } else { chosen.map(id => Text(id)) }
-  folders.record(ids.map(id => history.put_back(id, "it was set aside, and then retried")))
+  history.record(folders, ids.map(id => history.put_back(id, "it was set aside, and then retried")))
 
   // One that was set aside during a rest still has its record.
-  for id in ids { folders.forget_tries(id) }
+  for id in ids { tries.forget(folders, id) }
   folders.move_all(lock, ids, :set_aside, :catch_up)
 }

@@ -6,8 +6,6 @@ import json
 import system { FileTime }
 import ./comment { Comment, Id }
 import ./held_log { Hold }
-import ./history { Entry, OutageEnded }
-import ./outage { Health }
 import ./safety
 import ./settings { Settings }
 import ./state { Lock }
@@ -26,12 +24,8 @@ pub table Place | folder: Str {
 pub fn Place.file(self, id: Str) -> Text { "{@folder}/{id}" }
 
 const settings_file = "settings.json"
-const history_file = "history.jsonl"
 const duplicates_folder = "duplicates"
 const claims_folder = "claims"
-const tries_folder = "tries"
-const outage_file = "outage.json"
-const trial_file = "trial"
 
 // How long a sender may pause, if Linux won't say whether it has the file open.
 const writer_pause = 2s
@@ -181,100 +175,6 @@ pub fn Spool.is_arriving(self, id: Str) -> Bool {
       or @top.is_open_for_writing(path) == true)
 }
 
-// The entries are on the disk when this returns, unless they went with a history that was removed
-// or emptied meanwhile. They aren't written again, since its copy may have them.
-pub fn Spool.record(self, entries: [Entry]) {
-  claim never uses files except [io.Folder.append_lines]
-  claim before io.Folder.append_lines(_, name) { name == "history.jsonl" }
-
-  if entries.is_empty() { return }
-  lines = entries.map(entry => "{json.encode(entry)}\n").join("")
-  @top.append_lines(history_file, lines) catch io.Error { reason: :changed, .. } {}
-}
-
-// Stops early if the history is emptied meanwhile.
-pub fn Spool.each_history_line(self, visit: fn([u8])) {
-  file = @top.open(history_file) catch io.Error { reason: :missing, .. } { return }
-  file.each_line(line => visit(line)) catch io.Error { reason: :busy, .. } {}
-}
-
-// Returns none if the comment hasn't rested. A damaged record only gives it a fresh start.
-pub fn Spool.tries(self, id: Str) -> Tries? {
-  saved = @top.read("{tries_folder}/{id}") catch io.Error { reason: :missing, .. } { return none }
-  json.decode_saved<Tries>(saved) catch _ { none }
-}
-
-// The records of those of these comments that have rested.
-pub fn Spool.tries_among(self, ids: [Text]) -> Map<Text, Tries> {
-  var records = Map<Text, Tries>()
-  if not @top.exists(tries_folder) { return records }
-  rested = Set.of(@top.list_names(tries_folder))
-  for id in ids {
-    if rested.has(id) and @tries(id) is some(record) { records[id] = record }
-  }
-
-  records
-}
-
-// The record is on the disk when this returns.
-pub fn Spool.save_tries(self, _lock: Lock, id: Str, latest: Tries) {
-  claim never uses files except [io.Folder.make_folders, io.Folder.save]
-  claim before io.Folder.make_folders(_, path) { path == "tries" }
-  claim before io.Folder.save(_, path) { path == "tries/{id}" }
-
-  @top.make_folders(tries_folder)
-  @top.save("{tries_folder}/{id}", "{json.encode(latest)}\n")
-}
-
-pub fn Spool.forget_tries(self, id: Str) {
-  claim never uses files except [files.read, io.Folder.remove]
-  claim before io.Folder.remove(_, path) { path == "tries/{id}" }
-
-  path = "{tries_folder}/{id}"
-  if @top.exists(path) { @top.remove(path) }
-}
-
-// If the file is damaged, the next 75 begins the outage again.
-pub fn Spool.health(self) -> Health {
-  saved = @top.read(outage_file) catch io.Error { reason: :missing, .. } { return Health {} }
-  json.decode_saved<Health>(saved) catch _ { Health {} }
-}
-
-// It's on the disk when this returns.
-pub fn Spool.save_health(self, _lock: Lock, latest: Health) {
-  claim never uses files except [io.Folder.save]
-  claim before io.Folder.save(_, name) { name == "outage.json" }
-
-  @top.save(outage_file, "{json.encode(latest)}\n")
-}
-
-pub fn Spool.end_outage(self, lock: Lock, health: Health) {
-  if health.outage is some(ended) {
-    @record([:outage_ended(OutageEnded { at: Clock.now(), began: ended.began })])
-  }
-
-  @save_health(lock, Health { ..health, outage: none })
-}
-
-// The right to make a trial check in the outage with this number. It's an flock, so another trial
-// is due as soon as its worker dies.
-pub type Trial { pub readonly outage: Size, _file: io.File, _log: Hold }
-
-// Returns none if another trial is running.
-pub fn Spool.begin_trial(self, _lock: Lock, number: Size) -> Trial? {
-  claim never uses files except [io.Folder.open_to_write, io.File.lock]
-  claim before io.Folder.open_to_write(_, name) { name == "trial" }
-  claim if succeeds and result is not none {
-    any io.Folder.open_to_write returned opened {
-      any io.File.lock(file, _, is_shared) returned _ { file.name == opened.name and not is_shared }
-    }
-  }
-
-  file = @top.open_to_write(trial_file, durable: false)
-  file.lock(0s) catch io.Error { reason: :busy, .. } { return none }
-  Trial { outage: number, _file: file, _log: Hold() }
-}
-
 // Returns false if someone has taken the comment away.
 pub fn Spool.move(self, lock: Lock, id: Str, from: Place, to: Place) -> Bool {
   @move_all(lock, [id], from, to) == 1
@@ -290,7 +190,7 @@ pub fn Spool.move_all(self, _lock: Lock, ids: [Text], from: Place, to: Place) ->
     }
 
     // It's new, so any record is left from a comment that has ended.
-    if from == :inbox { @forget_tries(id) }
+    if from == :inbox { tries.forget(self, id) }
 
     // Whenever its worker dies, a comment in checking/ has its marker.
     if to == :checking { _ = @open_marker(id) }
@@ -480,7 +380,7 @@ pub fn Spool.release(self, held: Claim, id: Str, passed: Found) -> Release {
 // there without one.
 pub fn Spool.rest(self, lock: Lock, held: Claim, id: Str, latest: Tries) {
   held.file.sync()
-  @save_tries(lock, id, latest)
+  tries.save(self, lock, id, latest)
   @move_back(lock, id)
 }
 
@@ -499,5 +399,5 @@ pub fn Spool.settle(self, held: Claim, id: Str, to: Place) {
   @sync_replacement(id, held.file)
   lock = state.lock(self)
   if not @move(lock, id, :checking, to) { fail @top.error(Place.checking.file(id), :missing) }
-  @forget_tries(id)
+  tries.forget(self, id)
 }

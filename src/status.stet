@@ -22,7 +22,7 @@ pub fn Status.of(folders: Spool) -> Status {
   var status = Status.of_unfinished(folders)
 
   // There may be many, so these are read without the lock.
-  status.records = folders.tries_among(status.ids[:catch_up])
+  status.records = tries.records_among(folders, status.ids[:catch_up])
   status.resting = tries.count_resting(status.records, status.health, Clocks.now())
 
   // These two keep growing, so they're listed without the lock. A comment that has reached one
@@ -46,7 +46,7 @@ fn Status.of_unfinished(folders: Spool) -> Status {
     ids,
     duplicates: folders.duplicates(),
     hidden: folders.hidden_count(),
-    health: folders.health(),
+    health: outage.read_health(folders),
   }
 }
 

@@ -10,6 +10,7 @@ import ./settings { Settings }
 import ./spool { Place, Spool }
 import ./state { Lock }
 import ./tries { Tries }
+import ./outage
 
 type Standing =
   | in_line(Ticket)            // It's ready, unless it's resting.
@@ -60,7 +61,7 @@ fn examine(folders: Spool, id: Str, rules: Settings, edit latest_arrival: Moment
 
 // Only a comment in catch-up can have rested.
 pub fn tries_of(folders: Spool, ticket: Ticket) -> Tries? {
-  if ticket.lane == :catch_up { folders.tries(ticket.id) } else { none }
+  if ticket.lane == :catch_up { tries.read_record(folders, ticket.id) } else { none }
 }
 
 pub type Survey {
@@ -78,7 +79,7 @@ pub type Survey {
 pub fn Survey.of(folders: Spool) -> Survey {
   rules = folders.settings()
   var line = Lineup(), latest_arrival: Moment? = none
-  line.follow(folders.health())
+  line.follow(outage.read_health(folders))
   for id in Lane.all.flat_map(lane => folders.ids(lane.place)) {
     if examine(folders, id, rules, edit latest_arrival) is :in_line(ticket) {
       line.put(ticket, tries_of(folders, ticket), Clocks.now())
@@ -167,7 +168,7 @@ fn Survey.review(
     }
   }
 
-  folders.record(entries)
+  history.record(folders, entries)
   for lane, ids_in_lane in unfit {
     _ = folders.move_all(lock, ids_in_lane, lane.place, :set_aside)
   }

@@ -6,11 +6,11 @@ import ./attendance
 import ./changes { Changes, Feed }
 import ./checker { Checker, Verdict }
 import ./history { Cause, Checked, ModeChanged }
-import ./outage { Health }
+import ./outage { Health, Trial }
 import ./pause { Clocks }
 import ./schedule { Pick, Schedule }
 import ./settings { Settings }
-import ./spool { Claim, Found, Spool, Trial }
+import ./spool { Claim, Found, Spool }
 import ./state { Lock }
 import ./survey { Survey }
 import ./tries { Tries }
@@ -128,10 +128,10 @@ fn Worker.take_turn(edit self, lock: Lock) -> Next {
 
   // In an outage, a check is a trial. The pause is over, and the worker has the lock on trials.
   claim if succeeds and result is :check(_) {
-    last Spool.health returned latest
+    last outage.read_health returned latest
       and if latest.outage is some(current) {
         @trial is not none
-          and Spool.begin_trial returned some(_)
+          and outage.begin_trial returned some(_)
           and any Clocks.now returned time { current.pause.left(time) == 0s }
       }
   }
@@ -140,7 +140,7 @@ fn Worker.take_turn(edit self, lock: Lock) -> Next {
   others_are_checking = @recover_abandoned(lock)
   changed = @feed.collect(lock)
   @forget_edits(changed)
-  health = @folders.health()
+  health = outage.read_health(@folders)
   @waiting.line.follow(health)
   @waiting.update(@folders, lock, changed, rules)
 
@@ -163,7 +163,7 @@ fn Worker.take_turn(edit self, lock: Lock) -> Next {
   )
   if shared.gauge.mode != saved.gauge.mode {
     Log.line("the spool is now {shared.gauge.mode}")
-    @folders.record([:mode_changed(ModeChanged { at: now.date, mode: shared.gauge.mode })])
+    history.record(@folders, [:mode_changed(ModeChanged { at: now.date, mode: shared.gauge.mode })])
   }
 
   _ = @folders.move_all(lock, turn.stale, :inbox, :catch_up)
@@ -185,7 +185,7 @@ fn Worker.gate(self, lock: Lock, health: Health, now: Clocks) -> Gate {
   current = health.outage else return :open
   left = current.pause.left(now)
   if left > 0s { return :shut(min(left, idle_turn)) }
-  trial = @folders.begin_trial(lock, current.number) else return :shut(idle_turn)
+  trial = outage.begin_trial(@folders, lock, current.number) else return :shut(idle_turn)
   :trial(trial)
 }
 
@@ -267,7 +267,7 @@ fn Worker.prepare(self, lock: Lock, pick: Pick, record: Tries?, rules: Settings)
 
 fn Worker.unclaim(self, lock: Lock, id: Str, reason: Str) {
   Log.line("{id} is put back: {reason}")
-  @folders.record([history.put_back(id, reason)])
+  history.record(@folders, [history.put_back(id, reason)])
   @folders.move_back(lock, id)
 }
 
@@ -288,7 +288,7 @@ fn Worker.finish(edit self, job: Job, verdict: Verdict) {
 
   // Only a failed check uses a try, and it only sets its comment aside if that was the last.
   spec used = job.record?.used else 0
-  claim before Spool.save_tries(_, _, _, latest) {
+  claim before tries.save(_, _, _, latest) {
     if verdict is :failed(_) { latest.used == used + 1 } else { latest.used == used }
   }
 
@@ -317,7 +317,7 @@ fn Worker.finish(edit self, job: Job, verdict: Verdict) {
 
   match verdict {
     :passed => {
-      @folders.record([checked])
+      history.record(@folders, [checked])
       match @folders.release(job.held, job.id, job.found) {
         :released => {}
         :parent_gone => @put_back(job, "its parent was taken out of released/")
@@ -333,7 +333,7 @@ fn Worker.finish(edit self, job: Job, verdict: Verdict) {
       }
     }
     :rejected => {
-      @folders.record([checked])
+      history.record(@folders, [checked])
       @folders.settle(job.held, job.id, :rejected)
     }
     :failed(reason) => @use_a_try(job, reason)
@@ -345,19 +345,19 @@ fn Worker.finish(edit self, job: Job, verdict: Verdict) {
 // After `resume`, there may be another outage, in which this trial has no say.
 fn Worker.end_outage(self, trial: Trial) {
   lock = state.lock(@folders)
-  health = @folders.health()
+  health = outage.read_health(@folders)
   if health.outage?.number != trial.outage { return }
   Log.line("the checker is up again")
-  @folders.end_outage(lock, health)
+  outage.end(@folders, lock, health)
 }
 
 fn Worker.ride_out(edit self, job: Job) {
   lock = state.lock(@folders)
   now = Clocks.now()
-  earlier = @folders.health()
+  earlier = outage.read_health(@folders)
   round = job.record?.round_in(earlier) else 0
   health = earlier.after_down(@trial.take()?.outage, round, now, job.rules)
-  @folders.save_health(lock, health)
+  outage.save_health(@folders, lock, health)
   @rest(lock, job, Tries.after_down(job.record, health, now, job.rules), "the checker is down")
 }
 
@@ -368,20 +368,20 @@ fn Worker.use_a_try(self, job: Job, reason: Str) {
   }
 
   lock = state.lock(@folders)
-  latest = Tries.after_failure(job.record, @folders.health(), Clocks.now(), job.rules)
+  latest = Tries.after_failure(job.record, outage.read_health(@folders), Clocks.now(), job.rules)
   @rest(lock, job, latest, reason)
 }
 
 fn Worker.rest(self, lock: Lock, job: Job, latest: Tries, reason: Str) {
   Log.line("{job.id} rests for {latest.rest.length}: {reason}")
-  @folders.record([history.rested(job.id, reason)])
+  history.record(@folders, [history.rested(job.id, reason)])
   @restore_arrival(job)
   @folders.rest(lock, job.held, job.id, latest)
 }
 
 fn Worker.set_aside(self, job: Job, reason: Str) {
   Log.line("{job.id} is set aside: {reason}")
-  @folders.record([history.set_aside(job.id, reason)])
+  history.record(@folders, [history.set_aside(job.id, reason)])
   @restore_arrival(job)
   @folders.settle(job.held, job.id, :set_aside)
 }
