@@ -6,8 +6,12 @@ import sockets
 import ./attendance
 import ./changes
 import ./checker { Checker }
+import ./claims
 import ./comment { Article, Comment, Id }
 import ./held_log { HeldLog, Holds }
+import ./history
+import ./moves
+import ./outage
 import ./report
 import ./resume
 import ./retry
@@ -17,10 +21,8 @@ import ./settings { ByteCount, Percent, Settings, TryCount }
 import ./spool { Spool }
 import ./state
 import ./status { Status }
-import ./worker
-import ./history
 import ./tries
-import ./outage
+import ./worker
 
 // No comment is ever removed or replaced. These are the only ways in which a file is changed, and
 // each of our functions here has claims on what it may do.
@@ -38,11 +40,11 @@ claim never uses files except [
   tries.forget,
   outage.save_health,
   outage.begin_trial,
-  spool.Spool.open_marker,
-  spool.Spool.remove_marker,
-  spool.Spool.keep_arrival,
-  spool.Spool.rename,
-  spool.Spool.set_aside_duplicate,
+  claims.open_claim_file,
+  claims.remove_claim_file,
+  moves.keep_arrival,
+  moves.rename,
+  moves.set_aside_duplicate,
   changes.touch,
   io.Folder.sync,
   io.File.sync,
@@ -51,7 +53,7 @@ claim never uses files except [
 ]
 
 // No comment is hidden, given another ID or moved out of the spool.
-claim before spool.Spool.rename(_, _, from, to) { safety.is_a_step(from, to) }
+claim before moves.rename(_, _, from, to) { safety.is_a_step(from, to) }
 
 // A comment is only released if its checker passed it, and its parent has been released. That's
 // synced after it was seen, so that a power cut can't keep the reply alone.
@@ -76,14 +78,14 @@ claim before io.Folder.rename_new(_, _, to, _, _) {
 
 // A comment is only filed as rejected if its checker rejected it. Nothing brings one back from
 // there.
-claim before spool.Spool.rename(_, id, _, to) {
+claim before moves.rename(_, id, _, to) {
   if to == "rejected" { checker.Checker.check(_, id, _) returned :rejected }
 }
 
 // A power cut can't keep a verdict and lose the comment's bytes: they're synced first.
-claim before spool.Spool.rename(_, id, from, to) {
+claim before moves.rename(_, id, from, to) {
   if from == "checking" and to != "catch-up" {
-    any spool.Spool.claim(_, _, name) returned some(held) { name == id and spool.is_synced(held) }
+    any claims.hold(_, _, name) returned some(held) { name == id and claims.is_synced(held) }
   }
 }
 

@@ -1,6 +1,7 @@
 // The `retry` command.
 import ./comment { Id }
 import ./history
+import ./moves
 import ./spool { Spool }
 import ./state
 import ./tries
@@ -21,5 +22,5 @@ pub fn run(folders: Spool, chosen: [Id]) -> Size {
 
   // One that was set aside during a rest still has its record.
   for id in ids { tries.forget(folders, id) }
-  folders.move_all(lock, ids, :set_aside, :catch_up)
+  moves.move_all(folders, lock, ids, :set_aside, :catch_up)
 }

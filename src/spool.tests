@@ -12,8 +12,8 @@ fn new_spool() -> Spool {
 
 fn Spool.start_check(self, id: Str) -> Claim {
   lock = state.lock(self)
-  expect @move(lock, id, :inbox, :checking)
-  @claim(lock, id) else panic("nobody else holds it")
+  expect claims.move_in(self, lock, id, :inbox)
+  claims.hold(self, lock, id) else panic("nobody else holds it")
 }
 
 // Returns whether `work` had finished by the time that the power failed.
@@ -54,7 +54,7 @@ test "a comment with a verdict has all its bytes, though its sender didn't sync 
   held = folders.start_check("a")
 
   to = each(Place.released, Place.rejected, Place.set_aside)
-  has_finished = with_power_cut(() => folders.settle(held, "a", to))
+  has_finished = with_power_cut(() => claims.settle(folders, held, "a", to))
   filed: Path = "s/{to.folder}/a"
   if has_finished { expect io.exists(filed) and not io.exists("s/checking/a") }
   if io.exists(filed) {

@@ -5,12 +5,13 @@ import ./changes { Changes }
 import ./comment
 import ./history
 import ./lineup { Lineup }
+import ./moves
+import ./outage
 import ./pause { Clocks }
 import ./settings { Settings }
 import ./spool { Place, Spool }
 import ./state { Lock }
 import ./tries { Tries }
-import ./outage
 
 type Standing =
   | in_line(Ticket)            // It's ready, unless it's resting.
@@ -115,7 +116,7 @@ spec fn was_seen_beyond(id: Str, place: Place) -> Bool {
 // Looks again at the comments that have changed, and sets aside those that can't be checked, with
 // their replies.
 pub fn Survey.update(edit self, folders: Spool, lock: Lock, changed: Changes, rules: Settings) {
-  claim before Spool.set_aside_duplicate(_, _, id, from) { was_seen_beyond(id, from) }
+  claim before moves.set_aside_duplicate(_, _, id, from) { was_seen_beyond(id, from) }
 
   var ids = copy changed.ids
   if changed.is_incomplete { ids.add_all(@differences(folders)) }
@@ -127,7 +128,7 @@ pub fn Survey.update(edit self, folders: Spool, lock: Lock, changed: Changes, ru
 // place, and to look each one up would hold the lock for long. So a ticket is looked up when it's
 // picked. Returns whether it was a repeat.
 pub fn set_aside_if_repeat(folders: Spool, lock: Lock, ticket: Ticket) -> Bool {
-  claim before Spool.set_aside_duplicate(_, _, id, from) { was_seen_beyond(id, from) }
+  claim before moves.set_aside_duplicate(_, _, id, from) { was_seen_beyond(id, from) }
 
   if not is_repeat(folders, ticket.id, ticket.lane) { return false }
   set_aside_repeat(folders, lock, ticket.id, ticket.lane)
@@ -135,7 +136,7 @@ pub fn set_aside_if_repeat(folders: Spool, lock: Lock, ticket: Ticket) -> Bool {
 }
 
 fn set_aside_repeat(folders: Spool, lock: Lock, id: Str, lane: Lane) {
-  folder = folders.set_aside_duplicate(lock, id, lane.place)
+  folder = moves.set_aside_duplicate(folders, lock, id, lane.place)
   Log.line("{id} is set aside in {folder}, since its ID is taken")
 }
 
@@ -170,7 +171,7 @@ fn Survey.review(
 
   history.record(folders, entries)
   for lane, ids_in_lane in unfit {
-    _ = folders.move_all(lock, ids_in_lane, lane.place, :set_aside)
+    _ = moves.move_all(folders, lock, ids_in_lane, lane.place, :set_aside)
   }
 
   affected

@@ -25,6 +25,10 @@ fn parent_of(folders: Spool, place: Place, id: Str) -> Text? {
   found.comment.parent
 }
 
+fn move(folders: Spool, id: Str, from: Place, to: Place) -> Bool {
+  moves.move_all(folders, state.lock(folders), [id], from, to) == 1
+}
+
 // Moves the first comment with this ID as a worker or `retry` would, if one could.
 fn move_on(folders: Spool, id: Str, verdict: Place) {
   from = Place.all.last_where(place => folders.has(place, id)) else return
@@ -35,7 +39,7 @@ fn move_on(folders: Spool, id: Str, verdict: Place) {
     :released | :rejected => return
   }
 
-  if not folders.has(to, id) { _ = folders.move(state.lock(folders), id, from, to) }
+  if not folders.has(to, id) { _ = move(folders, id, from, to) }
 }
 
 // What the folders say is ready. Anything else that's waiting has to have a parent to wait for.
@@ -69,7 +73,7 @@ fn play(steps: [Step]) {
         ids.add(name.name)
       }
       :goes_stale(name) => if not folders.has(:catch_up, name.name) {
-        if folders.move(state.lock(folders), name.name, :inbox, :catch_up) { ids.add(name.name) }
+        if move(folders, name.name, :inbox, :catch_up) { ids.add(name.name) }
       }
       :moves_on(name, verdict) => {
         move_on(folders, name.name, verdict)

@@ -5,12 +5,14 @@ import tasks
 import ./attendance
 import ./changes { Changes, Feed }
 import ./checker { Checker, Verdict }
+import ./claims { Claim }
 import ./history { Cause, Checked, ModeChanged }
+import ./moves
 import ./outage { Health, Trial }
 import ./pause { Clocks }
 import ./schedule { Pick, Schedule }
 import ./settings { Settings }
-import ./spool { Claim, Found, Spool }
+import ./spool { Found, Spool }
 import ./state { Lock }
 import ./survey { Survey }
 import ./tries { Tries }
@@ -137,7 +139,7 @@ fn Worker.take_turn(edit self, lock: Lock) -> Next {
   }
 
   rules = @folders.settings()
-  others_are_checking = @recover_abandoned(lock)
+  others_are_checking = claims.recover_abandoned(@folders, lock)
   changed = @feed.collect(lock)
   @forget_edits(changed)
   health = outage.read_health(@folders)
@@ -166,7 +168,7 @@ fn Worker.take_turn(edit self, lock: Lock) -> Next {
     history.record(@folders, [:mode_changed(ModeChanged { at: now.date, mode: shared.gauge.mode })])
   }
 
-  _ = @folders.move_all(lock, turn.stale, :inbox, :catch_up)
+  _ = moves.move_all(@folders, lock, turn.stale, :inbox, :catch_up)
   next: Next = match turn.pick {
     some(pick) => if @claim(lock, pick, rules) is some(job) { :check(job) } else { :try_again }
     none => @without_pick(gate, others_are_checking, now)
@@ -204,24 +206,6 @@ fn Worker.forget_edits(edit self, changed: Changes) {
   }
 }
 
-// Puts back the comments of workers that have died. Returns whether any is still being checked.
-fn Worker.recover_abandoned(self, lock: Lock) -> Bool {
-  marked = @folders.marked_ids()
-  is_checker_running = marked.any(id => @folders.is_being_checked(id))
-  var is_any_held = is_checker_running
-  for id in @folders.ids(:checking) {
-    // It may be that checker's temporary file.
-    if is_checker_running and not marked.has(id) { continue }
-    if @folders.is_claimed(lock, id) {
-      is_any_held = true
-    } else {
-      @unclaim(lock, id, "whoever held it has gone")
-    }
-  }
-
-  is_any_held
-}
-
 // Returns none if the comment turns out not to be ready after all.
 fn Worker.claim(edit self, lock: Lock, pick: Pick, rules: Settings) -> Job? {
   claim if succeeds and result is some(claimed) {
@@ -239,13 +223,13 @@ fn Worker.claim(edit self, lock: Lock, pick: Pick, rules: Settings) -> Job? {
     return none
   }
 
-  if not @folders.move(lock, id, pick.ticket.lane.place, :checking) { return none }
+  if not claims.move_in(@folders, lock, id, pick.ticket.lane.place) { return none }
   job = @prepare(lock, pick, record, rules)
 
   // If its sender still has a lock on it, it stays until that ends. Put back now, it would be
   // picked again at once, ahead of everything else.
-  if job is none and not @folders.is_claimed(lock, id) {
-    @unclaim(lock, id, "it changed as it was claimed")
+  if job is none and not claims.is_held(@folders, lock, id) {
+    claims.put_back(@folders, lock, id, "it changed as it was claimed")
   }
 
   job
@@ -262,13 +246,15 @@ fn Worker.prepare(self, lock: Lock, pick: Pick, record: Tries?, rules: Settings)
 
   cause = record.map(history.cause_of_rest)
     else history.cause_of_wait(for_parent > pick.waited / 2, pick.ticket.lane, pick.mode)
-  Job { id, held: try @folders.claim(lock, id), found, waited: pick.waited, cause, record, rules }
-}
-
-fn Worker.unclaim(self, lock: Lock, id: Str, reason: Str) {
-  Log.line("{id} is put back: {reason}")
-  history.record(@folders, [history.put_back(id, reason)])
-  @folders.move_back(lock, id)
+  Job {
+    id,
+    held: try claims.hold(@folders, lock, id),
+    found,
+    waited: pick.waited,
+    cause,
+    record,
+    rules,
+  }
 }
 
 fn Worker.check(edit self, take job: Job, program: Checker) -> Verdict {
@@ -284,7 +270,7 @@ fn Worker.check(edit self, take job: Job, program: Checker) -> Verdict {
 
 fn Worker.finish(edit self, job: Job, verdict: Verdict) {
   // However long the checker is down, that only sends a comment to catch-up.
-  claim if verdict == :down { Spool.settle never called }
+  claim if verdict == :down { claims.settle never called }
 
   // Only a failed check uses a try, and it only sets its comment aside if that was the last.
   spec used = job.record?.used else 0
@@ -292,8 +278,8 @@ fn Worker.finish(edit self, job: Job, verdict: Verdict) {
     if verdict is :failed(_) { latest.used == used + 1 } else { latest.used == used }
   }
 
-  claim if verdict is :failed(_) and used + 1 < job.rules.tries { Spool.settle never called }
-  claim before Spool.rename(_, _, _, to) {
+  claim if verdict is :failed(_) and used + 1 < job.rules.tries { claims.settle never called }
+  claim before moves.rename(_, _, _, to) {
     if to == "set-aside" {
       verdict == :passed or (verdict is :failed(_) and used + 1 >= job.rules.tries)
     }
@@ -334,7 +320,7 @@ fn Worker.finish(edit self, job: Job, verdict: Verdict) {
     }
     :rejected => {
       history.record(@folders, [checked])
-      @folders.settle(job.held, job.id, :rejected)
+      claims.settle(@folders, job.held, job.id, :rejected)
     }
     :failed(reason) => @use_a_try(job, reason)
     :down => @ride_out(job)
@@ -376,22 +362,22 @@ fn Worker.rest(self, lock: Lock, job: Job, latest: Tries, reason: Str) {
   Log.line("{job.id} rests for {latest.rest.length}: {reason}")
   history.record(@folders, [history.rested(job.id, reason)])
   @restore_arrival(job)
-  @folders.rest(lock, job.held, job.id, latest)
+  claims.rest(@folders, lock, job.held, job.id, latest)
 }
 
 fn Worker.set_aside(self, job: Job, reason: Str) {
   Log.line("{job.id} is set aside: {reason}")
   history.record(@folders, [history.set_aside(job.id, reason)])
   @restore_arrival(job)
-  @folders.settle(job.held, job.id, :set_aside)
+  claims.settle(@folders, job.held, job.id, :set_aside)
 }
 
 fn Worker.put_back(self, job: Job, reason: Str) {
   @restore_arrival(job)
-  @unclaim(state.lock(@folders), job.id, reason)
+  claims.put_back(@folders, state.lock(@folders), job.id, reason)
 }
 
 // A checker that writes to the file renews its date.
 fn Worker.restore_arrival(self, job: Job) {
-  @folders.keep_arrival(:checking, job.id, job.found.arrived)
+  moves.keep_arrival(@folders, :checking, job.id, job.found.arrived)
 }
