@@ -3,9 +3,10 @@
 import io
 import tasks
 import ./attendance
-import ./changes { Changes, Feed }
+import ./changes { Feed }
 import ./checker { Checker, Verdict }
 import ./claims { Claim }
+import ./edits { Edits }
 import ./history { Cause, Checked, ModeChanged }
 import ./moves
 import ./outage { Health, Trial }
@@ -20,15 +21,12 @@ import ./tries { Tries }
 // An idle worker still takes turns, to see that calm has lasted and that nobody has died.
 const idle_turn = 1s
 
-// A comment is set aside once a worker has passed it and found it changed this many times.
-const max_edits = 3
-
 type Worker {
   folders: Spool,
   feed: Feed,
   waiting: Survey,
-  edits: Map<Text, Int> = Map(),  // how often this worker has found that of each comment, by ID
-  trial: Trial? = none,           // held while this worker's check is a trial
+  edits: Edits = Edits(),
+  trial: Trial? = none,  // held while this worker's check is a trial
 }
 
 data Job {
@@ -141,7 +139,7 @@ fn Worker.take_turn(edit self, lock: Lock) -> Next {
   rules = @folders.settings()
   others_are_checking = claims.recover_abandoned(@folders, lock)
   changed = @feed.collect(lock)
-  @forget_edits(changed)
+  @edits.forget_settled(@folders, changed)
   health = outage.read_health(@folders)
   @waiting.line.follow(health)
   @waiting.update(@folders, lock, changed, rules)
@@ -195,15 +193,6 @@ fn Worker.without_pick(self, gate: Gate, others_are_checking: Bool, now: Clocks)
   if gate is :shut(time) and not @waiting.line.is_empty() { return :shut_out(time) }
   if @waiting.line.next_waking() is some(until) { return :wait(min(until - now.uptime, idle_turn)) }
   if others_are_checking or not @waiting.arriving.is_empty() { :wait(idle_turn) } else { :idle }
-}
-
-// A count ends with any worker's verdict, so a comment that's retried starts again.
-fn Worker.forget_edits(edit self, changed: Changes) {
-  for id in changed.ids {
-    if not @edits.has(id) { continue }
-    is_unsettled = @folders.has(:catch_up, id) or @folders.has(:checking, id)
-    if changed.set_aside.has(id) or not is_unsettled { _ = @edits.swap_remove(id) }
-  }
 }
 
 // Returns none if the comment turns out not to be ready after all.
@@ -308,11 +297,9 @@ fn Worker.finish(edit self, job: Job, verdict: Verdict) {
         :released => {}
         :parent_gone => @put_back(job, "its parent was taken out of released/")
         :changed => {
-          @edits.increment(job.id)
-          if @edits[job.id] < max_edits {
+          if @edits.allow_another(job.id) {
             @put_back(job, "it changed during its check")
           } else {
-            _ = @edits.swap_remove(job.id)
             @set_aside(job, "it kept changing during its checks")
           }
         }
