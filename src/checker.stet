@@ -10,7 +10,7 @@ const reject_code = 10
 // EX_TEMPFAIL, in sysexits.h.
 const down_code = 75
 
-pub type Verdict = passed | rejected | down | failed(reason: Text) | interrupted
+pub type Verdict = passed | rejected | down | failed(reason: Text) | interrupted(reason: Text)
 
 // That's no fault of the comment's, and the next one would fare no better.
 pub data CannotRun { cause: exec.RunError }
@@ -66,7 +66,7 @@ fn verdict_of(status: exec.ExitStatus) -> Verdict {
     :killed(signal) => :failed("the checker was killed by signal {signal}")
     :timed_out => :failed("the checker took too long")
     :needs_terminal => :failed("the checker asked for the terminal")
-    :canceled => :interrupted
+    :canceled => :interrupted("its worker was stopped")
     :too_large | :not_runnable | :failed(_) =>
       panic("no output is kept, and the checker has started")
   }

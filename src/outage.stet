@@ -105,3 +105,13 @@ pub fn begin_trial(folders: Spool, _lock: Lock, number: Size) -> Trial? {
   file.lock(0s) catch io.Error { reason: :busy, .. } { return none }
   Trial { outage: number, _file: file, _log: Hold() }
 }
+
+// Ends the outage, since the checker has answered its trial. After `resume`, there may be another
+// outage, in which this trial has no say.
+pub fn end_by_trial(folders: Spool, trial: Trial) {
+  lock = state.lock(folders)
+  health = read_health(folders)
+  if health.outage?.number != trial.outage { return }
+  Log.line("the checker is up again")
+  end(folders, lock, health)
+}

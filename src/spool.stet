@@ -3,7 +3,7 @@
 import file_details
 import io
 import json
-import ./claims { Claim }
+import ./claims
 import ./comment { Comment, Id }
 import ./settings { Settings }
 import ./state
@@ -172,29 +172,4 @@ pub fn Spool.is_arriving(self, id: Str) -> Bool {
 // When a comment was released, or none if it hasn't been. A rename sets a file's `changed`.
 pub fn Spool.released_at(self, id: Str) -> Moment? {
   file_details.metadata_in(@top, Place.released.file(id))?.changed.moment()
-}
-
-pub type Release = released | parent_gone | changed
-
-// Moves nothing unless the comment's parent is released, and it's still what the checker passed.
-pub fn Spool.release(self, held: Claim, id: Str, passed: Found) -> Release {
-  claim before claims.settle {
-    last Spool.read(_, :checking, id, _) returned :found(latest) and latest.bytes == passed.bytes
-  }
-
-  if passed.comment.parent is some(parent) {
-    if not @has(:released, parent) { return :parent_gone }
-
-    // The parent's worker may have died before its sync. A power cut mustn't keep only the reply.
-    @top.sync(Place.released.folder)
-  }
-
-  // A sender that opened the file in the inbox can still write to it.
-  match @read(:checking, id, passed.bytes.size) {
-    :found(latest) if latest.bytes == passed.bytes => claims.settle(self, held, id, :released)
-    :found(_) | :unreadable(_) => return :changed
-    :missing => fail @top.error(Place.checking.file(id), :missing)
-  }
-
-  :released
 }

@@ -1,6 +1,8 @@
 // These cut the power at each change that a move makes, and lose what wasn't synced in many ways.
 import system { FakeDisk }
+import ./claims { Claim }
 import ./held_log { HeldLog, Holds }
+import ./job
 import ./schedule { Schedule }
 
 with Fs, Disk, FileInfo, FileControl = FakeDisk.new(), Holds = HeldLog()
@@ -41,7 +43,7 @@ test "a reply doesn't outlast a parent whose worker died before its sync" {
   :found(reply) = folders.read(:checking, "reply", 100) else panic("it was just claimed")
   io.rename_new("s/checking/parent", "s/released/parent", durable: false)
 
-  has_finished = with_power_cut(() => _ = folders.release(held, "reply", reply))
+  has_finished = with_power_cut(() => _ = job.release(folders, held, "reply", reply))
   if has_finished { expect io.exists("s/released/reply") }
   if io.exists("s/released/reply") { expect io.exists("s/released/parent") }
 }

@@ -1,19 +1,20 @@
-// A worker takes a short turn under the lock to claim a comment, and checks it with the lock
-// released.
+// A worker takes a short turn under the lock to claim a comment. It then checks that comment with
+// the lock released, as job.stet says.
 import io
 import tasks
 import ./attendance
 import ./changes { Feed }
-import ./checker { Checker, Verdict }
-import ./claims { Claim }
+import ./checker { Checker }
+import ./claims
 import ./edits { Edits }
-import ./history { Cause, Checked, ModeChanged }
+import ./history { ModeChanged }
+import ./job { Job }
 import ./moves
 import ./outage { Health, Trial }
 import ./pause { Clocks }
 import ./schedule { Pick, Schedule }
 import ./settings { Settings }
-import ./spool { Found, Spool }
+import ./spool { Spool }
 import ./state { Lock }
 import ./survey { Survey }
 import ./tries { Tries }
@@ -21,23 +22,7 @@ import ./tries { Tries }
 // An idle worker still takes turns, to see that calm has lasted and that nobody has died.
 const idle_turn = 1s
 
-type Worker {
-  folders: Spool,
-  feed: Feed,
-  waiting: Survey,
-  edits: Edits = Edits(),
-  trial: Trial? = none,  // held while this worker's check is a trial
-}
-
-data Job {
-  id: Text,
-  held: Claim,
-  found: Found,
-  waited: Duration,
-  cause: Cause,
-  record: Tries?,
-  rules: Settings,
-}
+type Worker { folders: Spool, feed: Feed, waiting: Survey, edits: Edits = Edits() }
 
 // The claim on releases in main.stet relies on this.
 spec fn was_read(job: Job) -> Bool {
@@ -69,7 +54,8 @@ pub fn run(path: Path, program: Checker, until_idle: Bool) {
   while not gives_up and not tasks.is_canceled() {
     next = worker.wait_for_turn() else break
     match take next {
-      :check(job) => gives_up = worker.check(job, program) == :down and until_idle
+      :check(job) =>
+        gives_up = job.run(worker.folders, program, edit worker.edits) == :down and until_idle
       :try_again => {}
       :idle if until_idle => break
       :idle => worker.feed.wait(idle_turn)
@@ -127,10 +113,10 @@ fn Worker.take_turn(edit self, lock: Lock) -> Next {
   claim if succeeds and result is :check(job) { was_read(job) }
 
   // In an outage, a check is a trial. The pause is over, and the worker has the lock on trials.
-  claim if succeeds and result is :check(_) {
+  claim if succeeds and result is :check(job) {
     last outage.read_health returned latest
       and if latest.outage is some(current) {
-        @trial is not none
+        job.trial is not none
           and outage.begin_trial returned some(_)
           and any Clocks.now returned time { current.pause.left(time) == 0s }
       }
@@ -167,12 +153,12 @@ fn Worker.take_turn(edit self, lock: Lock) -> Next {
   }
 
   _ = moves.move_all(@folders, lock, turn.stale, :inbox, :catch_up)
-  next: Next = match turn.pick {
+  var next: Next = match turn.pick {
     some(pick) => if @claim(lock, pick, rules) is some(job) { :check(job) } else { :try_again }
     none => @without_pick(gate, others_are_checking, now)
   }
 
-  if next is :check(_) and take gate is :trial(trial) { @trial = trial }
+  if edit next is :check(job) and take gate is :trial(trial) { job.trial = trial }
 
   // This comes last, so that catch-up is never charged for a comment that wasn't claimed.
   if next is :try_again { shared = shared.refunded(saved) }
@@ -244,127 +230,4 @@ fn Worker.prepare(self, lock: Lock, pick: Pick, record: Tries?, rules: Settings)
     record,
     rules,
   }
-}
-
-fn Worker.check(edit self, take job: Job, program: Checker) -> Verdict {
-  verdict = program.check(job.id, job.found.bytes) catch e {
-    @trial = none
-    tasks.uncanceled(forever, () => @put_back(job, "the checker couldn't be started"))
-    fail e
-  }
-
-  tasks.uncanceled(forever, () => @finish(job, verdict))
-  verdict
-}
-
-fn Worker.finish(edit self, job: Job, verdict: Verdict) {
-  // However long the checker is down, that only sends a comment to catch-up.
-  claim if verdict == :down { claims.settle never called }
-
-  // Only a failed check uses a try, and it only sets its comment aside if that was the last.
-  spec used = job.record?.used else 0
-  claim before tries.save(_, _, _, latest) {
-    if verdict is :failed(_) { latest.used == used + 1 } else { latest.used == used }
-  }
-
-  claim if verdict is :failed(_) and used + 1 < job.rules.tries { claims.settle never called }
-  claim before moves.rename(_, _, _, to) {
-    if to == "set-aside" {
-      verdict == :passed or (verdict is :failed(_) and used + 1 >= job.rules.tries)
-    }
-  }
-
-  // A trial is given up before its comment moves, since that wakes the other workers.
-  match verdict {
-    :passed | :rejected | :failed(_) => if @trial.take() is some(trial) { @end_outage(trial) }
-    :interrupted => @trial = none
-    :down => {}
-  }
-
-  checked = history.Entry.checked(Checked {
-    at: Clock.now(),
-    id: job.id,
-    article: job.found.comment.article,
-    arrived: job.found.arrived,
-    waited_ms: job.waited,
-    cause: job.cause,
-  })
-
-  match verdict {
-    :passed => {
-      history.record(@folders, [checked])
-      match @folders.release(job.held, job.id, job.found) {
-        :released => {}
-        :parent_gone => @put_back(job, "its parent was taken out of released/")
-        :changed => {
-          if @edits.allow_another(job.id) {
-            @put_back(job, "it changed during its check")
-          } else {
-            @set_aside(job, "it kept changing during its checks")
-          }
-        }
-      }
-    }
-    :rejected => {
-      history.record(@folders, [checked])
-      claims.settle(@folders, job.held, job.id, :rejected)
-    }
-    :failed(reason) => @use_a_try(job, reason)
-    :down => @ride_out(job)
-    :interrupted => @put_back(job, "its worker was stopped")
-  }
-}
-
-// After `resume`, there may be another outage, in which this trial has no say.
-fn Worker.end_outage(self, trial: Trial) {
-  lock = state.lock(@folders)
-  health = outage.read_health(@folders)
-  if health.outage?.number != trial.outage { return }
-  Log.line("the checker is up again")
-  outage.end(@folders, lock, health)
-}
-
-fn Worker.ride_out(edit self, job: Job) {
-  lock = state.lock(@folders)
-  now = Clocks.now()
-  earlier = outage.read_health(@folders)
-  round = job.record?.round_in(earlier) else 0
-  health = earlier.after_down(@trial.take()?.outage, round, now, job.rules)
-  outage.save_health(@folders, lock, health)
-  @rest(lock, job, Tries.after_down(job.record, health, now, job.rules), "the checker is down")
-}
-
-fn Worker.use_a_try(self, job: Job, reason: Str) {
-  used = tries.used_after_failure(job.record)
-  if used >= job.rules.tries {
-    return @set_aside(job, if used > 1 { "{reason} ({used} tries)" } else { "{reason}" })
-  }
-
-  lock = state.lock(@folders)
-  latest = Tries.after_failure(job.record, outage.read_health(@folders), Clocks.now(), job.rules)
-  @rest(lock, job, latest, reason)
-}
-
-fn Worker.rest(self, lock: Lock, job: Job, latest: Tries, reason: Str) {
-  Log.line("{job.id} rests for {latest.rest.length}: {reason}")
-  history.record(@folders, [history.rested(job.id, reason)])
-  @restore_arrival(job)
-  claims.rest(@folders, lock, job.held, job.id, latest)
-}
-
-fn Worker.set_aside(self, job: Job, reason: Str) {
-  Log.line("{job.id} is set aside: {reason}")
-  history.record(@folders, [history.set_aside(job.id, reason)])
-  @restore_arrival(job)
-  claims.settle(@folders, job.held, job.id, :set_aside)
-}
-
-fn Worker.put_back(self, job: Job, reason: Str) {
-  @restore_arrival(job)
-  claims.put_back(@folders, state.lock(@folders), job.id, reason)
-}
-
-// A checker that writes to the file renews its date.
-fn Worker.restore_arrival(self, job: Job) {
-  moves.keep_arrival(@folders, :checking, job.id, job.found.arrived)
 }
