@@ -1,18 +1,14 @@
 // What holds over any run of turns. The program doesn't call these functions. Each plays a run on
 // the real Schedule, and is proved to return true.
 import ./backlog { Backlog, Lane, comes_sooner }
-import ./schedule { Pick, Schedule }
+import ./schedule { Outlook, Pick, Schedule }
 import ./settings { Settings }
 
 // What a turn finds. Anything may have changed since the one before, apart from the schedule.
 pub data Situation {
   ready: Backlog,
-  behind: Moment?,
-  arrival: Moment?,
-  now: Moment,
-  uptime: Duration,
+  outlook: Outlook,
   rules: Settings,
-  may_pick: Bool,   // whether a check may start
   can_claim: Bool,  // whether the comment that's picked can be claimed
 }
 
@@ -20,15 +16,7 @@ pub data Situation {
 inline fn play(edit shared: Schedule, given: Situation) -> (Pick?, Backlog) {
   saved = copy shared
   var left = copy given.ready
-  turn = shared.take_turn(
-    edit left,
-    given.now,
-    given.uptime,
-    given.rules,
-    given.may_pick,
-    given.behind,
-    given.arrival,
-  )
+  turn = shared.take_turn(edit left, given.outlook, given.rules)
   if not given.can_claim { shared = shared.refunded(saved) }
   (turn.pick, left)
 }

@@ -3,6 +3,7 @@ import json { Json }
 import time
 import ./backlog { Backlog, Lane, Rank, Ticket, Track, is_in_turn }
 import ./gauge { Gauge, Mode, Reading, earlier_of }
+import ./pause { Clocks }
 import ./settings { Percent, Settings }
 
 // The part of a turn that catch-up has earned and not yet had, in hundredths.
@@ -83,35 +84,49 @@ pub fn Schedule.last_article(self, lane: Lane) -> edit Text {
   }
 }
 
-// Takes the next comment out of the backlog, and records what's left in the gauge. While an outage
-// keeps checks from starting, it picks none. The comments that a trial passes over may be late, but
-// aren't owed a turn: `behind` is when the first of them arrived. `arrival` is when the latest new
-// comment did.
+// What a worker knows at its turn, besides the comments that it may pick from.
+pub data Outlook {
+  now: Clocks,
+  may_pick: Bool,  // It's false while an outage keeps checks from starting.
+  // When the first of the comments that a trial passes over arrived. They may be late, but aren't
+  // owed a turn.
+  first_passed_over: Moment?,
+  // When the latest new comment arrived, if the worker has seen any since its last turn.
+  latest_arrival: Moment?,
+}
+
+// How long the comments have waited, whether or not the turn may pick from them.
+inline fn Outlook.reading(self, ready: Backlog) -> Reading {
+  oldest = earlier_of(ready.first_arrival(), @first_passed_over)
+  Reading { now: @now.date, uptime: @now.uptime, oldest }
+}
+
+// Takes the next comment out of the backlog, and records what's left in the gauge.
 pub fn Schedule.take_turn(
   edit self,
   edit ready: Backlog,
-  now: Moment,
-  uptime: Duration,
+  outlook: Outlook,
   rules: Settings,
-  may_pick: Bool = true,
-  behind: Moment? = none,
-  arrival: Moment? = none,
 ) -> Turn {
   spec first_gauge = (old @gauge).after_pause(
-    Reading { now, uptime, oldest: earlier_of((old ready).first_arrival(), behind) },
+    Reading {
+      now: outlook.now.date,
+      uptime: outlook.now.uptime,
+      oldest: earlier_of((old ready).first_arrival(), outlook.first_passed_over),
+    },
     rules,
   )
   spec mode = first_gauge.mode
   spec waiting = old ready.tickets
-  spec cutoff = now - rules.fresh
+  spec cutoff = outlook.now.date - rules.fresh
 
   // The pick is a comment that was waiting, and there's one unless none was or none may start.
   claim match result.pick {
-    some(pick) => may_pick
+    some(pick) => outlook.may_pick
       and waiting.get(pick.ticket.id) is some(ticket)
       and pick.ticket == aged(ticket, mode, cutoff)
       and pick.mode == mode
-    none => not may_pick or every id: Text { not waiting.has(id) }
+    none => not outlook.may_pick or every id: Text { not waiting.has(id) }
   }
 
   // Every other comment goes on waiting.
@@ -188,7 +203,7 @@ pub fn Schedule.take_turn(
   // gets. Waiting out an outage changes nothing.
   claim if result.pick?.ticket.lane == :catch_up {
     @owed + 100 >= old @owed + rules.share
-  } else if may_pick and any _, other in ready.tickets { other.lane == :catch_up } {
+  } else if outlook.may_pick and any _, other in ready.tickets { other.lane == :catch_up } {
     @owed == old @owed + rules.share
   } else {
     @owed == old @owed
@@ -196,16 +211,19 @@ pub fn Schedule.take_turn(
 
   // The gauge reads the comments that are left.
   claim @gauge == first_gauge.after(
-    Reading { now, uptime, oldest: earlier_of(ready.first_arrival(), behind), arrival },
+    Reading {
+      now: outlook.now.date,
+      uptime: outlook.now.uptime,
+      oldest: earlier_of(ready.first_arrival(), outlook.first_passed_over),
+      arrival: outlook.latest_arrival,
+    },
     rules,
   )
 
-  @gauge = @gauge.after_pause(
-    Reading { now, uptime, oldest: earlier_of(ready.first_arrival(), behind) },
-    rules,
-  )
+  now = outlook.now.date
+  @gauge = @gauge.after_pause(outlook.reading(ready), rules)
   stale = if @gauge.mode == :swamped { demote_stale(edit ready, now - rules.fresh) } else { [] }
-  next = if may_pick { @next_ticket(ready, rules.share) } else { none }
+  next = if outlook.may_pick { @next_ticket(ready, rules.share) } else { none }
   pick =
     next.map(ticket => Pick { ticket, mode: @gauge.mode, waited: wait_since(ticket.arrived, now) })
   if pick is some(picked) {
@@ -213,10 +231,8 @@ pub fn Schedule.take_turn(
     @waits_ms = @waits_ms.last_items(kept_waits - 1) + [picked.waited]
   }
 
-  @gauge = @gauge.after(
-    Reading { now, uptime, oldest: earlier_of(ready.first_arrival(), behind), arrival },
-    rules,
-  )
+  @gauge =
+    @gauge.after(Reading { ..outlook.reading(ready), arrival: outlook.latest_arrival }, rules)
   Turn { stale, pick }
 }
 

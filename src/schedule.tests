@@ -23,14 +23,14 @@ fn Desk.add(edit self, id: Str, age: Int = 0, lane: Lane = :inbox) {
 }
 
 fn Desk.turn(edit self, share: Percent = rules.share) -> Turn {
-  chosen = Settings { ..rules, share }
-  @schedule.take_turn(
-    edit @ready,
-    Moment.from_seconds(@second),
-    1s * @second,
-    chosen,
-    arrival: @arrival.take(),
-  )
+  outlook = Outlook {
+    now: Clocks { date: Moment.from_seconds(@second), uptime: 1s * @second },
+    may_pick: true,
+    first_passed_over: none,
+    latest_arrival: @arrival.take(),
+  }
+
+  @schedule.take_turn(edit @ready, outlook, Settings { ..rules, share })
 }
 
 fn Desk.serve_all(edit self) -> Text {

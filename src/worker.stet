@@ -12,7 +12,7 @@ import ./job { Job }
 import ./moves
 import ./outage { Health, Trial }
 import ./pause { Clocks }
-import ./schedule { Pick, Schedule }
+import ./schedule { Outlook, Pick, Schedule }
 import ./settings { Settings }
 import ./spool { Spool }
 import ./state { Lock }
@@ -78,7 +78,7 @@ fn Worker.take_turn(edit self, lock: Lock) -> Next {
   // These tie a worker to what fairness.stet and gauge.stet prove of a run of turns. It takes one
   // turn, from the schedule that was saved and by the spool's own settings.
   claim Schedule.take_turn.calls.size <= 1
-  claim before Schedule.take_turn(first, _, _, _, given) {
+  claim before Schedule.take_turn(first, _, _, given) {
     (last Lock.schedule returned loaded and first == loaded)
       and last Spool.settings returned chosen
       and given == chosen
@@ -135,18 +135,14 @@ fn Worker.take_turn(edit self, lock: Lock) -> Next {
   now = Clocks.now()
   @waiting.line.wake(now.uptime)
   gate = @gate(lock, health, now)
-  may_pick = gate is not :shut(_)
-  behind = @waiting.line.behind_front()
-  arrival = @waiting.latest_arrival.take()
-  turn = shared.take_turn(
-    edit @waiting.line.front(),
-    now.date,
-    now.uptime,
-    rules,
-    may_pick,
-    behind,
-    arrival,
-  )
+  outlook = Outlook {
+    now,
+    may_pick: gate is not :shut(_),
+    first_passed_over: @waiting.line.behind_front(),
+    latest_arrival: @waiting.latest_arrival.take(),
+  }
+
+  turn = shared.take_turn(edit @waiting.line.front(), outlook, rules)
   if shared.gauge.mode != saved.gauge.mode {
     Log.line("the spool is now {shared.gauge.mode}")
     history.record(@folders, [:mode_changed(ModeChanged { at: now.date, mode: shared.gauge.mode })])
