@@ -9,7 +9,7 @@ import ./moves
 import ./outage
 import ./pause { Clocks }
 import ./settings { Settings }
-import ./spool { Place, Spool }
+import ./spool { Found, Place, Spool }
 import ./state { Lock }
 import ./tries { Tries }
 
@@ -26,30 +26,37 @@ fn is_repeat(folders: Spool, id: Str, lane: Lane) -> Bool {
   Place.all[Int(lane.place) + 1..].any(place => folders.has(place, id))
 }
 
-// Any comment in the inbox counts towards `latest_arrival`, whatever becomes of it. One in catch-up
-// has been there already.
-fn examine(folders: Spool, id: Str, rules: Settings, edit latest_arrival: Moment?) -> Standing {
-  lane = Lane.all.first_where(lane => folders.is_waiting(lane.place, id)) else return :not_waiting
-  if is_repeat(folders, id, lane) { return :duplicate(lane) }
+data Finding {
+  standing: Standing,
+  // When it arrived, if it's a new comment, whatever its standing. A repeat or a file that can't be
+  // read as a comment isn't one, and one in catch-up was counted while it was in the inbox.
+  arrival: Moment? = none,
+}
+
+fn examine(folders: Spool, id: Str, rules: Settings) -> Finding {
+  lane = Lane.all.first_where(lane => folders.is_waiting(lane.place, id))
+    else return Finding { standing: :not_waiting }
+  if is_repeat(folders, id, lane) { return Finding { standing: :duplicate(lane) } }
 
   var contents = folders.read(lane.place, id, rules.max_bytes)
   if contents is :unreadable(_) and lane == :inbox {
-    if folders.is_arriving(id) { return :arriving }
+    if folders.is_arriving(id) { return Finding { standing: :arriving } }
 
     // The sender may have finished since the first read.
     contents = folders.read(lane.place, id, rules.max_bytes)
   }
 
-  found = match contents {
-    :found(found) => found
-    :missing => return :not_waiting
-    :unreadable(reason) => return :unfit(lane, reason)
+  match contents {
+    :found(found) => Finding {
+      standing: standing_of(folders, id, lane, found),
+      arrival: if lane == :inbox { found.arrived } else { none },
+    }
+    :missing => Finding { standing: :not_waiting }
+    :unreadable(reason) => Finding { standing: :unfit(lane, reason) }
   }
+}
 
-  if lane == :inbox {
-    latest_arrival = max(latest_arrival else found.arrived, found.arrived)
-  }
-
+fn standing_of(folders: Spool, id: Str, lane: Lane, found: Found) -> Standing {
   is_urgent = lane == :inbox and comment.is_marked_urgent(found.bytes)
   ticket = Ticket { id, article: found.comment.article, arrived: found.arrived, lane, is_urgent }
   parent = found.comment.parent else return :in_line(ticket)
@@ -67,8 +74,9 @@ pub fn tries_of(folders: Spool, ticket: Ticket) -> Tries? {
 
 pub type Survey {
   pub line: Lineup,
-  // Of the new comments that have been seen since a turn last took this.
-  pub latest_arrival: Moment?,
+  // When the latest new comment arrived, of those that this worker has seen since its last turn.
+  // The gauge needs that to tell lasting overload from one spike.
+  latest_arrival: Moment? = none,
   // These are examined again at every turn.
   pub readonly arriving: Set<Text> = Set(),
   // The IDs of the replies that each comment has held up. They're examined again when it moves on.
@@ -79,16 +87,26 @@ pub type Survey {
 // Start the Feed first, and the first update will put right whatever moves meanwhile.
 pub fn Survey.of(folders: Spool) -> Survey {
   rules = folders.settings()
-  var line = Lineup(), latest_arrival: Moment? = none
-  line.follow(outage.read_health(folders))
+  var survey = Survey { line: Lineup() }
+  survey.line.follow(outage.read_health(folders))
   for id in Lane.all.flat_map(lane => folders.ids(lane.place)) {
-    if examine(folders, id, rules, edit latest_arrival) is :in_line(ticket) {
-      line.put(ticket, tries_of(folders, ticket), Clocks.now())
+    finding = examine(folders, id, rules)
+    survey.note_arrival(finding)
+    if take finding.standing is :in_line(ticket) {
+      survey.line.put(ticket, tries_of(folders, ticket), Clocks.now())
     }
   }
 
-  Survey { line, latest_arrival }
+  survey
 }
+
+fn Survey.note_arrival(edit self, finding: Finding) {
+  arrived = finding.arrival else return
+  @latest_arrival = max(@latest_arrival else arrived, arrived)
+}
+
+// Returns none if no new comment has been seen since the last call.
+pub fn Survey.take_latest_arrival(edit self) -> Moment? { @latest_arrival.take() }
 
 // The IDs that aren't where this has them, along with every waiting comment that isn't in line.
 fn Survey.differences(self, folders: Spool) -> Set<Text> {
@@ -151,7 +169,9 @@ fn Survey.review(
   var unfit = Map<Lane, List<Text>>(), entries = List<history.Entry>(), affected = Set<Text>()
   for id in ids {
     @line.remove(id)
-    match examine(folders, id, rules, edit @latest_arrival) {
+    finding = examine(folders, id, rules)
+    @note_arrival(finding)
+    match take finding.standing {
       :in_line(ticket) => @line.put(ticket, tries_of(folders, ticket), Clocks.now())
       :held(parent) => @replies.get_or_insert(parent, Set()).add(id)
       :unfit(lane, reason) => {

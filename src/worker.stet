@@ -139,7 +139,7 @@ fn Worker.take_turn(edit self, lock: Lock) -> Next {
     now,
     may_pick: gate is not :shut(_),
     first_passed_over: @waiting.line.behind_front(),
-    latest_arrival: @waiting.latest_arrival.take(),
+    latest_arrival: @waiting.take_latest_arrival(),
   }
 
   turn = shared.take_turn(edit @waiting.line.front(), outlook, rules)
