@@ -4,34 +4,11 @@
 import io
 import json { Json }
 import time
-import ./backlog { Lane }
 import ./gauge { Mode }
+import ./reasons { Cause }
 import ./spool { Spool }
-import ./tries { Tries }
 
 const file_name = "history.jsonl"
-
-// What a comment mainly waited for.
-pub table Cause | why: Str {
-  parent        | "its parent had to be released first"
-  queue         | "earlier comments came first"
-  rotation      | "articles and newer comments took their turns"
-  catch_up      | "it was moved to catch-up under overload"
-  failed        | "an earlier check failed"
-  down          | "the checker was down"
-}
-
-pub table cause_of_wait(is_mostly_for_parent: Bool, lane: Lane, mode: Mode) -> Cause {
-  true | _         | _        => :parent
-  _    | :catch_up | _        => :catch_up
-  _    | :inbox    | :calm    => :queue
-  _    | :inbox    | :swamped => :rotation
-}
-
-// A record lasts until its comment is set aside or has a verdict. This outranks the causes above.
-pub fn cause_of_rest(record: Tries) -> Cause {
-  if record.down is none { :failed } else { :down }
-}
 
 pub data Checked {
   at: Moment,

@@ -3,10 +3,11 @@ import tasks
 import ./checker { Checker, Verdict }
 import ./claims { Claim }
 import ./edits { Edits }
-import ./history { Cause, Checked }
+import ./history { Checked }
 import ./moves
 import ./outage { Trial }
 import ./pause { Clocks }
+import ./reasons { Cause }
 import ./settings { Settings }
 import ./spool { Found, Place, Spool }
 import ./state { Lock }

@@ -4,7 +4,8 @@ import unicode
 import ./absences { Absences }
 import ./attendance
 import ./backlog { Lane }
-import ./history { Cause, Checked, Entry, ModeChanged }
+import ./history { Checked, Entry, ModeChanged }
+import ./reasons { Awaited, Cause, Evidence, Wait, Why }
 import ./schedule
 import ./spells { Spells }
 import ./spool { Found, Place, Spool }
@@ -53,34 +54,15 @@ fn Past.of(folders: Spool, current: Status) -> Past {
 // One comment. A part is none if its file can't be read, or its history has been removed.
 data Row { id: Text, place: Place, article: Text? = none, waited: Duration? = none, why: Why }
 
-type Why = parent(id: Text, standing: Text) | other(Text)
-
-fn Why.in_full(self) -> Text {
-  match self {
-    :parent(id, standing) => "its parent {id} {standing}"
-    :other(reason) => reason
-  }
-}
-
-// It names no comment, so that those that waited for the same reason are counted together.
-fn Why.in_general(self) -> Text {
-  match self {
-    :parent(_, standing) => "its parent {standing}"
-    :other(reason) => reason
-  }
-}
-
 const no_history = "the history doesn't say"
 
-fn Past.why_waited(self, id: Str, cause: Cause, arrived: Moment?, waited: Duration) -> Why {
-  if cause is :failed | :down { return :other(cause.why) }
-  if @put_back.get(id) is some(reason) { return :other(reason) }
-  if cause != :parent and arrived is some(start) {
-    if @absences.fill_most_of(start, waited) { return :other("no worker was running") }
-    if @down.fill_most_of(start, waited) { return :other(Cause.down.why) }
+fn Past.evidence(self, id: Str, cause: Cause, arrived: Moment?, waited: Duration) -> Evidence {
+  Evidence {
+    cause,
+    put_back: @put_back.get(id),
+    is_mostly_unattended: arrived is some(start) and @absences.fill_most_of(start, waited),
+    is_mostly_in_outages: arrived is some(start) and @down.fill_most_of(start, waited),
   }
-
-  :other(cause.why)
 }
 
 fn Past.checked_row(self, id: Str, place: Place) -> Row {
@@ -90,7 +72,7 @@ fn Past.checked_row(self, id: Str, place: Place) -> Row {
     place,
     article: checked.article,
     waited: checked.waited_ms,
-    why: @why_waited(id, checked.cause, checked.arrived, checked.waited_ms),
+    why: @evidence(id, checked.cause, checked.arrived, checked.waited_ms).why(),
   }
 }
 
@@ -116,14 +98,23 @@ fn Past.why_waiting(
   current: Status,
 ) -> Why {
   file = found else return :other("it's incomplete, or isn't a comment")
-  if file.comment.parent is some(parent) and not folders.has(:released, parent) {
-    has_arrived = Place.all.any(place => folders.has(place, parent))
-    return :parent(parent, if has_arrived { "isn't released" } else { "hasn't arrived" })
+  wait = Wait {
+    record: current.records.get(id),
+    // That's only worked out when a comment is claimed.
+    is_mostly_for_parent: false,
+    lane,
+    mode: current.shared.gauge.mode,
   }
 
-  cause = current.records.get(id).map(history.cause_of_rest)
-    else history.cause_of_wait(false, lane, current.shared.gauge.mode)
-  @why_waited(id, cause, file.arrived, schedule.wait_since(file.arrived, @now))
+  evidence = @evidence(id, wait.cause(), file.arrived, schedule.wait_since(file.arrived, @now))
+  Evidence { ..evidence, awaited: awaited_parent(folders, file) }.why()
+}
+
+// Returns none unless it's a reply whose parent isn't released.
+fn awaited_parent(folders: Spool, file: Found) -> Awaited? {
+  id = try file.comment.parent
+  if folders.has(:released, id) { return none }
+  Awaited { id, has_arrived: Place.all.any(place => folders.has(place, id)) }
 }
 
 fn Past.row(self, folders: Spool, id: Str, place: Place, current: Status, max_bytes: Size) -> Row {

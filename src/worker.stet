@@ -12,6 +12,7 @@ import ./job { Job }
 import ./moves
 import ./outage { Health, Trial }
 import ./pause { Clocks }
+import ./reasons { Wait }
 import ./schedule { Outlook, Pick, Schedule }
 import ./settings { Settings }
 import ./spool { Spool }
@@ -215,8 +216,8 @@ fn Worker.prepare(self, lock: Lock, pick: Pick, record: Tries?, rules: Settings)
     for_parent = (try @folders.released_at(parent)) - pick.ticket.arrived
   }
 
-  cause = record.map(history.cause_of_rest)
-    else history.cause_of_wait(for_parent > pick.waited / 2, pick.ticket.lane, pick.mode)
+  is_mostly_for_parent = for_parent > pick.waited / 2
+  cause = Wait { record, is_mostly_for_parent, lane: pick.ticket.lane, mode: pick.mode }.cause()
   Job {
     id,
     held: try claims.hold(@folders, lock, id),
