@@ -49,13 +49,13 @@ pub fn Feed.wait(edit self, time: Duration) { _ = tasks.limit_waits(time, () => 
 // this causes one of its own, on a watch that's new, and reads as far as that.
 pub fn Feed.collect(edit self, _lock: Lock) -> Changes {
   state_file = state.path(@top)
-  marker = @watch(state_file)
+  state_watch = @watch(state_file)
   touch(state_file)
 
-  // If the kernel's queue is full, it drops the marker's event too, and says that some were lost.
-  while not @read().any(event => event.id == marker or event.kind == :events_lost) {}
+  // If the kernel's queue is full, it drops that event too, and says that some were lost.
+  while not @read().any(event => event.id == state_watch or event.kind == :events_lost) {}
 
-  if Watch.remove(@watcher, marker) is :failed(reason) { fail io.error(state_file, reason) }
+  if Watch.remove(@watcher, state_watch) is :failed(reason) { fail io.error(state_file, reason) }
   replace(edit @unseen, Changes {})
 }
 

@@ -36,6 +36,8 @@ pub data Streak {
   arrivals_for: time.Milliseconds = 0s,  // how long after that the latest new comment arrived
 }
 
+// An earlier version saved "first_arrival", which `arrivals_for` has replaced. Naming it here lets
+// a state file that still has it be read, and not be taken for damaged.
 pub Streak is Json { removed = ["first_arrival"] }
 
 pub data Gauge { mode: Mode = :calm, streak: Streak? = none }

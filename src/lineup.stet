@@ -20,7 +20,8 @@ pub type Lineup {
 
 pub fn Lineup.new() -> Lineup { Lineup {} }
 
-// Call this before anything else in a turn.
+// Takes in any change to the outage, and any `resume`. Rests and rounds are judged by these, so a
+// turn has to call this before it adds, wakes or picks a comment.
 pub fn Lineup.follow(edit self, take latest: Health) {
   if latest.outage?.number != @health.outage?.number {
     for round in @rounds.keys().filter(round => round > 0) {

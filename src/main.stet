@@ -107,19 +107,22 @@ type Command =
   | retry(spool: cli.File, ids: List<Id>)  // check set-aside comments again: these, or else all
   | resume(spool: cli.File)  // end any outage and every rest
 
-type Span = Duration where it >= 1ms, "has to be at least 1ms"
+// It's written with a unit, as in 30s, where a settings.Span is a bare number of milliseconds.
+type DurationOption = Duration where it >= 1ms, "has to be at least 1ms"
 
 const usual = Settings {}
 
 data Init {
-  target: Span = usual.target,  // a comment that has waited longer than this is late
-  interval: Span = usual.interval,  // how long overload, or calm, has to last to change the mode
-  fresh: Span = usual.fresh,  // under overload, an older comment moves to catch-up
+  target: DurationOption = usual.target,  // a comment that has waited longer than this is late
+  // how long overload, or calm, has to last to change the mode
+  interval: DurationOption = usual.interval,
+  fresh: DurationOption = usual.fresh,  // under overload, an older comment moves to catch-up
   share: Percent = usual.share,  // the least percentage of turns that catch-up gets
   max_bytes: ByteCount = usual.max_bytes,  // a larger comment is set aside unread
   tries: TryCount = usual.tries,  // a comment is set aside once this many of its checks have failed
-  pause: Span = usual.pause,  // the first pause after a failed check, or when the checker is down
-  max_pause: Span = usual.max_pause,  // each next pause doubles, up to this
+  // the first pause after a failed check, or when the checker is down
+  pause: DurationOption = usual.pause,
+  max_pause: DurationOption = usual.max_pause,  // each next pause doubles, up to this
 }
 
 data Submit {
@@ -130,8 +133,8 @@ data Submit {
 
 data Work {
   check: cli.Setting,  // reads a comment, and exits with 0 to release it or 10 to reject it
-  timeout: Span = 1m,  // the time limit for each check
-  until_idle: Bool,    // exit once there's nothing to check
+  timeout: DurationOption = 1m,  // the time limit for each check
+  until_idle: Bool,  // exit once there's nothing to check
 }
 
 data Report {
