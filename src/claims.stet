@@ -96,6 +96,13 @@ pub fn recover_abandoned(folders: Spool, lock: Lock) -> Bool {
 
 // Files a comment by its verdict. Its sender may not have synced it.
 pub fn settle(folders: Spool, held: Claim, id: Str, to: Place) {
+  // The claim on releases in main.stet relies on this.
+  claim before io.Folder.rename_new(_, _, path, _, _) {
+    every name: Text {
+      if path == "released/{name}" { to == :released and name == id }
+    }
+  }
+
   held.file.sync()
   sync_replacement(folders, id, held.file)
   lock = state.lock(folders)
@@ -123,6 +130,11 @@ pub fn put_back(folders: Spool, lock: Lock, id: Str, reason: Str) {
 
 // A comment never returns to the inbox, since a sender may have used its name there again.
 fn move_to_catch_up(folders: Spool, lock: Lock, id: Str) {
+  // The claim on releases in main.stet relies on this.
+  claim before io.Folder.rename_new(_, _, path, _, _) {
+    every name: Text { path != "released/{name}" }
+  }
+
   sync_replacement(folders, id)
 
   // On some disks, a power cut during a move leaves both names.
